@@ -1,10 +1,13 @@
 // The routes for uploaded files.
+import error
 import json { Json }
 import server/attachments
-import server/http { Request, SignedIn }
+import server/http { Request, Response, SignedIn }
 import server/rules
 import server/verbs { Verbs }
+import ./access
 import ./digests { Digest }
+import ./paging { PageSize }
 import ./state { database, Upload }
 
 pub const max_file_bytes = 1 << 30
@@ -15,6 +18,10 @@ pub fn add_routes(edit router: http.Router<Text>) {
     http.Options { max_body: max_file_bytes, stream_body: true, time_limit: 2h },
     group => { group.write_stream("POST /files", upload) },
   )
+
+  router.read("GET /files", list)
+  router.stream("GET /files/:digest", download)
+  router.write("DELETE /files/:digest", delete)
 }
 
 data UploadView is Json { sha256: Text, size: Int, uploaded_at: Moment }
@@ -48,4 +55,38 @@ fn upload(caller: SignedIn<Text>, edit out: http.Stream, request: Request) {
       http.json_of(201, view(stored))
     },
   )
+}
+
+data Wanted is http.Query { from: Text = "", limit: PageSize = paging.usual_size }
+
+data UploadList { files: List<UploadView>, next: Text? }
+UploadList is Json { writes_null = true }
+
+fn list(caller: SignedIn<Text>, request: Request, wanted: Wanted) -> UploadList {
+  database.read(request, state => {
+    rows = state.uploads.all_with_key(it => it.uploader, caller.id)
+    page = rows.page(wanted.from, wanted.limit, (_, stored) => view(stored))
+    UploadList { files: page.items, next: page.next }
+  })
+}
+
+fn download(caller: SignedIn<Text>, edit out: http.Stream, request: Request, digest: Digest) {
+  file =
+    database.read(request, state => error.found(access.readable_file(state, caller.id, digest)))
+  attachments.send(
+    request,
+    database.upload_folder(),
+    file,
+    "application/octet-stream",
+    digest,
+    edit out,
+  )
+}
+
+fn delete(caller: SignedIn<Text>, request: Request, digest: Digest) -> Response {
+  database.write(request, caller, (state, tx) => {
+    access.check_may_delete_file(state, tx.user_id, digest)
+    state.uploads.remove((digest, tx.user_id))
+    http.empty(204)
+  })
 }

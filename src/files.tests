@@ -18,3 +18,47 @@ test "an upload is named by its digest, and is stored once for each member" {
     expect clients.upload(anonymous(), "1,2,3").status() == 401
   })
 }
+
+test "a file comes back byte for byte, even an empty one" (contents: List<u8>) {
+  with_server(() => {
+    ann = sign_up("ann")
+    digest = ann.call_with_bytes("POST", "/files", contents).text_at("sha256")
+    reply = ann.get("/files/{digest}")
+    expect reply.status() == 200 and reply.bytes() == contents
+  })
+}
+
+test "nobody else can read, list or delete an upload" {
+  with_server(() => {
+    (ann, bo) = (sign_up("ann"), sign_up("bo"))
+    path = "/files/{clients.upload(ann, "private").text_at("sha256")}"
+    expect bo.get(path).status() == 404 and bo.delete(path).status() == 404
+    expect bo.get("/files").int_at("files.size") == 0
+    expect ann.get(path).body == "private"
+  })
+}
+
+test "deleting an upload leaves another member's copy" {
+  with_server(() => {
+    (ann, bo) = (sign_up("ann"), sign_up("bo"))
+    for member in [ann, bo] { _ = clients.upload(member, "same") }
+    path = "/files/{digest_of("same")}"
+    expect ann.delete(path).status() == 204
+    expect ann.get(path).status() == 404 and ann.delete(path).status() == 404
+    expect bo.get(path).body == "same"
+  })
+}
+
+test "uploads are listed in pages" {
+  with_server(() => {
+    ann = sign_up("ann")
+    for contents in ["a", "b", "c"] { _ = clients.upload(ann, contents) }
+    first = ann.get("/files?limit=2")
+    second = ann.get("/files?limit=2&from={first.text_at("next")}")
+    expect first.int_at("files.size") == 2 and second.int_at("files.size") == 1
+    expect second.json_at("next") == "null"
+    expect ["a", "b", "c"].all(
+      it => first.contains(digest_of(it)) != second.contains(digest_of(it))
+    )
+  })
+}

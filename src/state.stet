@@ -6,10 +6,16 @@ import ./digests { Digest }
 
 pub data Upload { file: attachments.File, uploaded_at: Moment }
 
+pub data UploadIndexes { uploader: store.Index<Text> }
+
+pub UploadIndexes is store.Indexes<(Digest, Text), Upload> {
+  fn add_keys(edit self, key: (Digest, Text), _upload: Upload) { @uploader.add(key.1) }
+}
+
 pub type State {
   // By content and uploader. Each uploader has a row of their own, so that one member's delete
   // can't take away what another uploaded.
-  pub uploads: store.Table<(Digest, Text), Upload> = store.Table(),
+  pub uploads: store.Table<(Digest, Text), Upload, store.InMemory, UploadIndexes> = store.Table(),
 }
 
 pub State is store.Tables
