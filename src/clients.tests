@@ -1,6 +1,4 @@
 // What the tests of the whole server share.
-import codec
-import sha256
 import server/scenarios { Reply, TestClient, anonymous, as_user }
 import ./main
 
@@ -9,8 +7,6 @@ pub fn with_server(scene: fn()) { scenarios.run(main.main, scene) }
 pub fn sign_up(name: Str) -> TestClient {
   as_user(name).with_login(anonymous().post("/join", "name={name}&password={name}+password", :form))
 }
-
-pub fn digest_of(contents: Str) -> Text { codec.hex(sha256.sha256(contents)) }
 
 pub fn upload(client: TestClient, contents: Str) -> Reply {
   client.call_with_bytes("POST", "/files", contents)

@@ -1,5 +1,6 @@
 import server/scenarios { anonymous, kill, start }
-import ./clients { digest_of, sign_up, with_server }
+import ./clients { sign_up, with_server }
+import ./samples { digest_of }
 
 with scenarios
 

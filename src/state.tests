@@ -1,6 +1,6 @@
 // These tests break each rule in `State.rules` on purpose. The routes never do, so nothing else
 // would notice if a rule were weakened or removed.
-import ./clients { digest_of }
+import ./samples { digest_of }
 
 // Returns whether the rules let `user_id` make this edit, starting from a State in which Ann has
 // uploaded "raw".

@@ -1,0 +1,44 @@
+import ./samples { run }
+
+test is_file_name {
+  "raw.csv"         => true
+  "données/été.csv" => true
+  ".hidden/a..b"    => true
+  ""                => false
+  "/etc/passwd"     => false
+  "../up"           => false
+  "a/../../up"      => false
+  "a/./b"           => false
+  "a//b"            => false
+  "folder/"         => false
+  `..\up`           => false
+  "two\nlines"      => false
+}
+
+expect is_file_name("a".repeat(255)) and not is_file_name("a".repeat(256))
+
+test "steps may share inputs, and need have no files" {
+  expect check_links(run("a: raw=1 -> x=2 y=2; b: raw=1 x=2 -> z=3; c: ->")) succeeds
+}
+
+fn flaw_in(text: Str) -> (Text, Flaw)? {
+  check_links(run(text)) catch e { return (e.field, e.flaw) }
+  none
+}
+
+test flaw_in {
+  "a: -> x=1; a: -> y=1"     => some(("steps[1].name", :repeated_name))
+  "a: -> x=1; b: x=2 ->"     => some(("steps[1].inputs.x", :two_contents))
+  "a: x=1 ->; b: x=2 ->"     => some(("steps[1].inputs.x", :two_contents))
+  "a: -> x=1; b: -> x=1"     => some(("steps[1].outputs.x", :two_writers))
+  "a: x=1 ->; b: -> x=1"     => some(("steps[1].outputs.x", :read_too_soon))
+  "a: x=1 -> x=2"            => some(("steps[0].outputs.x", :read_too_soon))
+  "a: x/y/z=1 ->; b: -> x=1" => some(("steps[0].inputs.x/y/z", :inside_a_file))
+  "a: x=1 -> x/y=1"          => some(("steps[0].outputs.x/y", :inside_a_file))
+  "a: x/y=1 -> x/z=1 xy=1"   => none
+}
+
+test "each output is linked to the step that writes it" {
+  found = writers(run("a: raw=1 -> x=2 y=2; b: x=2 -> z=3"))
+  expect found.keys() == ["x", "y", "z"] and found.values() == [0, 0, 1]
+}
