@@ -1,4 +1,6 @@
 // Who may see and do what. Handlers don't test the caller themselves.
+//
+// Every member may read every run, and the files that it refers to. Other uploads are private.
 import error
 import server/attachments
 import ./digests { Digest }
@@ -6,9 +8,25 @@ import ./state { State }
 
 // Returns none if the file isn't stored, or if this member may not read it.
 pub fn readable_file(state: State, member: Str, digest: Digest) -> attachments.File? {
-  state.uploads.get((digest, member))?.file
+  claim if result is not none { state.is_stored(digest) }
+  claim if result is not none {
+    state.uploads.has((digest, member)) or state.is_in_use(digest)
+  }
+
+  if state.uploads.get((digest, member)) is some(own) { return own.file }
+  if not state.is_in_use(digest) { return none }
+  state.uploads.all().under(digest).limit(1).values().first()?.file
 }
 
 pub fn check_may_delete_file(state: State, member: Str, digest: Digest) {
-  if not state.uploads.has((digest, member)) { fail error.not_found() }
+  _ = error.found(readable_file(state, member, digest))
+  if not state.uploads.has((digest, member)) {
+    fail error.forbidden("only its uploader can delete a file", code: "not_yours")
+  }
+}
+
+pub fn check_may_delete_run(state: State, member: Str, id: Str) {
+  if error.found(state.runs.get(id)).author != member {
+    fail error.forbidden("only its author can delete a run", code: "not_yours")
+  }
 }

@@ -1,6 +1,8 @@
 // What the tests of the whole server share.
+import json
 import server/scenarios { Reply, TestClient, anonymous, as_user }
 import ./main
+import ./samples
 
 pub fn with_server(scene: fn()) { scenarios.run(main.main, scene) }
 
@@ -10,4 +12,28 @@ pub fn sign_up(name: Str) -> TestClient {
 
 pub fn upload(client: TestClient, contents: Str) -> Reply {
   client.call_with_bytes("POST", "/files", contents)
+}
+
+// Returns the JSON for steps that are written as `samples.run` reads them.
+pub fn run_json(steps: Str) -> Text {
+  records = samples.run(steps).map(step => {
+    settings = step.settings.map((name, value) => "{json.quote(name)}:{value}").join(",")
+    "\{\"name\":{json.quote(step.name)},\"settings\":\{{settings}\},"
+      + "\"inputs\":{json.encode(step.inputs)},\"outputs\":{json.encode(step.outputs)}\}"
+  })
+
+  "\{\"title\":\"a run\",\"steps\":[{records.join(",")}]\}"
+}
+
+// Uploads the steps' files, records the run, and returns its id.
+pub fn record(client: TestClient, steps: Str) -> Text {
+  for line in steps.split(';') {
+    for word in line.cut('|').0.words() {
+      if word.cut('=').1 is some(contents) { _ = upload(client, contents) }
+    }
+  }
+
+  reply = client.post("/runs", run_json(steps))
+  expect reply.status() == 201
+  reply.text_at("id")
 }

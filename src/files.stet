@@ -86,6 +86,10 @@ fn download(caller: SignedIn<Text>, edit out: http.Stream, request: Request, dig
 fn delete(caller: SignedIn<Text>, request: Request, digest: Digest) -> Response {
   database.write(request, caller, (state, tx) => {
     access.check_may_delete_file(state, tx.user_id, digest)
+    if state.is_in_use(digest) {
+      fail error.conflict("a retained run refers to this file", code: "file_in_use")
+    }
+
     state.uploads.remove((digest, tx.user_id))
     http.empty(204)
   })

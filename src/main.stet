@@ -12,11 +12,13 @@ import server/members
 import server/saved_state
 import ./accounts
 import ./files
+import ./runs
 import ./state { database }
 
 fn add_routes(edit router: http.Router<Text>) {
   accounts.add_routes(edit router)
   files.add_routes(edit router)
+  runs.add_routes(edit router)
   router.health("/healthz", () => true)
 }
 

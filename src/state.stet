@@ -3,6 +3,7 @@ import server/attachments
 import server/saved_state { Tx }
 import server/store
 import ./digests { Digest }
+import ./steps { Step }
 
 pub data Upload { file: attachments.File, uploaded_at: Moment }
 
@@ -12,13 +13,56 @@ pub UploadIndexes is store.Indexes<(Digest, Text), Upload> {
   fn add_keys(edit self, key: (Digest, Text), _upload: Upload) { @uploader.add(key.1) }
 }
 
+pub data Run {
+  author: Text,  // a member's id
+  author_name: Text,
+  title: Text,
+  recorded_at: Moment,
+  steps: List<Step>,
+  record_bytes: Size,  // what it takes of its author's quota
+}
+
+spec fn Run.refers_to(self, digest: Text) -> Bool {
+  any step in @steps { steps.refers_to(step, digest) }
+}
+
+pub data RunIndexes { file: store.Index<Digest>, author: store.Index<Text> }
+
+pub RunIndexes is store.Indexes<Text, Run> {
+  fn add_keys(edit self, _id: Text, run: Run) {
+    claim every digest: Digest {
+      if run.refers_to(digest) { @file.has(digest) }
+    }
+
+    @author.add_amount(run.author, run.record_bytes)
+    all_digests = steps.all_digests(run.steps)
+    for done, digest in all_digests {
+      invariant every i in 0..done { @file.has(all_digests[i]) }
+
+      @file.add(digest)
+    }
+  }
+}
+
 pub type State {
   // By content and uploader. Each uploader has a row of their own, so that one member's delete
   // can't take away what another uploaded.
   pub uploads: store.Table<(Digest, Text), Upload, store.InMemory, UploadIndexes> = store.Table(),
+  pub runs: store.Table<Text, Run, store.InMemory, RunIndexes> = store.Table(),
 }
 
 pub State is store.Tables
+
+pub fn State.is_stored(self, digest: Digest) -> Bool { @uploads.count_under(digest) > 0 }
+
+// Whether a retained run refers to the file.
+pub fn State.is_in_use(self, digest: Digest) -> Bool {
+  claim every id: Text {
+    if @runs.row(id) is some(run) and run.refers_to(digest) { result }
+  }
+
+  @runs.count_by(it => it.file, digest) > 0
+}
 
 pub const database = saved_state.Database<State>.new()
 
@@ -27,7 +71,7 @@ pub State is saved_state.Stored {
   keeps_files = true
 
   fn rules(before: State, after: State, edit tx: Tx) {
-    State { uploads } = after  // A new table won't compile until it's listed here.
+    State { uploads, runs } = after  // A new table won't compile until it's listed here.
 
     own_uploads =
       uploads.all_changes(before.uploads, ((_, uploader), _, _) => uploader == tx.user_id)
@@ -40,5 +84,29 @@ pub State is saved_state.Stored {
 
     kept_true_digests = tx.keeps_rule("a file is stored under its own digest", true_digests)
     proved require kept_true_digests
+
+    files_stay = uploads.all_changes(before.uploads, ((digest, _), _, upload) => {
+      upload is not none or not after.is_in_use(digest)
+    })
+
+    kept_files_stay = tx.keeps_rule("no file is deleted while a run refers to it", files_stay)
+    proved require kept_files_stay
+
+    files_exist = runs.all_changes(before.runs, (_, _, new_run) => {
+      run = new_run else return true
+      steps.all_digests(run.steps).all(digest => after.is_stored(digest))
+    })
+
+    kept_files_exist = tx.keeps_rule("a run refers only to stored files", files_exist)
+    proved require kept_files_exist
+
+    own_runs = runs.all_changes(before.runs, (_, old_run, new_run) => match (old_run, new_run) {
+      (some(run), none) | (none, some(run)) => run.author == tx.user_id
+      else => old_run == new_run
+    })
+
+    kept_own_runs =
+      tx.keeps_rule("a run is added or deleted by its author, and never edited", own_runs)
+    proved require kept_own_runs
   }
 }

@@ -3,10 +3,11 @@
 import ./samples { digest_of }
 
 // Returns whether the rules let `user_id` make this edit, starting from a State in which Ann has
-// uploaded "raw".
+// uploaded "raw" and "used", and Bo's run refers to "used".
 fn is_allowed(user_id: Str, make_edit: fn(edit State)) -> Bool {
   var before = State {}
-  add_upload(edit before, "ann", "raw")
+  for contents in ["raw", "used"] { add_upload(edit before, "ann", contents) }
+  before.runs.put("first", run_by("bo", "fit: data=used ->"))
   var after = copy before, tx = saved_state.fake_tx(user_id, Moment.epoch())
   make_edit(edit after)
   saved_state.run_rules(before, after, edit tx)
@@ -21,6 +22,17 @@ fn add_upload(edit state: State, uploader: Str, contents: Str) {
   state.uploads.put((digest_of(contents), uploader), upload_of(contents))
 }
 
+fn run_by(author: Str, text: Str) -> Run {
+  Run {
+    author,
+    author_name: author,
+    title: "",
+    recorded_at: Moment.epoch(),
+    steps: samples.run(text),
+    record_bytes: 0,
+  }
+}
+
 test "a member changes only their own uploads" {
   expect is_allowed("ann", state => state.uploads.remove((digest_of("raw"), "ann")))
   expect not is_allowed("bo", state => state.uploads.remove((digest_of("raw"), "ann")))
@@ -33,4 +45,21 @@ test "a file is stored under its own digest" {
     "ann",
     state => state.uploads.put((digest_of("raw"), "ann"), upload_of("forged")),
   )
+}
+
+test "no file is deleted while a run refers to it" {
+  expect not is_allowed("ann", state => state.uploads.remove((digest_of("used"), "ann")))
+}
+
+test "a run refers only to stored files" {
+  expect is_allowed("ann", state => state.runs.put("new", run_by("ann", "a: x=raw -> y=used")))
+  expect not is_allowed("ann", state => state.runs.put("new", run_by("ann", "a: x=lost -> y=used")))
+  expect not is_allowed("ann", state => state.runs.put("new", run_by("ann", "a: x=raw -> y=lost")))
+}
+
+test "a run is added or deleted by its author, and never edited" {
+  expect is_allowed("bo", state => state.runs.remove("first"))
+  expect not is_allowed("ann", state => state.runs.remove("first"))
+  expect not is_allowed("ann", state => state.runs.put("new", run_by("bo", "a: ->")))
+  expect not is_allowed("bo", state => state.runs.put("first", run_by("bo", "a: ->")))
 }

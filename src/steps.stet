@@ -26,6 +26,19 @@ pub data Step {
   outputs: Files,
 }
 
+pub spec fn refers_to(step: Step, wanted: Text) -> Bool {
+  step.inputs.values().has(wanted) or step.outputs.values().has(wanted)
+}
+
+// Returns the content of each input and output. A digest may be listed more than once.
+pub fn all_digests(steps: [Step]) -> List<Digest> {
+  claim every digest: Digest {
+    result.has(digest) == any step in steps { refers_to(step, digest) }
+  }
+
+  steps.flat_map(step => step.inputs.values() + step.outputs.values())
+}
+
 // Maps each file's name to its content.
 pub fn contents(steps: [Step]) -> Files {
   var found = Files()

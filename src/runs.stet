@@ -1,0 +1,145 @@
+// The routes that record, show and delete runs.
+import error
+import format
+import json { Json, RawJson }
+import server/http { Request, Response, SignedIn }
+import server/verbs { Verbs }
+import ./access
+import ./state { database, Run, State }
+import ./steps { BadRecord, Files, Step, StepName }
+
+const max_record_bytes = 4 << 20
+const max_record_bytes_per_member = 64 << 20
+const max_runs_per_member = 10_000
+
+pub fn add_routes(edit router: http.Router<Text>) {
+  router.with(http.Options { max_body: max_record_bytes, cpu: 2s }, group => {
+    group.write("POST /runs", record)
+    group.read("GET /runs/:id", show)
+    group.write("DELETE /runs/:id", delete)
+  })
+}
+
+// A step as clients write and read it.
+pub data StepRecord is Json {
+  name: StepName,
+  settings: Map<Text, RawJson> = Map(),
+  inputs: Files = Files(),
+  outputs: Files = Files(),
+}
+
+pub fn record_of(step: Step) -> StepRecord {
+  var settings = Map<Text, RawJson>()
+  for name, value in step.settings { settings[name] = setting_json(value) }
+  StepRecord { name: step.name, settings, inputs: step.inputs, outputs: step.outputs }
+}
+
+pub fn setting_json(value: Str) -> RawJson {
+  RawJson.read_json(value) else panic("a stored setting is JSON")
+}
+
+fn step_of(given: StepRecord, position: Int) -> Step {
+  var settings = Map<Text, Text>()
+  for name, value in given.settings {
+    settings[name] = json.sort_keys(value.text()) else fail error.with_field(
+      error.bad_request(
+        "repeats a key, has half a surrogate pair or is over 100 levels deep",
+        code: "bad_setting",
+      ),
+      "steps[{position}].settings.{name}",
+    )
+  }
+
+  Step { name: given.name, settings, inputs: given.inputs, outputs: given.outputs }
+}
+
+type Title = Text where 1 <= it.size <= 1_000
+type StepRecords = List<StepRecord> where 1 <= it.size <= 10_000
+data NewRun is Json { title: Title, steps: StepRecords }
+
+fn checked_steps(new: NewRun) -> List<Step> {
+  var found = List<Step>()
+  for position, given in new.steps { found.push(step_of(given, position)) }
+  steps.check_links(found) catch BadRecord(bad) {
+    fail error.with_field(error.bad_request("{bad.flaw.message}", code: "{bad.flaw}"), bad.field)
+  }
+
+  found
+}
+
+fn record(caller: SignedIn<Text>, request: Request, new: NewRun) -> Response {
+  run_steps = checked_steps(new)
+  record_bytes = json.encode(new).size
+  database.write(request, caller, (state, tx) => {
+    check_quota(state, tx.user_id, record_bytes)
+    check_files(state, tx.user_id, run_steps)
+    author_name = error.found(tx.members.get(tx.user_id)).name
+    run = Run {
+      author: tx.user_id,
+      author_name,
+      title: new.title,
+      recorded_at: tx.now,
+      steps: run_steps,
+      record_bytes,
+    }
+
+    id = tx.new_id()
+    state.runs.insert(id, run)
+    http.json_of(201, summary(id, run))
+  })
+}
+
+fn check_quota(state: State, member: Str, record_bytes: Size) {
+  if state.runs.count_by(it => it.author, member) >= max_runs_per_member
+      or state.runs.sum_by(it => it.author, member) + record_bytes > max_record_bytes_per_member {
+    fail error.forbidden("you have too many runs, so delete some first", code: "over_quota")
+  }
+}
+
+// Someone else's private upload gets the same answer as a file that nobody has uploaded.
+fn check_files(state: State, member: Str, run_steps: [Step]) {
+  claim if succeeds {
+    every digest in steps.all_digests(run_steps) { state.uploads.count_under(digest) > 0 }
+  }
+
+  for digest in steps.all_digests(run_steps) {
+    if access.readable_file(state, member, digest) is none {
+      fail error.with_field(error.conflict("hasn't been uploaded", code: "missing_file"), digest)
+    }
+  }
+}
+
+data RunSummary is Json {
+  id: Text,
+  title: Text,
+  author: Text,
+  recorded_at: Moment,
+  step_count: Int,
+}
+
+fn summary(id: Str, run: Run) -> RunSummary {
+  RunSummary {
+    id,
+    title: run.title,
+    author: run.author_name,
+    recorded_at: run.recorded_at,
+    step_count: run.steps.size,
+  }
+}
+
+data RunView is Json { summary: format.Flat<RunSummary>, steps: List<StepRecord> }
+
+fn show(_: SignedIn<Text>, request: Request, id: Str) -> RunView {
+  database.read(request, state => {
+    run = error.found(state.runs.get(id))
+    RunView { summary: format.Flat(summary(id, run)), steps: run.steps.map(record_of) }
+  })
+}
+
+fn delete(caller: SignedIn<Text>, request: Request, id: Str) -> Response {
+  database.write(request, caller, (state, tx) => {
+    access.check_may_delete_run(state, tx.user_id, id)
+    state.runs.remove(id)
+    http.empty(204)
+  })
+}
