@@ -1,12 +1,14 @@
-// The routes that record, show and delete runs.
+// The routes that record, find, show and delete runs.
 import error
 import format
 import json { Json, RawJson }
 import server/http { Request, Response, SignedIn }
 import server/verbs { Verbs }
 import ./access
+import ./digests { Digest }
+import ./paging { PageSize }
 import ./state { database, Run, State }
-import ./steps { BadRecord, Files, Step, StepName }
+import ./steps { BadRecord, FileName, Files, Step, StepName }
 
 const max_record_bytes = 4 << 20
 const max_record_bytes_per_member = 64 << 20
@@ -15,7 +17,9 @@ const max_runs_per_member = 10_000
 pub fn add_routes(edit router: http.Router<Text>) {
   router.with(http.Options { max_body: max_record_bytes, cpu: 2s }, group => {
     group.write("POST /runs", record)
+    group.read("GET /runs", list)
     group.read("GET /runs/:id", show)
+    group.read("GET /runs/:id/lineage", show_lineage)
     group.write("DELETE /runs/:id", delete)
   })
 }
@@ -127,12 +131,57 @@ fn summary(id: Str, run: Run) -> RunSummary {
   }
 }
 
+data Wanted {
+  file: Digest? = none,
+  mine: Bool = false,
+  from: Text = "",
+  limit: PageSize = paging.usual_size,
+}
+
+Wanted is http.Query { null_is_none = false }
+
+data RunList { runs: List<RunSummary>, next: Text? }
+RunList is Json { writes_null = true }
+
+fn list(caller: SignedIn<Text>, request: Request, wanted: Wanted) -> RunList {
+  database.read(request, state => {
+    (from, limit) = (wanted.from, wanted.limit)
+    page = if wanted.file is some(digest) {
+      state.runs.all_with_key(it => it.file, digest).page(from, limit, (id, run) => {
+        if wanted.mine and run.author != caller.id { none } else { summary(id, run) }
+      })
+    } else if wanted.mine {
+      state.runs
+        .all_with_key(it => it.author, caller.id)
+        .page(from, limit, (id, run) => summary(id, run))
+    } else {
+      state.runs.all().page(from, limit, (id, run) => summary(id, run))
+    }
+
+    RunList { runs: page.items, next: page.next }
+  })
+}
+
 data RunView is Json { summary: format.Flat<RunSummary>, steps: List<StepRecord> }
 
 fn show(_: SignedIn<Text>, request: Request, id: Str) -> RunView {
   database.read(request, state => {
     run = error.found(state.runs.get(id))
     RunView { summary: format.Flat(summary(id, run)), steps: run.steps.map(record_of) }
+  })
+}
+
+data OfFile is http.Query { name: FileName }
+data LineageView is Json { steps: List<StepRecord>, sources: Files }
+
+fn show_lineage(_: SignedIn<Text>, request: Request, id: Str, file: OfFile) -> LineageView {
+  database.read(request, state => {
+    run = error.found(state.runs.get(id))
+    found = error.found(steps.lineage(run.steps, file.name))
+    LineageView {
+      steps: found.positions.map(position => record_of(run.steps[position])),
+      sources: found.sources,
+    }
   })
 }
 

@@ -109,3 +109,43 @@ test "a member's runs are limited in number and in size" {
   expect check_quota(state, "ann", 1) fails error.Error { status: 403, .. }
   expect check_quota(state, "bo", 1) succeeds
 }
+
+test "a result is linked to the steps and inputs that made it" {
+  with_server(() => {
+    ann = sign_up("ann")
+    id = clients.record(
+      ann,
+      "clean: raw=1 -> tidy=2; plot: raw=1 -> png=3; fit: tidy=2 -> out/fit=4",
+    )
+    found = ann.get("/runs/{id}/lineage?name=out/fit")
+    expect found.int_at("steps.size") == 2
+    expect found.text_at("steps.0.name") == "clean" and found.text_at("steps.1.name") == "fit"
+    expect found.json_at("sources") == json.object().put("raw", digest_of("1")).finish()
+    expect ann.get("/runs/{id}/lineage?name=unknown").status() == 404
+  })
+}
+
+test "runs are found by their author, and by a file that they refer to" {
+  with_server(() => {
+    (ann, bo) = (sign_up("ann"), sign_up("bo"))
+    ids = [
+      clients.record(ann, "a: x=1 -> y=1"),
+      clients.record(ann, "a: -> x=2"),
+      clients.record(bo, "a: -> x=1"),
+    ]
+    for (query, expected) in [
+      ("", "yyy"),
+      ("mine=true", "yyn"),
+      ("file={digest_of("1")}", "yny"),
+      ("file={digest_of("1")}&mine=true", "ynn"),
+      ("file={digest_of("3")}", "nnn"),
+    ] {
+      listed = ann.get("/runs?{query}")
+      expect ids.map(id => if listed.contains(id) { "y" } else { "n" }).join("") == expected
+      expect listed.int_at("runs.size") == expected.count("y")
+    }
+
+    next = ann.get("/runs?limit=2").text_at("next")
+    expect ann.get("/runs?limit=2&from={next}").int_at("runs.size") == 1
+  })
+}

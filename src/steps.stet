@@ -60,6 +60,24 @@ pub fn writers(steps: [Step]) -> Map<Text, Int> {
   found
 }
 
+// What went into one file: the positions of the steps that led to it, in order, and the files that
+// were supplied to those from outside. A supplied file is its own only source.
+pub data Lineage { positions: List<Int>, sources: Files }
+
+// Returns none if the run has no such file. The steps must have passed `check_links`.
+pub fn lineage(steps: [Step], name: FileName) -> Lineage? {
+  var sources = Files(), positions = List<Int>()
+  sources[name] = try contents(steps).get(name)
+  for position, step in reverse steps {
+    if not step.outputs.any((output, _) => sources.has(output)) { continue }
+    positions.push(position)
+    for output, _ in step.outputs { sources.swap_remove(output) }
+    for input, digest in step.inputs { sources[input] = digest }
+  }
+
+  Lineage { positions: positions.reversed(), sources }
+}
+
 pub table Flaw  | message: Literal {
   repeated_name | "is also the name of an earlier step"
   two_contents  | "has another digest in an earlier step; give each version of a file its own name"

@@ -42,3 +42,18 @@ test "each output is linked to the step that writes it" {
   found = writers(run("a: raw=1 -> x=2 y=2; b: x=2 -> z=3"))
   expect found.keys() == ["x", "y", "z"] and found.values() == [0, 0, 1]
 }
+
+fn lineage_of(name: FileName) -> Text? {
+  all = run("a: raw=1 -> x=2 log=3; b: other=4 -> y=5; c: x=2 code=6 -> z=7; d: x=2 z=7 -> end=8")
+  found = try lineage(all, name)
+  steps_used = found.positions.map(position => all[position].name).join(" ")
+  "{steps_used}: {found.sources.keys().sorted().join(" ")}"
+}
+
+test lineage_of {
+  "end"     => "a c d: code raw"
+  "log"     => "a: raw"
+  "y"       => "b: other"
+  "raw"     => ": raw"
+  "unknown" => none
+}
