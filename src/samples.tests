@@ -35,3 +35,36 @@ fn files_in(text: Str) -> Files {
 
 // Reads steps that are separated by semicolons.
 pub fn run(text: Str) -> List<Step> { text.split(';').map(line => step(line.trim())) }
+
+// The makings of a generated run. There are few names and contents, so that two runs often overlap.
+pub type Few = Int where 0 <= it <= 4
+pub type Version = Int where 0 <= it <= 2
+pub data StepSketch { name: Few, seed: Bool, inputs: [Few; 2], outputs: [Few; 2] }
+pub data Sketch { versions: [Version; 5], steps: List<StepSketch> }
+
+// Makes a valid run, by leaving out whatever part of the sketch would be refused.
+pub fn drawn(sketch: Sketch) -> List<Step> {
+  var found = List<Step>(), used = Set<Int>()
+  for wanted in sketch.steps {
+    var next = step("s{wanted.name}: -> | seed={wanted.seed}")
+    if found.any(earlier => earlier.name == next.name) { continue }
+    for file in wanted.inputs {
+      if file > 0 {
+        next.inputs["f{file}"] = digest_of("{sketch.versions[file]}")
+      }
+
+      used.add(file)
+    }
+
+    for file in wanted.outputs {
+      if used.add(file) and file > 0 {
+        next.outputs["f{file}"] = digest_of("{sketch.versions[file]}")
+      }
+    }
+
+    found.push(next)
+  }
+
+  expect steps.check_links(found) succeeds
+  found
+}
