@@ -28,6 +28,18 @@ pub data Divergence { findings: List<Finding>, results: Map<FileName, Match> }
 
 // Both runs must have passed `steps.check_links`.
 pub fn find(original: [Step], reproduction: [Step], close: Set<Text>) -> Divergence {
+  // No step is left out of the findings.
+  claim every i in 0..original.size {
+    any finding in result.findings { finding.pair.has_original(original, i) }
+  }
+
+  claim every i in 0..reproduction.size {
+    any finding in result.findings { finding.pair.has_reproduction(reproduction, i) }
+  }
+
+  // Nothing that happens downstream changes what a step is called.
+  claim every finding in result.findings { findings.is_fair(finding.verdict, finding.pair, close) }
+
   pairs = pairing.pair_steps(original, reproduction)
   context = findings.context_for(pairs, close)
   verdicts = pairs.map(pair => findings.judge(pair, context))

@@ -24,6 +24,8 @@ pub data Context {
 }
 
 pub fn context_for(pairs: [Pair], take close: Set<Text>) -> Context {
+  claim identical(result.close, close)
+
   var same_writer = Set<Text>()
   for pair in pairs {
     :both(first, second) = pair else continue
@@ -52,6 +54,9 @@ pub fn is_shared_among(names: Set<Text>, name: Str, first: Files, second: Files)
 type Outputs = identical | close | different
 
 fn compare_outputs(first: Files, second: Files, context: Context) -> Outputs {
+  claim (result is :identical) == (first == second)
+  claim (result is :identical | :close) == agree(first, second, context.close)
+
   if first == second { return :identical }
   is_close =
     changed_names(first, second).all(name => is_shared_among(context.close, name, first, second))
@@ -63,6 +68,9 @@ fn compare_outputs(first: Files, second: Files, context: Context) -> Outputs {
 type Inputs = identical | close | inherited | changed
 
 fn compare_inputs(first: Files, second: Files, context: Context) -> Inputs {
+  claim (result is :identical) == (first == second)
+  claim (result is :identical | :close) == agree(first, second, context.close)
+
   if first == second { return :identical }
   apart = changed_names(first, second)
     .filter(name => not is_shared_among(context.close, name, first, second))
@@ -83,10 +91,6 @@ table decide(same_settings: Bool, inputs: Inputs, outputs: Outputs) -> Verdict {
   true  | _          | _          => :within_tolerance
 }
 
-spec fn same_start(first: Step, second: Step) -> Bool {
-  first.inputs == second.inputs and first.settings == second.settings
-}
-
 // Whether each file is on both sides, and either matches exactly or is close.
 spec fn agree(first: Files, second: Files, close: Set<Text>) -> Bool {
   (every name, digest in first {
@@ -94,24 +98,23 @@ spec fn agree(first: Files, second: Files, close: Set<Text>) -> Bool {
   }) and (every name, _ in second { first.has(name) })
 }
 
+// What the verdicts that matter most have to mean. One blames a step, and two clear it.
+pub spec fn is_fair(verdict: Verdict, pair: Pair, close: Set<Text>) -> Bool {
+  :both(first, second) = pair else return verdict is :missing | :added
+  (original, rerun) = (first.step, second.step)
+  same_settings = original.settings == rerun.settings
+  same_start = same_settings and original.inputs == rerun.inputs
+  outputs_agree = agree(original.outputs, rerun.outputs, close)
+  is_identical = same_start and original.outputs == rerun.outputs
+  is_close = same_settings and agree(original.inputs, rerun.inputs, close) and outputs_agree
+
+  (verdict is :unrepeatable) == (same_start and not outputs_agree)
+    and (verdict is :identical) == is_identical
+    and (verdict is :within_tolerance) == (is_close and not is_identical)
+}
+
 pub fn judge(pair: Pair, context: Context) -> Verdict {
-  claim (result is :unrepeatable)
-    == (pair is :both(first, second)
-      and same_start(first.step, second.step)
-      and not agree(first.step.outputs, second.step.outputs, context.close))
-
-  // No difference is passed off as none, or as a small one, whatever follows from it.
-  claim (result is :identical)
-    == (pair is :both(first, second)
-      and same_start(first.step, second.step)
-      and first.step.outputs == second.step.outputs)
-
-  claim if result is :within_tolerance {
-    pair is :both(first, second)
-      and first.step.settings == second.step.settings
-      and agree(first.step.inputs, second.step.inputs, context.close)
-      and agree(first.step.outputs, second.step.outputs, context.close)
-  }
+  claim is_fair(result, pair, context.close)
 
   match pair {
     :missing(_) => :missing

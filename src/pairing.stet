@@ -28,12 +28,45 @@ pub fn Pair.name(self) -> Str {
   }
 }
 
+// Whether the pair has the step at this position of the original, or of the reproduction.
+pub spec fn Pair.has_original(self, run: [Step], position: Int) -> Bool {
+  match self {
+    :both(placed, _) | :missing(placed) => placed.is_at(run, position)
+    :added(_) => false
+  }
+}
+
+pub spec fn Pair.has_reproduction(self, run: [Step], position: Int) -> Bool {
+  match self {
+    :both(_, placed) | :added(placed) => placed.is_at(run, position)
+    :missing(_) => false
+  }
+}
+
+spec fn Placed.is_at(self, run: [Step], position: Int) -> Bool {
+  0 <= position < run.size and @position == position and identical(@step, run[position])
+}
+
 // Returns the original's steps in order, each with its partner if it has one, and then the steps
 // that were added. Both runs must have passed `steps.check_links`.
 pub fn pair_steps(original: [Step], reproduction: [Step]) -> List<Pair> {
+  claim result.size >= original.size
+  claim every i in 0..original.size { result[i].has_original(original, i) }
+  claim every i in 0..reproduction.size {
+    any pair in result { pair.has_reproduction(reproduction, i) }
+  }
+
   var pairs = List<Pair>(), is_paired = List.filled(reproduction.size, false)
   partners = find_partners(original, reproduction)
   for position, step in original {
+    invariant pairs.size == position and is_paired.size == reproduction.size
+    invariant every i in 0..position { pairs[i].has_original(original, i) }
+    invariant every i in 0..reproduction.size {
+      if is_paired[i] {
+        any pair in pairs { pair.has_reproduction(reproduction, i) }
+      }
+    }
+
     placed = Placed { position, step }
     if partners[position] is some(partner) {
       pairs.push(:both(placed, Placed { position: partner, step: reproduction[partner] }))
@@ -44,6 +77,14 @@ pub fn pair_steps(original: [Step], reproduction: [Step]) -> List<Pair> {
   }
 
   for position, step in reproduction {
+    invariant pairs.size >= original.size
+    invariant every i in 0..original.size { pairs[i].has_original(original, i) }
+    invariant every i in 0..reproduction.size {
+      if is_paired[i] or i < position {
+        any pair in pairs { pair.has_reproduction(reproduction, i) }
+      }
+    }
+
     if not is_paired[position] { pairs.push(:added(Placed { position, step })) }
   }
 
