@@ -11,6 +11,7 @@ import server/http
 import server/members
 import server/saved_state
 import ./accounts
+import ./comparisons
 import ./files
 import ./runs
 import ./state { database }
@@ -19,6 +20,7 @@ fn add_routes(edit router: http.Router<Text>) {
   accounts.add_routes(edit router)
   files.add_routes(edit router)
   runs.add_routes(edit router)
+  comparisons.add_routes(edit router)
   router.health("/healthz", () => true)
 }
 

@@ -1,0 +1,88 @@
+import server/scenarios { Reply, TestClient, anonymous }
+import ./clients { record, sign_up, with_server }
+import ./samples { digest_of }
+
+with scenarios
+
+// `more` has any other members of the request, each after a comma.
+fn ask(client: TestClient, original: Str, reproduction: Str, more: Str = "") -> Reply {
+  client.post(
+    "/compare",
+    "\{\"original\":\"{original}\",\"reproduction\":\"{reproduction}\"{more}\}",
+  )
+}
+
+test "a report separates a changed input that made no difference from an unrepeatable step" {
+  with_server(() => {
+    (ann, bo) = (sign_up("ann"), sign_up("bo"))
+    original =
+      record(ann, "sort: raw=b,a -> tidy=a,b; fit: tidy=a,b -> model=1; score: model=1 -> end=0.9")
+    rerun =
+      record(bo, "sort: raw=a,b -> tidy=a,b; train: tidy=a,b -> model=2; score: model=2 -> end=0.7")
+    report = ask(bo, original, rerun)
+    expect report.text_at("outcome") == "diverged"
+    expect report.json_at("earliest") == `["sort","fit"]`
+    expect report.json_at("results") == `{"end":"different"}`
+
+    expect report.text_at("steps.0.verdict") == "changed_inputs"
+    expect report.json_at("steps.0.reaches_results") == "false"
+    expect report.json_at("steps.0.outputs") == "[]"
+    expect report.json_at("steps.0.inputs.0")
+      == json.object()
+        .put("name", "raw")
+        .put("status", "different")
+        .put("original", digest_of("b,a"))
+        .put("reproduction", digest_of("a,b"))
+        .finish()
+
+    expect report.text_at("steps.1.verdict") == "unrepeatable"
+    expect report.json_at("steps.1.reaches_results") == "true"
+    expect report.json_at("steps.1.passes_to") == `["score"]`
+    expect report.text_at("steps.1.reproduction.name") == "train"
+    expect report.text_at("steps.2.verdict") == "inherited"
+    expect report.json_at("steps.2.suspect") == "false"
+  })
+}
+
+test "runs have diverged even when their results are identical" {
+  with_server(() => {
+    ann = sign_up("ann")
+    original = record(ann, "a: -> x=1; b: x=1 -> end=1")
+    report = ask(ann, original, record(ann, "a: -> x=2; b: x=2 -> end=1"))
+    expect report.text_at("outcome") == "diverged"
+    expect report.json_at("results") == `{"end":"identical"}`
+    expect report.text_at("steps.0.outputs.0.status") == "different"
+    expect report.text_at("steps.1.verdict") == "absorbed"
+    expect ask(ann, original, original).text_at("outcome") == "identical"
+  })
+}
+
+test "settings are compared as written, apart from the order of their keys" {
+  with_server(() => {
+    ann = sign_up("ann")
+    original = record(ann, `a: -> | net={"x":1,"y":2} rate=1 old=null`)
+    report = ask(ann, original, record(ann, `a: -> | rate=1.0 net={"y":2,"x":1}`))
+    expect report.json_at("steps.0.settings")
+      == `[{"name":"rate","original":1,"reproduction":1.0},{"name":"old","original":null}]`
+  })
+}
+
+test "a step without a partner is reported with all of its files" {
+  with_server(() => {
+    ann = sign_up("ann")
+    report = ask(ann, record(ann, "a: raw=1 -> x=1"), record(ann, "b: -> y=1"))
+    expect report.text_at("steps.0.verdict") == "missing"
+      and report.text_at("steps.1.verdict") == "added"
+    expect report.text_at("steps.0.inputs.0.status") == "only_in_original"
+    expect report.text_at("steps.1.outputs.0.status") == "only_in_reproduction"
+  })
+}
+
+test "a comparison needs a member and two retained runs" {
+  with_server(() => {
+    ann = sign_up("ann")
+    id = record(ann, "a: ->")
+    expect ask(anonymous(), id, id).status() == 401
+    expect ask(ann, id, "unknown").status() == 404 and ask(ann, "unknown", id).status() == 404
+  })
+}

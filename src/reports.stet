@@ -1,0 +1,97 @@
+// A comparison as its reader gets it.
+import json { Json, RawJson }
+import ./divergence { Divergence, Finding, Match }
+import ./findings { Verdict }
+import ./pairing { Placed }
+import ./runs
+import ./steps { FileName, Files, Step }
+
+pub data Report is Json {
+  outcome: Outcome,
+  earliest: List<Text>,
+  results: Map<FileName, Match>,
+  steps: List<StepReport>,
+}
+
+pub type Outcome = identical | within_tolerance | diverged
+
+// `settings`, `inputs` and `outputs` list only what isn't identical.
+pub data StepReport {
+  name: Text,
+  verdict: Verdict,
+  suspect: Bool,
+  passes_to: List<Text>,
+  reaches_results: Bool,
+  settings: List<SettingChange>,
+  inputs: List<FileChange>,
+  outputs: List<FileChange>,
+  original: Side?,
+  reproduction: Side?,
+}
+
+pub data Side { name: Text, position: Int }
+pub data SettingChange { name: Text, original: RawJson?, reproduction: RawJson? }
+pub data FileChange { name: Text, status: Match, original: Text?, reproduction: Text? }
+
+pub fn report(found: Divergence, close: Set<Text>) -> Report {
+  Report {
+    outcome: outcome(found.findings),
+    earliest: found.findings.filter_map(it => if it.is_earliest {
+      copy it.pair.name()
+    } else {
+      none
+    }),
+    results: found.results,
+    steps: found.findings.map(finding => step_report(finding, found.findings, close)),
+  }
+}
+
+// Runs have diverged even if their results agree.
+fn outcome(all: [Finding]) -> Outcome {
+  if all.all(it => it.verdict is :identical) { return :identical }
+  if all.all(it => it.verdict is :identical | :within_tolerance) { return :within_tolerance }
+  :diverged
+}
+
+// Stands in for the partner that a missing or added step lacks.
+const empty_step = Step { name: "none", settings: Map(), inputs: Files(), outputs: Files() }
+
+fn step_report(finding: Finding, all: [Finding], close: Set<Text>) -> StepReport {
+  (original, reproduction) = (finding.pair.original(), finding.pair.reproduction())
+  (first, second) = (original?.step else empty_step, reproduction?.step else empty_step)
+  StepReport {
+    name: finding.pair.name(),
+    verdict: finding.verdict,
+    suspect: finding.verdict.is_suspect,
+    passes_to: finding.passes_to.map(next => copy all[next].pair.name()),
+    reaches_results: finding.reaches_results,
+    settings: setting_changes(first.settings, second.settings),
+    inputs: file_changes(first.inputs, second.inputs, close),
+    outputs: file_changes(first.outputs, second.outputs, close),
+    original: original.map(placed => side(placed)),
+    reproduction: reproduction.map(placed => side(placed)),
+  }
+}
+
+fn side(placed: Placed) -> Side { Side { name: placed.step.name, position: placed.position } }
+
+fn setting_changes(first: Map<Text, Text>, second: Map<Text, Text>) -> List<SettingChange> {
+  findings.changed_names(first, second).map(name => SettingChange {
+    name,
+    original: first.get(name).map(value => runs.setting_json(value)),
+    reproduction: second.get(name).map(value => runs.setting_json(value)),
+  })
+}
+
+fn file_changes(first: Files, second: Files, close: Set<Text>) -> List<FileChange> {
+  claim every name: FileName {
+    (first.get(name) != second.get(name)) == any change in result { change.name == name }
+  }
+
+  findings.changed_names(first, second).map(name => FileChange {
+    name,
+    status: divergence.match_file(name, first, second, close),
+    original: first.get(name),
+    reproduction: second.get(name),
+  })
+}
