@@ -1,0 +1,104 @@
+// Decides whether two decimal numbers are within a tolerance, on their exact values as written.
+// Floats alone would put 1.1 more than 0.1 from 1, and couldn't tell 19-digit integers apart.
+import big { Integer }
+
+// This limit and the one on exponents leave room for any 64-bit float, and bound the arithmetic.
+pub const max_number_bytes = 400
+const max_exponent_digits = 3
+
+const digits = ascii_set("0123456789")
+const signs = ascii_set("+-")
+const exponent_marks = ascii_set("eE")
+
+// Accepts such forms as 12, -0.5, +.5, 3. and 6.02E+23.
+pub fn is_number(text: [u8]) -> Bool {
+  if text.size > max_number_bytes { return false }
+  start = after_sign(text, 0)
+  point = text.skip(start, digits)
+  has_point = text.get(point) == '.'
+  end = if has_point { text.skip(point + 1, digits) } else { point }
+  if end - start == (if has_point { 1 } else { 0 }) { return false }
+  mark = text.get(end) else return true
+  exponent_start = after_sign(text, end + 1)
+  exponent_marks.has(mark)
+    and text.skip(exponent_start, digits) == text.size
+    and 1 <= text.size - exponent_start <= max_exponent_digits
+}
+
+fn after_sign(text: [u8], at: Size) -> Size {
+  if text.get(at) is some(byte) and signs.has(byte) { at + 1 } else { at }
+}
+
+// The value `units` × 10 ^ `exponent`.
+data Exact { units: Integer, exponent: Int }
+
+// `number` must have passed `is_number`.
+fn exact(number: [u8]) -> Exact {
+  mark = number.find_in(exponent_marks) else number.size
+  power = if mark == number.size {
+    0
+  } else {
+    number[mark + 1..].to_int() else panic("not a number")
+  }
+
+  (whole, after_point) = number[after_sign(number, 0)..mark].cut('.')
+  fraction = after_point else []
+  magnitude =
+    big.Nat.parse_decimal(concat([whole, fraction]).utf8_lossy()) else panic("not a number")
+  units = magnitude.to_integer()
+  Exact {
+    units: if number.starts_with("-") { units.neg() } else { units },
+    exponent: power - fraction.size,
+  }
+}
+
+fn Exact.in_units_of(self, exponent: Int) -> Integer {
+  require exponent <= @exponent
+
+  @units.mul(Integer.from_int(10).pow(@exponent - exponent))
+}
+
+// A number that's too large for a float becomes infinite, which leaves the estimate undecided.
+fn rough(number: [u8]) -> F64 { number.to_float() else F64.infinity() }
+
+pub type Tolerance { absolute: Exact, relative: Exact, rough_absolute: F64, rough_relative: F64 }
+
+// Returns none unless both are numbers, and neither is negative.
+pub fn Tolerance.of(absolute: Str, relative: Str) -> Tolerance? {
+  if not is_number(absolute) or not is_number(relative) { return none }
+  found = Tolerance {
+    absolute: exact(absolute),
+    relative: exact(relative),
+    rough_absolute: rough(absolute),
+    rough_relative: rough(relative),
+  }
+
+  if found.absolute.units.negative or found.relative.units.negative { none } else { found }
+}
+
+// Whether |reproduction − original| ≤ absolute + relative × |original|. Both must have passed
+// `is_number`.
+pub fn Tolerance.allows(self, original: [u8], reproduction: [u8]) -> Bool {
+  @estimate(rough(original), rough(reproduction))
+    else @allows_exactly(exact(original), exact(reproduction))
+}
+
+// Returns none if rounding could have changed the answer. The margin is about twenty times the most
+// that rounding can add up to, and its second term covers numbers that are too small for a float.
+fn Tolerance.estimate(self, original: F64, reproduction: F64) -> Bool? {
+  gap = (reproduction - original).abs()
+  limit = @rough_absolute + @rough_relative * original.abs()
+  margin = 1e-14 * (original.abs() + reproduction.abs() + limit) + 1e-300 * (1.0 + @rough_relative)
+  if gap + margin < limit { true } else if gap - margin > limit { false } else { none }
+}
+
+fn Tolerance.allows_exactly(self, original: Exact, reproduction: Exact) -> Bool {
+  share = Exact {
+    units: @relative.units.mul(original.units.abs()),
+    exponent: @relative.exponent + original.exponent,
+  }
+
+  unit = min(min(original.exponent, reproduction.exponent), min(@absolute.exponent, share.exponent))
+  gap = reproduction.in_units_of(unit).sub(original.in_units_of(unit)).abs()
+  gap.compare(@absolute.in_units_of(unit).add(share.in_units_of(unit))) <= 0
+}

@@ -1,0 +1,77 @@
+test "what counts as a number" {
+  expect is_number(each("0", "12", "-0.5", "+.5", "3.", "007", "6.02E+23", "1e-005", "1.e3"))
+  expect not is_number(each("", "-", ".", "-.", "e5", "1e", "1e+", "1e1000", "1.2.3", "--1", "1x"))
+  expect not is_number(each("nan", "inf", "0x10", "1_000", "2027-01-08", " 1", "1e1.5"))
+  expect is_number("9".repeat(400)) and not is_number("9".repeat(401))
+}
+
+fn allowed(absolute: Str, relative: Str, original: Str, reproduction: Str) -> Bool? {
+  if not is_number(original) or not is_number(reproduction) { return none }
+  Tolerance.of(absolute, relative)?.allows(original, reproduction)
+}
+
+test allowed {
+  "0.1", "0", "1", "1.1"                           => true
+  "0.1", "0", "1", "0.9"                           => true
+  "0.1", "0", "1", "1.10000000000000000000000001"  => false
+  "0.1", "0", "-0.05", "+.05"                      => true
+  "0.1", "0", "-1", "1"                            => false
+
+  // With no allowance, only a number's spelling may differ.
+  "0", "0", "1500", "1.5e3"                        => true
+  "0", "0", "-0.0", "0"                            => true
+  "0", "0", "9007199254740993", "9007199254740992" => false
+
+  // The relative part is a share of the original, and is added to the absolute part.
+  "0", "0.5", "-2", "-1"                           => true
+  "0", "0.5", "1", "2"                             => false
+  "0", "1e9", "0", "1e-9"                          => false
+  "1", "0.1", "10", "12"                           => true
+  "1", "0.1", "10", "12.001"                       => false
+
+  // These are out of a float's range.
+  "0", "0", "1e-999", "2e-999"                     => false
+  "0", "1e-3", "1e999", "1.001e999"                => true
+  "0", "1e-3", "1e999", "-1e999"                   => false
+  "0", "1e308", "1e-330", "1e-23"                  => true
+  "1e999", "1e999", "0", "1e308"                   => true
+
+  "-1e-999", "0", "1", "1"                         => none
+  "0", "-1", "1", "1"                              => none
+  "x", "0", "1", "1"                               => none
+}
+
+type Small = Int where -1_000_000_000 <= it <= 1_000_000_000
+type Allowance = Int where 0 <= it <= 1_000_000
+type Nudge = Int where -2 <= it <= 2
+type Scale = Int where -900 <= it <= 900
+
+test "whole numbers agree with plain arithmetic near the limit, at any scale" (
+  original: Small,
+  absolute: Allowance,
+  percent: Allowance,
+  nudge: Nudge,
+  is_below: Bool,
+  scale: Scale,
+) {
+  // These are in hundredths.
+  limit = 100 * absolute + percent * original.abs()
+  gap = limit + nudge
+  reproduction = 100 * original + if is_below { -gap } else { gap }
+
+  answer = allowed(
+    "{absolute}e{scale}",
+    "{percent}e-2",
+    "{original}e{scale}",
+    "{reproduction}e{scale - 2}",
+  )
+  expect answer == (gap.abs() <= limit)
+}
+
+test "an estimate never contradicts the exact answer" (units: [Int; 4], scales: [Scale; 4]) {
+  texts = List.filled_by(4, i => "{units[i]}e{scales[i] / 2}")
+  tolerance = Tolerance.of(texts[0].trim_prefix("-"), texts[1].trim_prefix("-"))
+    else panic("these are numbers")
+  expect tolerance.allows(texts[2], texts[3])
+    == tolerance.allows_exactly(exact(texts[2]), exact(texts[3]))
+}
