@@ -18,6 +18,11 @@ pub fn readable_file(state: State, member: Str, digest: Digest) -> attachments.F
   state.uploads.all().under(digest).limit(1).values().first()?.file
 }
 
+// `digest` has to come from a run in `state`.
+pub fn file_of_run(state: State, member: Str, digest: Digest) -> attachments.File {
+  readable_file(state, member, digest) else panic("a retained run's files are stored")
+}
+
 pub fn check_may_delete_file(state: State, member: Str, digest: Digest) {
   _ = error.found(readable_file(state, member, digest))
   if not state.uploads.has((digest, member)) {

@@ -1,3 +1,4 @@
+import tasks
 import server/scenarios { Reply, TestClient, anonymous }
 import ./clients { record, sign_up, with_server }
 import ./samples { digest_of }
@@ -84,5 +85,100 @@ test "a comparison needs a member and two retained runs" {
     id = record(ann, "a: ->")
     expect ask(anonymous(), id, id).status() == 401
     expect ask(ann, id, "unknown").status() == 404 and ask(ann, "unknown", id).status() == 404
+  })
+}
+
+test "outputs within the tolerance are reported, but don't make a step unrepeatable" {
+  with_server(() => {
+    ann = sign_up("ann")
+    original = record(ann, "fit: raw=1 -> loss=loss,1.0 time=time,50")
+    rerun = record(ann, "fit: raw=1 -> loss=loss,1.1 time=time,60")
+    expect ask(ann, original, rerun).text_at("steps.0.verdict") == "unrepeatable"
+
+    tight = ask(ann, original, rerun, `,"tolerance":{"absolute":0.1}`)
+    expect tight.text_at("steps.0.verdict") == "unrepeatable"
+    expect tight.json_at("results") == `{"loss":"close","time":"different"}`
+    expect tight.json_at("numeric_checks.loss") == `{"tolerance":{"absolute":0.1,"relative":0}}`
+    expect tight.json_at("numeric_checks.time.first_mismatch")
+      == `{"line":1,"reason":"number","original":"50","reproduction":"60"}`
+
+    loose = ask(
+      ann,
+      original,
+      rerun,
+      `,"tolerance":{"absolute":0.1},"file_tolerances":{"time":{"relative":0.2}}`,
+    )
+    expect loose.text_at("outcome") == "within_tolerance" and loose.json_at("earliest") == "[]"
+    expect loose.text_at("steps.0.outputs.1.status") == "close"
+
+    exact =
+      ask(ann, original, rerun, `,"tolerance":{"absolute":10},"file_tolerances":{"loss":null}`)
+    expect exact.json_at("results") == `{"loss":"different","time":"close"}`
+  })
+}
+
+test "a supplied file gets a tolerance only by name" {
+  with_server(() => {
+    ann = sign_up("ann")
+    (original, rerun) = (record(ann, "a: raw=1.0 -> end=1"), record(ann, "a: raw=1.1 -> end=9"))
+    general = ask(ann, original, rerun, `,"tolerance":{"absolute":0.5}`)
+    expect general.text_at("steps.0.verdict") == "changed_inputs"
+    named = ask(ann, original, rerun, `,"file_tolerances":{"raw":{"absolute":0.5}}`)
+    expect named.text_at("steps.0.verdict") == "amplified"
+  })
+}
+
+test "a tolerance that makes no sense is refused" {
+  with_server(() => {
+    ann = sign_up("ann")
+    id = record(ann, "a: -> x=1")
+    for more in [
+      `,"tolerance":{"absolute":-1}`,
+      `,"tolerance":{"relative":1e1000}`,
+      `,"tolerance":{"absolute":"1"}`,
+      `,"tolerance":{"percent":1}`,
+      `,"file_tolerances":{"x":{"relative":-1}}`,
+      `,"file_tolerances":{"y":{}}`,
+    ] {
+      expect ask(ann, id, id, more).status() == 400
+    }
+  })
+}
+
+test "a mismatch is found past the first chunk of a file" {
+  with_server(() => {
+    ann = sign_up("ann")
+    filler = "{"w".repeat(99)},".repeat(3_000)
+    (original, rerun) = (record(ann, "a: -> x=1,{filler}1"), record(ann, "a: -> x=1.5,{filler}3"))
+    report = ask(ann, original, rerun, `,"tolerance":{"absolute":1}`)
+    expect report.text_at("numeric_checks.x.first_mismatch.reproduction") == "3"
+    expect ask(ann, original, rerun, `,"tolerance":{"absolute":2}`).text_at("results.x") == "close"
+  })
+}
+
+test "whatever fails during a comparison, files that differ are never called close" {
+  with_server(() => {
+    ann = sign_up("ann")
+    (original, rerun) = (record(ann, "a: -> x=1,5"), record(ann, "a: -> x=1,9"))
+    report = simulate(() => ask(ann, original, rerun, `,"tolerance":{"absolute":1}`))
+    if report.end is :status(200) { expect report.text_at("results.x") == "different" }
+  })
+}
+
+test "a comparison that overlaps the deletion of its run gives the report or 404" {
+  with_server(() => {
+    ann = sign_up("ann")
+    (original, rerun) = (record(ann, "a: -> x=1,5"), record(ann, "a: -> x=1,6"))
+    replies = simulate(only: [], () => tasks.map_index(2, i => {
+      if i == 0 {
+        return ask(ann, original, rerun, `,"tolerance":{"absolute":1}`)
+      }
+
+      expect ann.delete("/runs/{rerun}").status() == 204
+      ann.delete("/files/{digest_of("1,6")}")
+    }))
+
+    expect replies[1].status() == 204
+    expect replies[0].status() == 404 or replies[0].text_at("results.x") == "close"
   })
 }

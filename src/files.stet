@@ -1,7 +1,8 @@
-// The routes for uploaded files.
+// The routes for uploaded files, and a way to read one.
 import error
 import json { Json }
 import server/attachments
+import server/blobs
 import server/http { Request, Response, SignedIn }
 import server/rules
 import server/verbs { Verbs }
@@ -12,6 +13,7 @@ import ./state { database, Upload }
 
 pub const max_file_bytes = 1 << 30
 pub const max_bytes_per_member = 20 << 30
+const chunk_bytes = 256 << 10
 
 pub fn add_routes(edit router: http.Router<Text>) {
   router.with(
@@ -93,4 +95,14 @@ fn delete(caller: SignedIn<Text>, request: Request, digest: Digest) -> Response 
     state.uploads.remove((digest, tx.user_id))
     http.empty(204)
   })
+}
+
+// Returns the chunk that begins at `at`, and moves `at` past it. Returns none at the end.
+pub fn next_chunk(file: attachments.File, edit at: Int) -> List<u8>? {
+  if at == file.blob.size { return none }
+  end = min(at + chunk_bytes, file.blob.size)
+  var chunk = List<u8>()
+  blobs.read(database.upload_folder(), file.blob, at, end, bytes => chunk.extend(bytes))
+  at = end
+  chunk
 }

@@ -1,16 +1,19 @@
 // A comparison as its reader gets it.
 import json { Json, RawJson }
-import ./divergence { Divergence, Finding, Match }
+import ./divergence { Finding, Match }
 import ./findings { Verdict }
+import ./numeric_text { Mismatch }
 import ./pairing { Placed }
 import ./runs
 import ./steps { FileName, Files, Step }
+import ./tolerance { Declared }
 
 pub data Report is Json {
   outcome: Outcome,
   earliest: List<Text>,
   results: Map<FileName, Match>,
   steps: List<StepReport>,
+  numeric_checks: Map<FileName, NumericCheck>,
 }
 
 pub type Outcome = identical | within_tolerance | diverged
@@ -33,7 +36,20 @@ pub data Side { name: Text, position: Int }
 pub data SettingChange { name: Text, original: RawJson?, reproduction: RawJson? }
 pub data FileChange { name: Text, status: Match, original: Text?, reproduction: Text? }
 
-pub fn report(found: Divergence, close: Set<Text>) -> Report {
+// How a file that differs fared under its tolerance. It's close if there's no mismatch.
+pub data NumericCheck { tolerance: Declared, first_mismatch: Mismatch? }
+
+pub fn report(
+  original: [Step],
+  reproduction: [Step],
+  numeric_checks: Map<FileName, NumericCheck>,
+) -> Report {
+  var close = Set<Text>()
+  for name, checked in numeric_checks {
+    if checked.first_mismatch is none { close.add(name) }
+  }
+
+  found = divergence.find(original, reproduction, close)
   Report {
     outcome: outcome(found.findings),
     earliest: found.findings.filter_map(it => if it.is_earliest {
@@ -43,6 +59,7 @@ pub fn report(found: Divergence, close: Set<Text>) -> Report {
     }),
     results: found.results,
     steps: found.findings.map(finding => step_report(finding, found.findings, close)),
+    numeric_checks,
   }
 }
 

@@ -1,6 +1,7 @@
 // Decides whether two decimal numbers are within a tolerance, on their exact values as written.
 // Floats alone would put 1.1 more than 0.1 from 1, and couldn't tell 19-digit integers apart.
 import big { Integer }
+import json { Json }
 
 // This limit and the one on exponents leave room for any 64-bit float, and bound the arithmetic.
 pub const max_number_bytes = 400
@@ -74,6 +75,19 @@ pub fn Tolerance.of(absolute: Str, relative: Str) -> Tolerance? {
   }
 
   if found.absolute.units.negative or found.relative.units.negative { none } else { found }
+}
+
+const zero = json.Number.from_int(0)
+
+// A tolerance as a client writes it.
+pub data Declared { absolute: json.Number = zero, relative: json.Number = zero }
+  where Tolerance.of(absolute.source, relative.source) is not none,
+    "can't be negative, or have an exponent of over three digits"
+
+pub Declared is Json
+
+pub fn Declared.parsed(self) -> Tolerance {
+  Tolerance.of(@absolute.source, @relative.source) else panic("the type's rule has tested it")
 }
 
 // Whether |reproduction − original| ≤ absolute + relative × |original|. Both must have passed
