@@ -37,3 +37,11 @@ pub fn record(client: TestClient, steps: Str) -> Text {
   expect reply.status() == 201
   reply.text_at("id")
 }
+
+// Asks for a comparison. `more` has any other members of the request, each after a comma.
+pub fn ask(client: TestClient, original: Str, reproduction: Str, more: Str = "") -> Reply {
+  client.post(
+    "/compare",
+    "\{\"original\":\"{original}\",\"reproduction\":\"{reproduction}\"{more}\}",
+  )
+}

@@ -8,9 +8,9 @@ import server/verbs { Verbs }
 import ./access
 import ./files
 import ./numeric_text
-import ./reports { NumericCheck, Report }
+import ./reports { Compared, NumericCheck, Report }
 import ./state { database, State }
-import ./steps { FileName, Step }
+import ./steps { FileName }
 import ./tolerance { Declared }
 
 pub fn add_routes(edit router: http.Router<Text>) {
@@ -37,7 +37,7 @@ fn Question.tolerance_for(self, name: FileName, is_output: Bool) -> Declared? {
 data Candidate { name: FileName, declared: Declared, original: File, reproduction: File }
 
 // All that a comparison needs of the store, as it was at one moment.
-data Plan { original: List<Step>, reproduction: List<Step>, candidates: List<Candidate> }
+data Plan { original: Compared, reproduction: Compared, candidates: List<Candidate> }
 
 fn make_plan(state: State, member: Str, question: Question) -> Plan {
   original = error.found(state.runs.get(question.original)).steps
@@ -65,7 +65,11 @@ fn make_plan(state: State, member: Str, question: Question) -> Plan {
     }
   })
 
-  Plan { original, reproduction, candidates }
+  Plan {
+    original: Compared { id: question.original, steps: original },
+    reproduction: Compared { id: question.reproduction, steps: reproduction },
+    candidates,
+  }
 }
 
 fn check_numbers(candidate: Candidate) -> NumericCheck {

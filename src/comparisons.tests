@@ -1,17 +1,9 @@
 import tasks
-import server/scenarios { Reply, TestClient, anonymous }
-import ./clients { record, sign_up, with_server }
+import server/scenarios { anonymous }
+import ./clients { ask, record, sign_up, with_server }
 import ./samples { digest_of }
 
 with scenarios
-
-// `more` has any other members of the request, each after a comma.
-fn ask(client: TestClient, original: Str, reproduction: Str, more: Str = "") -> Reply {
-  client.post(
-    "/compare",
-    "\{\"original\":\"{original}\",\"reproduction\":\"{reproduction}\"{more}\}",
-  )
-}
 
 test "a report separates a changed input that made no difference from an unrepeatable step" {
   with_server(() => {

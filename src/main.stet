@@ -13,6 +13,7 @@ import server/saved_state
 import ./accounts
 import ./comparisons
 import ./files
+import ./kits
 import ./runs
 import ./state { database }
 
@@ -21,6 +22,7 @@ fn add_routes(edit router: http.Router<Text>) {
   files.add_routes(edit router)
   runs.add_routes(edit router)
   comparisons.add_routes(edit router)
+  kits.add_routes(edit router)
   router.health("/healthz", () => true)
 }
 

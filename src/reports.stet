@@ -2,6 +2,7 @@
 import json { Json, RawJson }
 import ./divergence { Finding, Match }
 import ./findings { Verdict }
+import ./kits { Offer }
 import ./numeric_text { Mismatch }
 import ./pairing { Placed }
 import ./runs
@@ -32,16 +33,20 @@ pub data StepReport {
   reproduction: Side?,
 }
 
-pub data Side { name: Text, position: Int }
+// Only a suspect step is offered with a kit.
+pub data Side { name: Text, position: Int, kit: Offer? }
+
 pub data SettingChange { name: Text, original: RawJson?, reproduction: RawJson? }
 pub data FileChange { name: Text, status: Match, original: Text?, reproduction: Text? }
 
 // How a file that differs fared under its tolerance. It's close if there's no mismatch.
 pub data NumericCheck { tolerance: Declared, first_mismatch: Mismatch? }
 
+pub data Compared { id: Text, steps: List<Step> }
+
 pub fn report(
-  original: [Step],
-  reproduction: [Step],
+  original: Compared,
+  reproduction: Compared,
   numeric_checks: Map<FileName, NumericCheck>,
 ) -> Report {
   var close = Set<Text>()
@@ -49,7 +54,7 @@ pub fn report(
     if checked.first_mismatch is none { close.add(name) }
   }
 
-  found = divergence.find(original, reproduction, close)
+  found = divergence.find(original.steps, reproduction.steps, close)
   Report {
     outcome: outcome(found.findings),
     earliest: found.findings.filter_map(it => if it.is_earliest {
@@ -58,7 +63,9 @@ pub fn report(
       none
     }),
     results: found.results,
-    steps: found.findings.map(finding => step_report(finding, found.findings, close)),
+    steps: found.findings.map(
+      finding => step_report(finding, found.findings, close, (original.id, reproduction.id))
+    ),
     numeric_checks,
   }
 }
@@ -73,7 +80,12 @@ fn outcome(all: [Finding]) -> Outcome {
 // Stands in for the partner that a missing or added step lacks.
 const empty_step = Step { name: "none", settings: Map(), inputs: Files(), outputs: Files() }
 
-fn step_report(finding: Finding, all: [Finding], close: Set<Text>) -> StepReport {
+fn step_report(
+  finding: Finding,
+  all: [Finding],
+  close: Set<Text>,
+  run_ids: (Str, Str),
+) -> StepReport {
   (original, reproduction) = (finding.pair.original(), finding.pair.reproduction())
   (first, second) = (original?.step else empty_step, reproduction?.step else empty_step)
   StepReport {
@@ -85,12 +97,15 @@ fn step_report(finding: Finding, all: [Finding], close: Set<Text>) -> StepReport
     settings: setting_changes(first.settings, second.settings),
     inputs: file_changes(first.inputs, second.inputs, close),
     outputs: file_changes(first.outputs, second.outputs, close),
-    original: original.map(placed => side(placed)),
-    reproduction: reproduction.map(placed => side(placed)),
+    original: original.map(placed => side(run_ids.0, placed, finding.verdict)),
+    reproduction: reproduction.map(placed => side(run_ids.1, placed, finding.verdict)),
   }
 }
 
-fn side(placed: Placed) -> Side { Side { name: placed.step.name, position: placed.position } }
+fn side(run_id: Str, placed: Placed, verdict: Verdict) -> Side {
+  kit = if verdict.is_suspect { kits.offer(run_id, placed.position, placed.step) } else { none }
+  Side { name: placed.step.name, position: placed.position, kit }
+}
 
 fn setting_changes(first: Map<Text, Text>, second: Map<Text, Text>) -> List<SettingChange> {
   findings.changed_names(first, second).map(name => SettingChange {
