@@ -85,6 +85,18 @@ fn check_numbers(candidate: Candidate) -> NumericCheck {
 
 fn compare(caller: SignedIn<Text>, request: Request, question: Question) -> Report {
   plan = database.read(request, state => make_plan(state, caller.id, question))
-  checks = Map.of(plan.candidates, candidate => (candidate.name, check_numbers(candidate)))
+  checks = Map.of(
+    plan.candidates,
+    candidate => (candidate.name, check_numbers(candidate)),
+  ) catch e {
+    // A run may have been deleted since the plan was made, and its files after it.
+    state = database.state()
+    if not state.runs.has(question.original) or not state.runs.has(question.reproduction) {
+      fail error.not_found()
+    }
+
+    fail e
+  }
+
   request.compute(() => reports.report(plan.original, plan.reproduction, checks))
 }

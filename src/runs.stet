@@ -72,8 +72,7 @@ fn checked_steps(new: NewRun) -> List<Step> {
 }
 
 fn record(caller: SignedIn<Text>, request: Request, new: NewRun) -> Response {
-  run_steps = checked_steps(new)
-  record_bytes = json.encode(new).size
+  (run_steps, record_bytes) = request.compute(() => (checked_steps(new), json.encode(new).size))
   database.write(request, caller, (state, tx) => {
     check_quota(state, tx.user_id, record_bytes)
     check_files(state, tx.user_id, run_steps)
