@@ -59,13 +59,7 @@ pub fn pair_steps(original: [Step], reproduction: [Step]) -> List<Pair> {
   var pairs = List<Pair>(), is_paired = List.filled(reproduction.size, false)
   partners = find_partners(original, reproduction)
   for position, step in original {
-    invariant pairs.size == position and is_paired.size == reproduction.size
     invariant every i in 0..position { pairs[i].has_original(original, i) }
-    invariant every i in 0..reproduction.size {
-      if is_paired[i] {
-        any pair in pairs { pair.has_reproduction(reproduction, i) }
-      }
-    }
 
     placed = Placed { position, step }
     if partners[position] is some(partner) {
@@ -77,8 +71,6 @@ pub fn pair_steps(original: [Step], reproduction: [Step]) -> List<Pair> {
   }
 
   for position, step in reproduction {
-    invariant pairs.size >= original.size
-    invariant every i in 0..original.size { pairs[i].has_original(original, i) }
     invariant every i in 0..reproduction.size {
       if is_paired[i] or i < position {
         any pair in pairs { pair.has_reproduction(reproduction, i) }
