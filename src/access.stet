@@ -2,12 +2,11 @@
 //
 // Every member may read every run, and the files that it refers to. Other uploads are private.
 import error
-import server/attachments
 import ./digests { Digest }
-import ./state { State }
+import ./state { State, StoredFile, Upload }
 
 // Returns none if the file isn't stored, or if this member may not read it.
-pub fn readable_file(state: State, member: Str, digest: Digest) -> attachments.File? {
+pub fn readable_file(state: State, member: Str, digest: Digest) -> StoredFile? {
   claim if result is not none { state.is_stored(digest) }
   claim if result is not none {
     state.uploads.has((digest, member)) or state.is_in_use(digest)
@@ -19,15 +18,14 @@ pub fn readable_file(state: State, member: Str, digest: Digest) -> attachments.F
 }
 
 // `digest` has to come from a run in `state`.
-pub fn file_of_run(state: State, member: Str, digest: Digest) -> attachments.File {
+pub fn file_of_run(state: State, member: Str, digest: Digest) -> StoredFile {
   readable_file(state, member, digest) else panic("a retained run's files are stored")
 }
 
-pub fn check_may_delete_file(state: State, member: Str, digest: Digest) {
+pub fn upload_to_delete(state: State, member: Str, digest: Digest) -> Upload {
   _ = error.found(readable_file(state, member, digest))
-  if not state.uploads.has((digest, member)) {
-    fail error.forbidden("only its uploader can delete a file", code: "not_yours")
-  }
+  state.uploads.get((digest, member))
+    else fail error.forbidden("only its uploader can delete a file", code: "not_yours")
 }
 
 pub fn check_may_delete_run(state: State, member: Str, id: Str) {

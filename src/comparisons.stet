@@ -2,14 +2,13 @@
 // question always gets the same report.
 import error
 import json { Json }
-import server/attachments { File }
 import server/http { Request, SignedIn }
 import server/verbs { Verbs }
 import ./access
-import ./files
 import ./numeric_text
 import ./reports { Compared, NumericCheck, Report }
-import ./state { database, State }
+import ./shelf
+import ./state { database, State, StoredFile }
 import ./steps { FileName }
 import ./tolerance { Declared }
 
@@ -34,7 +33,12 @@ fn Question.tolerance_for(self, name: FileName, is_output: Bool) -> Declared? {
 }
 
 // A file that differs between the runs, and has a tolerance.
-data Candidate { name: FileName, declared: Declared, original: File, reproduction: File }
+data Candidate {
+  name: FileName,
+  declared: Declared,
+  original: StoredFile,
+  reproduction: StoredFile,
+}
 
 // All that a comparison needs of the store, as it was at one moment.
 data Plan { original: Compared, reproduction: Compared, candidates: List<Candidate> }
@@ -73,11 +77,12 @@ fn make_plan(state: State, member: Str, question: Question) -> Plan {
 }
 
 fn check_numbers(candidate: Candidate) -> NumericCheck {
-  var first_at = 0, second_at = 0
+  (first, second) = (shelf.open(candidate.original), shelf.open(candidate.reproduction))
+  var first_at: Size = 0, second_at: Size = 0
   first_mismatch = numeric_text.first_mismatch(
     candidate.declared.parsed(),
-    () => files.next_chunk(candidate.original, edit first_at),
-    () => files.next_chunk(candidate.reproduction, edit second_at),
+    () => shelf.next_chunk(first, edit first_at),
+    () => shelf.next_chunk(second, edit second_at),
   )
 
   NumericCheck { tolerance: candidate.declared, first_mismatch }
@@ -85,18 +90,6 @@ fn check_numbers(candidate: Candidate) -> NumericCheck {
 
 fn compare(caller: SignedIn<Text>, request: Request, question: Question) -> Report {
   plan = database.read(request, state => make_plan(state, caller.id, question))
-  checks = Map.of(
-    plan.candidates,
-    candidate => (candidate.name, check_numbers(candidate)),
-  ) catch e {
-    // A run may have been deleted since the plan was made, and its files after it.
-    state = database.state()
-    if not state.runs.has(question.original) or not state.runs.has(question.reproduction) {
-      fail error.not_found()
-    }
-
-    fail e
-  }
-
+  checks = Map.of(plan.candidates, candidate => (candidate.name, check_numbers(candidate)))
   request.compute(() => reports.report(plan.original, plan.reproduction, checks))
 }

@@ -1,19 +1,18 @@
-// The routes for uploaded files, and a way to read one.
+// The routes for uploaded files.
 import error
 import json { Json }
-import server/attachments
-import server/blobs
 import server/http { Request, Response, SignedIn }
 import server/rules
 import server/verbs { Verbs }
 import ./access
 import ./digests { Digest }
 import ./paging { PageSize }
-import ./state { database, Upload }
+import ./shelf
+import ./state { database, State, Upload }
 
-pub const max_file_bytes = 1 << 30
-pub const max_bytes_per_member = 20 << 30
-const chunk_bytes = 256 << 10
+const max_file_bytes = 1 << 30
+const max_bytes_per_member = 20 << 30
+const max_files_per_member = 100_000
 
 pub fn add_routes(edit router: http.Router<Text>) {
   router.with(
@@ -28,35 +27,38 @@ pub fn add_routes(edit router: http.Router<Text>) {
 
 data UploadView is Json { sha256: Text, size: Int, uploaded_at: Moment }
 
-fn view(stored: Upload) -> UploadView {
-  UploadView {
-    sha256: stored.file.sha256,
-    size: stored.file.blob.size,
-    uploaded_at: stored.uploaded_at,
-  }
+fn view(digest: Digest, stored: Upload) -> UploadView {
+  UploadView { sha256: digest, size: stored.file.size, uploaded_at: stored.uploaded_at }
 }
 
-// Uploading the same bytes again keeps the first copy, and answers 200 in place of 201.
+// Uploading the same bytes again keeps the first copy, and answers 200 in place of 201. So a retry
+// needs no idempotency key.
 fn upload(caller: SignedIn<Text>, edit out: http.Stream, request: Request) {
-  attachments.receive(
-    request,
-    rules.caller(caller),
-    database.upload_folder(),
-    max_file_bytes,
-    edit out,
-    database,
-    (_, tx) => tx.user_id,
-    (state, tx, file) => {
-      digest = Digest.of(file.sha256) else panic("the library gives digests in lower-case hex")
-      if state.uploads.get((digest, tx.user_id)) is some(first) {
-        return http.json_of(200, view(first))
-      }
+  response = shelf.receive(
+    () => out.next_chunk(request),
+    (digest, file) => {
+      database.change(rules.caller(caller), (state, tx) => {
+        if state.uploads.get((digest, tx.user_id)) is some(first) {
+          return http.json_of(200, view(digest, first))
+        }
 
-      stored = Upload { file, uploaded_at: tx.now }
-      state.uploads.insert((digest, tx.user_id), stored)
-      http.json_of(201, view(stored))
+        check_quota(state, tx.user_id, file.size)
+        stored = Upload { file, uploaded_at: tx.now }
+        state.loose_files.remove(file.id)
+        state.uploads.insert((digest, tx.user_id), stored)
+        http.json_of(201, view(digest, stored))
+      })
     },
   )
+
+  out.send(response)
+}
+
+fn check_quota(state: State, member: Str, size: Size) {
+  if state.uploads.count_by(it => it.uploader, member) >= max_files_per_member
+      or state.uploads.sum_by(it => it.uploader, member) + size > max_bytes_per_member {
+    fail error.forbidden("you have too many files, so delete some first", code: "over_quota")
+  }
 }
 
 data Wanted is http.Query { from: Text = "", limit: PageSize = paging.usual_size }
@@ -67,7 +69,7 @@ UploadList is Json { writes_null = true }
 fn list(caller: SignedIn<Text>, request: Request, wanted: Wanted) -> UploadList {
   database.read(request, state => {
     rows = state.uploads.all_with_key(it => it.uploader, caller.id)
-    page = rows.page(wanted.from, wanted.limit, (_, stored) => view(stored))
+    page = rows.page(wanted.from, wanted.limit, ((digest, _), stored) => view(digest, stored))
     UploadList { files: page.items, next: page.next }
   })
 }
@@ -75,34 +77,23 @@ fn list(caller: SignedIn<Text>, request: Request, wanted: Wanted) -> UploadList 
 fn download(caller: SignedIn<Text>, edit out: http.Stream, request: Request, digest: Digest) {
   file =
     database.read(request, state => error.found(access.readable_file(state, caller.id, digest)))
-  attachments.send(
-    request,
-    database.upload_folder(),
-    file,
-    "application/octet-stream",
-    digest,
-    edit out,
-  )
+  out.send_file(request, shelf.open(file), http.download(digest, []))
 }
 
 fn delete(caller: SignedIn<Text>, request: Request, digest: Digest) -> Response {
-  database.write(request, caller, (state, tx) => {
-    access.check_may_delete_file(state, tx.user_id, digest)
+  found = database.state().uploads.get((digest, caller.id))
+  response = database.write(request, caller, (state, tx) => {
+    stored = access.upload_to_delete(state, tx.user_id, digest)
     if state.is_in_use(digest) {
       fail error.conflict("a retained run refers to this file", code: "file_in_use")
     }
 
+    tx.allow_when_full()
     state.uploads.remove((digest, tx.user_id))
+    state.loose_files.insert(stored.file.id, tx.now)
     http.empty(204)
   })
-}
 
-// Returns the chunk that begins at `at`, and moves `at` past it. Returns none at the end.
-pub fn next_chunk(file: attachments.File, edit at: Int) -> List<u8>? {
-  if at == file.blob.size { return none }
-  end = min(at + chunk_bytes, file.blob.size)
-  var chunk = List<u8>()
-  blobs.read(database.upload_folder(), file.blob, at, end, bytes => chunk.extend(bytes))
-  at = end
-  chunk
+  if found is some(stored) { shelf.erase_if_loose(stored.file.id) }
+  response
 }

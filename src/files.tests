@@ -1,6 +1,7 @@
 import server/scenarios { anonymous, kill, start }
 import ./clients { sign_up, with_server }
 import ./samples { digest_of }
+import ./state { StoredFile }
 
 with scenarios
 
@@ -62,4 +63,22 @@ test "uploads are listed in pages" {
       it => first.contains(digest_of(it)) != second.contains(digest_of(it))
     )
   })
+}
+
+test "a member's uploads are limited in size and in number" {
+  set_time_limit(2m)
+  var state = State {}
+  for i in 0..100_000 {
+    if i == 1 {
+      expect check_quota(state, "ann", (20 << 30) - 1) succeeds
+      expect check_quota(state, "ann", 20 << 30) fails error.Error { status: 403, .. }
+    }
+
+    if i == 99_999 { expect check_quota(state, "ann", 0) succeeds }
+    file = StoredFile { id: "{i}", size: 1 }
+    state.uploads.insert((i.zero_pad(64), "ann"), Upload { file, uploaded_at: Moment.epoch() })
+  }
+
+  expect check_quota(state, "ann", 0) fails error.Error { status: 403, .. }
+  expect check_quota(state, "bo", 1) succeeds
 }

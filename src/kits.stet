@@ -2,13 +2,12 @@
 // read. The record has the digests of its outputs, so those needn't be downloaded.
 import error
 import json { Json }
-import server/attachments { File }
 import server/http { Request, SignedIn }
 import server/verbs { Verbs }
 import ./access
-import ./files
 import ./runs
-import ./state { database }
+import ./shelf
+import ./state { database, StoredFile }
 import ./steps { FileName, Files, Step }
 import ./tar
 
@@ -25,7 +24,7 @@ pub fn offer(run_id: Str, position: Int, step: Step) -> Offer {
   Offer { url: "/runs/{run_id}/steps/{position}/kit", files: step.inputs }
 }
 
-data Kit { record: Text, inputs: List<(FileName, File)>, recorded_at: Moment }
+data Kit { record: Text, inputs: List<(FileName, StoredFile)>, recorded_at: Moment }
 
 fn download(
   caller: SignedIn<Text>,
@@ -57,10 +56,11 @@ fn write_archive(kit: Kit, add: fn([u8]) fails error.Error) {
   add(kit.record)
   add(tar.padding(kit.record.size))
   for (name, file) in kit.inputs {
-    add(tar.header("inputs/{name}", file.blob.size, kit.recorded_at))
-    var at = 0
-    while files.next_chunk(file, edit at) is some(chunk) { add(chunk) }
-    add(tar.padding(file.blob.size))
+    add(tar.header("inputs/{name}", file.size, kit.recorded_at))
+    opened = shelf.open(file)
+    var at: Size = 0
+    while shelf.next_chunk(opened, edit at) is some(chunk) { add(chunk) }
+    add(tar.padding(file.size))
   }
 
   add(tar.ending)

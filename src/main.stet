@@ -4,7 +4,6 @@
 import cores
 import settings
 import system
-import server/attachments
 import server/auth
 import server/config
 import server/http
@@ -15,6 +14,7 @@ import ./comparisons
 import ./files
 import ./kits
 import ./runs
+import ./shelf { Shelf }
 import ./state { database }
 
 fn add_routes(edit router: http.Router<Text>) {
@@ -38,8 +38,10 @@ fn main() {
 
   // Check the settings first, since opening the data may upgrade it, and that can't be undone.
   http_config.validate(host)
-  quotas = attachments.Options { max_bytes_per_owner: files.max_bytes_per_member }
-  with saved_state.Store = database.open(saved_state.Options { files: quotas }) {
+  data_folder = settings.path("DATA") else "data"
+  with saved_state.Store = database.open(),
+      settings.Given = settings.give(Shelf { folder: "{data_folder}/files" }) {
+    shelf.prepare()
     cores.each(config.core_count(port), _ => {
       http.serve(
         host,

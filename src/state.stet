@@ -1,16 +1,21 @@
 // The stored data, and the rules that every change to it follows.
-import server/attachments
 import server/saved_state { Tx }
 import server/store
 import ./digests { Digest }
 import ./steps { Step }
 
-pub data Upload { file: attachments.File, uploaded_at: Moment }
+// shelf.stet keeps the contents under this id.
+pub data StoredFile { id: Text, size: Size }
 
-pub data UploadIndexes { uploader: store.Index<Text> }
+pub data Upload { file: StoredFile, uploaded_at: Moment }
+
+pub data UploadIndexes { uploader: store.Index<Text>, file_id: store.Index<Text> }
 
 pub UploadIndexes is store.Indexes<(Digest, Text), Upload> {
-  fn add_keys(edit self, key: (Digest, Text), _upload: Upload) { @uploader.add(key.1) }
+  fn add_keys(edit self, key: (Digest, Text), upload: Upload) {
+    @uploader.add_amount(key.1, upload.file.size)
+    @file_id.add_unique(upload.file.id)
+  }
 }
 
 pub data Run {
@@ -49,11 +54,18 @@ pub type State {
   // can't take away what another uploaded.
   pub uploads: store.Table<(Digest, Text), Upload, store.InMemory, UploadIndexes> = store.Table(),
   pub runs: store.Table<Text, Run, store.InMemory, RunIndexes> = store.Table(),
+
+  // The ids of files that are still arriving or are due to be erased, and since when.
+  pub loose_files: store.Table<Text, Moment> = store.Table(),
 }
 
 pub State is store.Tables
 
 pub fn State.is_stored(self, digest: Digest) -> Bool { @uploads.count_under(digest) > 0 }
+
+pub fn State.is_held(self, file_id: Str) -> Bool {
+  @uploads.count_by(it => it.file_id, file_id) > 0
+}
 
 // Whether a retained run refers to the file.
 pub fn State.is_in_use(self, digest: Digest) -> Bool {
@@ -68,25 +80,29 @@ pub const database = saved_state.Database<State>.new()
 
 pub State is saved_state.Stored {
   keeps_members = true
-  keeps_files = true
 
   fn rules(before: State, after: State, edit tx: Tx) {
-    State { uploads, runs } = after  // A new table won't compile until it's listed here.
+    // A new table won't compile until it's listed here.
+    State { uploads, runs, loose_files } = after
 
     own_uploads =
       uploads.all_changes(before.uploads, ((_, uploader), _, _) => uploader == tx.user_id)
     kept_own_uploads = tx.keeps_rule("a member changes only their own uploads", own_uploads)
     proved require kept_own_uploads
 
-    true_digests = uploads.all_changes(before.uploads, ((digest, _), _, upload) => {
-      upload is none or upload?.file.sha256 == digest
-    })
+    held_files_are_safe = loose_files.all_changes(
+      before.loose_files,
+      (id, _, since) => since is none or not after.is_held(id),
+    )
+      and uploads.all_new_values(
+        before.uploads,
+        upload => upload.file.id,
+        id => not loose_files.has(id),
+      )
+    tx.guard_rule("a file that an upload holds is never loose", held_files_are_safe)
 
-    kept_true_digests = tx.keeps_rule("a file is stored under its own digest", true_digests)
-    proved require kept_true_digests
-
-    files_stay = uploads.all_changes(before.uploads, ((digest, _), _, upload) => {
-      upload is not none or not after.is_in_use(digest)
+    files_stay = uploads.all_changes(before.uploads, ((digest, _), old_upload, upload) => {
+      upload == old_upload or old_upload is none or not after.is_in_use(digest)
     })
 
     kept_files_stay = tx.keeps_rule("no file is deleted while a run refers to it", files_stay)

@@ -15,7 +15,7 @@ fn is_allowed(user_id: Str, make_edit: fn(edit State)) -> Bool {
 }
 
 fn upload_of(contents: Str) -> Upload {
-  Upload { file: attachments.fake_file(contents), uploaded_at: Moment.epoch() }
+  Upload { file: StoredFile { id: contents, size: contents.size }, uploaded_at: Moment.epoch() }
 }
 
 fn add_upload(edit state: State, uploader: Str, contents: Str) {
@@ -40,15 +40,21 @@ test "a member changes only their own uploads" {
   expect not is_allowed("bo", state => add_upload(edit state, "ann", "new"))
 }
 
-test "a file is stored under its own digest" {
-  expect not is_allowed(
-    "ann",
-    state => state.uploads.put((digest_of("raw"), "ann"), upload_of("forged")),
-  )
+test "a file that an upload holds is never loose" {
+  expect is_allowed("", state => state.loose_files.put("new", Moment.epoch()))
+  expect not is_allowed("", state => state.loose_files.put("raw", Moment.epoch()))
+  expect not is_allowed("ann", state => {
+    state.loose_files.put("new", Moment.epoch())
+    add_upload(edit state, "ann", "new")
+  })
 }
 
 test "no file is deleted while a run refers to it" {
   expect not is_allowed("ann", state => state.uploads.remove((digest_of("used"), "ann")))
+  expect not is_allowed(
+    "ann",
+    state => state.uploads.put((digest_of("used"), "ann"), upload_of("forged")),
+  )
 }
 
 test "a run refers only to stored files" {

@@ -1,6 +1,7 @@
 #!/usr/bin/env python3
 """Uploads, compares and downloads files of the largest size."""
 import hashlib
+import http.client
 import json
 import os
 import shutil
@@ -46,11 +47,20 @@ with Server():
         unpacked = {entry.name: hashlib.file_digest(archive.extractfile(entry), "sha256") for entry in archive}
     assert unpacked["inputs/x"].hexdigest() == digests[0]
 
-    # The run and its file are deleted while a comparison is reading them.
+    # A comparison that has opened a file finishes, even if the run and the file are then deleted.
     with ThreadPoolExecutor() as pool:
         question = {"original": original, "reproduction": rerun, "tolerance": {"relative": 1e-3}}
-        comparison = pool.submit(member.call, "POST", "/compare", question, 404)
+        comparison = pool.submit(member.call, "POST", "/compare", question)
         time.sleep(1)
         member.call("DELETE", f"/runs/{rerun}", status=204)
         member.call("DELETE", f"/files/{digests[1]}", status=204)
-        comparison.result()
+        assert comparison.result()["outcome"] == "within_tolerance"
+
+    # An upload that's abandoned halfway leaves nothing behind.
+    connection = http.client.HTTPConnection("127.0.0.1", int(os.environ["PORT"]))
+    connection.request("POST", "/files", bytes(1 << 24), member.headers | {"Content-Length": str(1 << 25)})
+    connection.close()
+    deadline = time.monotonic() + 30
+    while len(os.listdir("data/files")) != 1:
+        assert time.monotonic() < deadline, os.listdir("data/files")
+        time.sleep(0.1)

@@ -1,0 +1,102 @@
+// Keeps the contents of uploads on disk, each in a file that's named by its id and never changes.
+//
+// The store knows of every such file: either an upload holds it, or it's listed as loose. Only a
+// loose file is ever erased, so a crash at any point leaves nothing lost and nothing forgotten.
+import codec
+import error
+import file_changes
+import io
+import settings
+import sha256
+import server/rules
+import ./digests { Digest }
+import ./state { database, StoredFile }
+
+pub data Shelf { folder: Path }
+
+fn path_of(id: Str) -> Path { "{settings.Given<Shelf>.get().folder}/{id}" }
+
+// Erases what an earlier process left behind. Call it before any upload can begin.
+pub fn prepare() {
+  folder = settings.Given<Shelf>.get().folder
+  io.make_folders(folder)
+  if file_changes.remove_temps(folder) > 0 { io.sync(folder) }
+  for id in database.state().loose_files.all().keys() { erase_if_loose(id) }
+}
+
+// Saves the bytes that `source` gives as a loose file, and has `keep` decide whether an upload will
+// hold it. If none does, the file is erased.
+pub fn receive<T: Owned>(
+  source: fn() -> List<u8>? fails error.Error,
+  keep: fn(Digest, StoredFile) -> T fails error.Error,
+) -> T {
+  id = database.change(rules.no_caller(), (state, tx) => {
+    new_id = tx.new_id()
+    state.loose_files.insert(new_id, tx.now)
+    new_id
+  })
+
+  (digest, size) = save(id, source) catch e {
+    erase_if_loose(id)
+    fail e
+  }
+
+  kept = keep(digest, StoredFile { id, size }) catch e {
+    // If the change may yet turn out to be saved, only the next start can tell.
+    if e.had_no_effect() { erase_if_loose(id) }
+    fail e
+  }
+
+  erase_if_loose(id)
+  kept
+}
+
+fn save(id: Str, source: fn() -> List<u8>? fails error.Error) -> (Digest, Size) {
+  var hash = sha256.Sha256.new(), size: Size = 0
+  io.save_with(
+    path_of(id),
+    add => while source() is some(chunk) {
+      hash.add(chunk)
+      size += chunk.size
+      add(chunk)
+    },
+  ) catch io.Error(e) {
+    fail e.no_effect_error()
+  }
+
+  (Digest.of(codec.hex(hash.digest())) else panic("hex is in lower case"), size)
+}
+
+// If this fails, the file stays loose and the next start tries again, so the caller needn't know.
+pub fn erase_if_loose(id: Str) {
+  if not database.state().loose_files.has(id) { return }
+  as_cleanup(() => {
+    io.remove(path_of(id))
+    database.change(rules.no_caller(), (state, tx) => {
+      tx.allow_when_full()
+      state.loose_files.remove(id)
+    })
+  }) catch e {
+    Log.line("a file won't be erased until the next start: {e}")
+  }
+}
+
+// Fails with 404 if the file has been deleted since it was looked up. Once it's open, it can be
+// read to its end even if it's deleted.
+pub fn open(file: StoredFile) -> io.File {
+  opened = io.open(path_of(file.id)) catch e {
+    if e.reason is :missing and not database.state().is_held(file.id) { fail error.not_found() }
+    fail error.other("a stored file can't be opened: {e}")
+  }
+
+  if opened.size() != file.size {
+    fail error.other("the stored file {file.id} has the wrong size")
+  }
+
+  opened
+}
+
+// Returns the chunk that begins at `at`, and moves `at` past it. Returns none at the end.
+pub fn next_chunk(file: io.File, edit at: Size) -> List<u8>? {
+  file.next_at(edit at) catch e { fail e.no_effect_error() }
+}
