@@ -22,3 +22,29 @@
    that it read, and no others.
 6. Nobody can alter a recorded run, or delete someone else's run or upload.
 7. Nobody else can read my upload until a run refers to it.
+
+## Other rules
+- A file takes at most 1 GiB, and a member's uploads 20 GiB or 100,000 files. Uploading the same
+  bytes again gives 200 and keeps the first copy. Each member who uploads them has their own copy,
+  and none of those can be deleted while a run refers to that content.
+- A deleted file is erased from the disk at once, or at the next start if that fails. A download or
+  a comparison that has already opened it still finishes.
+- A run has 1 to 10,000 steps and at most 4 MiB of JSON. A member may keep 10,000 runs, or 64 MiB of
+  them. A title takes up to 1,000 bytes, and a step's name 200.
+- A file's name is a relative path of up to 255 bytes that's safe to unpack, and can't also be the
+  folder of another file in the run.
+- A run may refer to another run's files without uploading them again. Someone else's private upload
+  gets the same 409 as a file that nobody has uploaded.
+- Settings are any JSON. The order of keys and whitespace don't count, but 1 isn't 1.0, and a null
+  isn't the same as no setting.
+- An input under another name is a changed input, even with the same content. A step that writes
+  other files from the same inputs and settings is unrepeatable.
+- A differing input is inherited only if the same pair of steps wrote it in both runs.
+- If the runs order some steps in opposite ways, so that each passes a difference to the other,
+  neither counts as earlier.
+- Under a tolerance, a number is a whole field between whitespace or any of `,;:=()[]{}<>|%"'`, with
+  at most 400 bytes and three digits of exponent. All other text has to match exactly, including
+  spacing, line endings, `nan` and `inf`. A file with a zero byte is never close.
+- A tolerance for a file that neither run has is refused, since it's probably a typo.
+- A comparison may take 30 minutes, and an upload two hours. A member may have 32 requests open.
+- An account can't be deleted or renamed.
