@@ -1,4 +1,4 @@
-import random
+import ./model { Partners, Row, Runs }
 import ./samples { run }
 
 // Gives each step's verdict, with "*" if it's earliest, "!" if it reaches the results, and after
@@ -69,70 +69,19 @@ test "a result stays one when the reproduction goes on to read it" {
   expect found.results.values() == [:different, :only_in_reproduction]
 }
 
-// What follows is a slow, plain reading of the rules, which calls none of the code's helpers.
+fn check_against_model(runs: Runs) {
+  rows = find(runs.original, runs.reproduction, runs.close).findings.map(finding => Row {
+    partners: Partners {
+      original: finding.pair.original()?.position,
+      reproduction: finding.pair.reproduction()?.position,
+    },
+    verdict: finding.verdict,
+    passes_to: finding.passes_to,
+    reaches_results: finding.reaches_results,
+    is_earliest: finding.is_earliest,
+  })
 
-fn content_in(run_steps: [Step], name: Str) -> Text? {
-  for step in run_steps {
-    if (step.inputs.get(name) else step.outputs.get(name)) is some(digest) { return digest }
-  }
-
-  none
-}
-
-fn sides(pair: Pair) -> List<Step> {
-  match pair {
-    :both(first, second) => [first.step, second.step]
-    :missing(only) | :added(only) => [only.step]
-  }
-}
-
-fn is_final(run_steps: [Step], name: Str) -> Bool {
-  run_steps.any(step => step.outputs.has(name)) and not run_steps.any(step => step.inputs.has(name))
-}
-
-fn check_against_model(original: [Step], reproduction: [Step], close: Set<Text>) {
-  all = find(original, reproduction, close).findings
-  positions = List.filled_by(all.size, i => i)
-  outputs = all.map(it => sides(it.pair).flat_map(step => step.outputs.keys()))
-  var reaches = positions.map(
-    from => positions.map(
-      to => from == to or outputs[from].any(name => {
-        content_in(original, name) != content_in(reproduction, name)
-          and sides(all[to].pair).any(step => step.inputs.has(name))
-      })
-    )
-  )
-
-  for from, finding in all {
-    expect finding.passes_to == positions.filter(to => to != from and reaches[from][to])
-  }
-
-  for via in positions {
-    for from in positions {
-      for to in positions {
-        if reaches[from][via] and reaches[via][to] { reaches[from][to] = true }
-      }
-    }
-  }
-
-  spoils_result = outputs.map(names => names.any(name => {
-    (first, second) = (content_in(original, name), content_in(reproduction, name))
-    is_close = first is not none and second is not none and close.has(name)
-    (is_final(original, name) or is_final(reproduction, name)) and first != second and not is_close
-  }))
-
-  for i, finding in all {
-    has_earlier =
-      positions.any(j => all[j].verdict.is_suspect and reaches[j][i] and not reaches[i][j])
-    expect finding.is_earliest == (finding.verdict.is_suspect and not has_earlier)
-    expect finding.reaches_results == positions.any(j => reaches[i][j] and spoils_result[j])
-    if finding.verdict is :unrepeatable { expect finding.is_earliest }
-
-    // Nobody is left with a departure that no earliest step accounts for.
-    if spoils_result[i] or finding.verdict is not (:identical | :within_tolerance) {
-      expect positions.any(j => all[j].is_earliest and reaches[j][i])
-    }
-  }
+  expect rows == runs.rows()
 }
 
 test "unrelated runs agree with the model" (
@@ -140,33 +89,39 @@ test "unrelated runs agree with the model" (
   second: samples.Sketch,
   near: samples.Few,
 ) {
-  check_against_model(samples.drawn(first), samples.drawn(second), Set.of<Text>(["f{near}"]))
+  check_against_model(Runs {
+    original: samples.drawn(first),
+    reproduction: samples.drawn(second),
+    close: Set.of<Text>(["f{near}"]),
+  })
 }
 
-// Step i writes the file fi, and reads some earlier files. `noise` makes two runs differ a little.
-fn random_run(shape_seed: u64, edit noise: random.Rng) -> List<Step> {
-  var shape = random.new(shape_seed), found = List<Step>()
-  versions = List.filled_by(8, _ => if noise.below(3) == 0 { 2 } else { 1 })
-  for i in 1..8 {
-    var line = "s{i}:"
-    for earlier in 0..i {
-      if (shape.below(3) == 0) != (noise.below(40) == 0) {
-        line.add(" f{earlier}={versions[earlier]}")
+fn similar_runs(seed: u64, near: [samples.FileNumber]) -> Runs {
+  (original, reproduction) = samples.similar_runs(seed)
+  Runs { original, reproduction, close: Set.of<Text>(near.map(file => "f{file}")) }
+}
+
+test "runs of nearly the same pipeline agree with the model" (
+  seed: u64,
+  near: [samples.FileNumber; 2],
+) {
+  check_against_model(similar_runs(seed, near))
+}
+
+test "the generated runs reach every verdict, a renamed step and a cycle" {
+  var verdicts = Set<Verdict>(), has_renamed = false, has_cycle = false
+  for seed in 0..100 {
+    runs = similar_runs(u64(seed), [1, 2])
+    check_against_model(runs)
+    rows = runs.rows()
+    for i, row in rows {
+      verdicts.add(row.verdict)
+      if row.passes_to.any(next => rows[next].passes_to.has(i)) { has_cycle = true }
+      if row.partners is Partners { original: some(first), reproduction: some(second) } {
+        if runs.original[first].name != runs.reproduction[second].name { has_renamed = true }
       }
     }
-
-    line.add(" -> f{i}={versions[i]} | n={noise.below(12) == 0}")
-    if noise.below(15) > 0 { found.push(samples.step(line)) }
   }
 
-  found
-}
-
-test "runs of nearly the same pipeline agree with the model" (seed: u64) {
-  var noise = random.new(seed)
-  (original, reproduction) = (random_run(seed +% 1, edit noise), random_run(seed +% 1, edit noise))
-  check_against_model(original, reproduction, Set.of<Text>([
-    "f{noise.below(8)}",
-    "f{noise.below(8)}",
-  ]))
+  expect verdicts.size == Verdict.all.size and has_renamed and has_cycle
 }

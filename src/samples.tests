@@ -1,5 +1,6 @@
 // A short way to write steps in tests.
 import codec
+import random
 import sha256
 import ./steps { Files, Step }
 
@@ -63,6 +64,40 @@ pub fn drawn(sketch: Sketch) -> List<Step> {
     }
 
     found.push(next)
+  }
+
+  expect steps.check_links(found) succeeds
+  found
+}
+
+pub type FileNumber = Int where 0 <= it <= 7
+
+// Returns two runs of one pipeline, each with a few changes of its own. Every file holds 1, 2 or 4.
+pub fn similar_runs(seed: u64) -> (List<Step>, List<Step>) {
+  var shape = random.new(seed)
+  linked = List.filled_by(8, i => List.filled_by(i, _ => shape.below(3) == 0))
+  (varied_run(linked, edit shape), varied_run(linked, edit shape))
+}
+
+// Step i writes the file fi, and reads fj if the two are linked and j comes first. f0 is supplied,
+// and so is the file of a step that's left out.
+fn varied_run(linked: [List<Bool>], edit noise: random.Rng) -> List<Step> {
+  versions = List.filled_by(8, _ => [1, 1, 1, 1, 2, 4][noise.below(6)])
+  var order = List.filled_by(8, i => i), found = List<Step>()
+  if noise.below(4) == 0 { order.swap(1 + noise.below(7), 1 + noise.below(7)) }
+  log_writer = if noise.below(6) == 0 { noise.below(8) } else { 3 }
+  for at in 1..8 {
+    i = order[at]
+    var line = if noise.below(12) == 0 { "renamed{i}:" } else { "s{i}:" }
+    for j in order[..at] {
+      if linked[max(i, j)][min(i, j)] != (noise.below(40) == 0) { line.add(" f{j}={versions[j]}") }
+    }
+
+    line.add(" -> f{i}={versions[i]}")
+    if i == log_writer { line.add(" log=1") }
+    line.add(" | n={noise.below(16) == 0}")
+    if noise.below(24) == 0 { line.add(" extra=null") }
+    if noise.below(15) > 0 { found.push(step(line)) }
   }
 
   expect steps.check_links(found) succeeds

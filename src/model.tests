@@ -1,0 +1,161 @@
+// A slow, plain reading of what README.md says a comparison finds. It shares types with the code,
+// but mustn't call it, or one slip would change both.
+import ./findings { Verdict }
+import ./steps { Files, Step }
+
+// `close` has the names of the files that are within their tolerance.
+pub data Runs { original: List<Step>, reproduction: List<Step>, close: Set<Text> }
+
+// The positions of a step in each run.
+pub data Partners { original: Int?, reproduction: Int? }
+
+pub data Row {
+  partners: Partners,
+  verdict: Verdict,
+  passes_to: List<Int>,
+  reaches_results: Bool,
+  is_earliest: Bool,
+}
+
+fn Runs.partner_of(self, step: Step) -> Int? {
+  @reproduction.find_where(other => other.name == step.name)
+    else @reproduction.find_where(other => {
+      not @original.any(it => it.name == other.name)
+        and not step.outputs.is_empty()
+        and step.outputs.keys().sorted() == other.outputs.keys().sorted()
+    })
+}
+
+fn Runs.pairs(self) -> List<Partners> {
+  var found = List<Partners>()
+  for i, step in @original {
+    found.push(Partners { original: i, reproduction: @partner_of(step) })
+  }
+
+  for i in 0..@reproduction.size {
+    if not found.any(it => it.reproduction == i) {
+      found.push(Partners { original: none, reproduction: i })
+    }
+  }
+
+  found
+}
+
+fn Runs.sides(self, partners: Partners) -> List<Step> {
+  var found = List<Step>()
+  if partners.original is some(i) { found.push(@original[i]) }
+  if partners.reproduction is some(i) { found.push(@reproduction[i]) }
+  found
+}
+
+// Returns the names of the files that neither match nor are close.
+fn Runs.far_apart(self, first: Files, second: Files) -> List<Text> {
+  var found = List<Text>()
+  for name in first.keys() + second.keys() {
+    is_close = first.has(name) and second.has(name) and @close.has(name)
+    if first.get(name) != second.get(name) and not is_close { found.push(name) }
+  }
+
+  found
+}
+
+fn Runs.has_same_writer(self, name: Str) -> Bool {
+  @pairs().any(partners => @sides(partners).count(step => step.outputs.has(name)) == 2)
+}
+
+fn Runs.verdict(self, partners: Partners) -> Verdict {
+  first = @original[partners.original else return :added]
+  second = @reproduction[partners.reproduction else return :missing]
+  far_inputs = @far_apart(first.inputs, second.inputs)
+  outputs_differ = not @far_apart(first.outputs, second.outputs).is_empty()
+  was_given_others = far_inputs.any(name => {
+    not first.inputs.has(name) or not second.inputs.has(name) or not @has_same_writer(name)
+  })
+
+  if first.settings != second.settings {
+    return if was_given_others { :changed_inputs_and_settings } else { :changed_settings }
+  }
+
+  if was_given_others { return :changed_inputs }
+  if not far_inputs.is_empty() {
+    return if outputs_differ { :inherited } else { :absorbed }
+  }
+
+  if outputs_differ {
+    return if first.inputs == second.inputs { :unrepeatable } else { :amplified }
+  }
+
+  is_identical = first.inputs == second.inputs and first.outputs == second.outputs
+  if is_identical { :identical } else { :within_tolerance }
+}
+
+pub fn is_suspect(verdict: Verdict) -> Bool {
+  verdict is not (:identical | :within_tolerance | :inherited | :absorbed)
+}
+
+fn content_in(run: [Step], name: Str) -> Text? {
+  for step in run {
+    if (step.inputs.get(name) else step.outputs.get(name)) is some(digest) { return digest }
+  }
+
+  none
+}
+
+fn is_final(run: [Step], name: Str) -> Bool {
+  run.any(step => step.outputs.has(name)) and not run.any(step => step.inputs.has(name))
+}
+
+fn Runs.outputs(self, partners: Partners) -> List<steps.FileName> {
+  @sides(partners).flat_map(step => step.outputs.keys())
+}
+
+fn Runs.passes(self, from: Partners, to: Partners) -> Bool {
+  @outputs(from).any(name => {
+    content_in(@original, name) != content_in(@reproduction, name)
+      and @sides(to).any(step => step.inputs.has(name))
+  })
+}
+
+fn Runs.spoils_result(self, partners: Partners) -> Bool {
+  @outputs(partners).any(name => {
+    (first, second) = (content_in(@original, name), content_in(@reproduction, name))
+    is_close = first is not none and second is not none and @close.has(name)
+    (is_final(@original, name) or is_final(@reproduction, name))
+      and first != second
+      and not is_close
+  })
+}
+
+pub fn Runs.rows(self) -> List<Row> {
+  pairs = @pairs()
+  all = List.filled_by(pairs.size, i => i)
+  verdicts = pairs.map(partners => @verdict(partners))
+  passes_to = all.map(from => all.filter(to => to != from and @passes(pairs[from], pairs[to])))
+  var reaches = all.map(from => all.map(to => from == to or passes_to[from].has(to)))
+  for via in all {
+    for from in all {
+      for to in all {
+        if reaches[from][via] and reaches[via][to] { reaches[from][to] = true }
+      }
+    }
+  }
+
+  rows = all.map(i => Row {
+    partners: pairs[i],
+    verdict: verdicts[i],
+    passes_to: passes_to[i],
+    reaches_results: all.any(j => reaches[i][j] and @spoils_result(pairs[j])),
+    is_earliest: is_suspect(verdicts[i])
+      and not all.any(j => is_suspect(verdicts[j]) and reaches[j][i] and not reaches[i][j]),
+  })
+
+  // The rules themselves mustn't leave anyone with a departure that no earliest step accounts for.
+  for i, row in rows {
+    if row.verdict is :unrepeatable { expect row.is_earliest }
+    if @spoils_result(pairs[i]) or row.verdict is not (:identical | :within_tolerance) {
+      expect all.any(j => rows[j].is_earliest and reaches[j][i])
+    }
+  }
+
+  rows
+}
