@@ -1,5 +1,6 @@
 // A slow, plain reading of what README.md says a comparison finds. It shares types with the code,
 // but mustn't call it, or one slip would change both.
+import json
 import ./findings { Verdict }
 import ./steps { Files, Step }
 
@@ -116,14 +117,22 @@ fn Runs.passes(self, from: Partners, to: Partners) -> Bool {
   })
 }
 
+fn Runs.status(self, name: Str, first: Text?, second: Text?) -> Text {
+  if first is none { return "only_in_reproduction" }
+  if second is none { return "only_in_original" }
+  if first == second { "identical" } else if @close.has(name) { "close" } else { "different" }
+}
+
+// Returns none unless the file is a result.
+fn Runs.result_status(self, name: Str) -> Text? {
+  if not is_final(@original, name) and not is_final(@reproduction, name) { return none }
+  @status(name, content_in(@original, name), content_in(@reproduction, name))
+}
+
 fn Runs.spoils_result(self, partners: Partners) -> Bool {
-  @outputs(partners).any(name => {
-    (first, second) = (content_in(@original, name), content_in(@reproduction, name))
-    is_close = first is not none and second is not none and @close.has(name)
-    (is_final(@original, name) or is_final(@reproduction, name))
-      and first != second
-      and not is_close
-  })
+  @outputs(partners).any(
+    name => @result_status(name) is some(status) and status != "identical" and status != "close"
+  )
 }
 
 pub fn Runs.rows(self) -> List<Row> {
@@ -158,4 +167,88 @@ pub fn Runs.rows(self) -> List<Row> {
   }
 
   rows
+}
+
+// Returns the whole reply to a comparison, with its keys sorted.
+pub fn Runs.report(self, ids: (Str, Str), numeric_checks: Str) -> Text? {
+  rows = @rows()
+  names = rows.map(row => copy @sides(row.partners)[0].name)
+  var results = Map<Text, Text>(), earliest = List<Text>()
+  for i, row in rows {
+    if row.is_earliest { earliest.push(names[i]) }
+    for name in @outputs(row.partners) {
+      if @result_status(name) is some(status) { results[name] = status }
+    }
+  }
+
+  outcome = if rows.any(row => row.verdict is not (:identical | :within_tolerance)) {
+    "diverged"
+  } else if rows.any(row => row.verdict is :within_tolerance) {
+    "within_tolerance"
+  } else {
+    "identical"
+  }
+
+  json.sort_keys(
+    json.object()
+      .put("outcome", outcome)
+      .put("earliest", earliest)
+      .put("results", results)
+      .raw_list("steps", rows.map(row => @step_json(row, names, ids)))
+      .raw("numeric_checks", numeric_checks)
+      .finish()
+  )
+}
+
+fn Runs.step_json(self, row: Row, names: [Text], ids: (Str, Str)) -> Text {
+  nothing = Step { name: "nothing", settings: Map(), inputs: Files(), outputs: Files() }
+  first = row.partners.original.map(i => @original[i]) else nothing
+  second = row.partners.reproduction.map(i => @reproduction[i]) else nothing
+  var out = json.object()
+    .put("name", @sides(row.partners)[0].name)
+    .put("verdict", row.verdict.name)
+    .put("suspect", is_suspect(row.verdict))
+    .put("passes_to", row.passes_to.map(next => names[next]))
+    .put("reaches_results", row.reaches_results)
+    .raw_list("settings", settings_json(first.settings, second.settings))
+    .raw_list("inputs", @files_json(first.inputs, second.inputs))
+    .raw_list("outputs", @files_json(first.outputs, second.outputs))
+  if row.partners.original is some(i) {
+    out = out.raw("original", side_json(ids.0, i, first, row.verdict))
+  }
+
+  if row.partners.reproduction is some(i) {
+    out = out.raw("reproduction", side_json(ids.1, i, second, row.verdict))
+  }
+
+  out.finish()
+}
+
+fn settings_json(first: Map<Text, Text>, second: Map<Text, Text>) -> List<Text> {
+  Set.of(first.keys() + second.keys()).filter_map(name => {
+    if first.get(name) == second.get(name) { return none }
+    var out = json.object().put("name", name)
+    if first.get(name) is some(value) { out = out.raw("original", value) }
+    if second.get(name) is some(value) { out = out.raw("reproduction", value) }
+    out.finish()
+  })
+}
+
+fn Runs.files_json(self, first: Files, second: Files) -> List<Text> {
+  Set.of(first.keys() + second.keys()).filter_map(name => {
+    if first.get(name) == second.get(name) { return none }
+    var out = json.object()
+      .put("name", name)
+      .put("status", @status(name, first.get(name), second.get(name)))
+    if first.get(name) is some(digest) { out = out.put("original", digest) }
+    if second.get(name) is some(digest) { out = out.put("reproduction", digest) }
+    out.finish()
+  })
+}
+
+fn side_json(run_id: Str, position: Int, step: Step, verdict: Verdict) -> Text {
+  side = json.object().put("name", step.name).put("position", position)
+  if not is_suspect(verdict) { return side.finish() }
+  kit = json.object().put("url", "/runs/{run_id}/steps/{position}/kit").put("files", step.inputs)
+  side.object("kit", kit).finish()
 }
