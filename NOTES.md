@@ -45,6 +45,8 @@
 - Under a tolerance, a number is a whole field between whitespace or any of `,;:=()[]{}<>|%"'`, with
   at most 400 bytes and three digits of exponent. All other text has to match exactly, including
   spacing, line endings, `nan` and `inf`. A file with a zero byte is never close.
+- The general tolerance covers a file that a step wrote in either run, even if the other run was
+  supplied with it.
 - A tolerance for a file that neither run has is refused, since it's probably a typo.
 - A comparison may take 30 minutes, and an upload two hours. A member may have 32 requests open.
 - An account can't be deleted or renamed.

@@ -3,6 +3,7 @@ import json
 import server/scenarios { Reply, TestClient, anonymous, as_user }
 import ./main
 import ./samples
+import ./steps { Step }
 
 pub fn with_server(scene: fn()) { scenarios.run(main.main, scene) }
 
@@ -15,8 +16,10 @@ pub fn upload(client: TestClient, contents: Str) -> Reply {
 }
 
 // Returns the JSON for steps that are written as `samples.run` reads them.
-pub fn run_json(steps: Str) -> Text {
-  records = samples.run(steps).map(step => {
+pub fn run_json(steps: Str) -> Text { steps_json(samples.run(steps)) }
+
+pub fn steps_json(steps: [Step]) -> Text {
+  records = steps.map(step => {
     settings = step.settings.map((name, value) => "{json.quote(name)}:{value}").join(",")
     "\{\"name\":{json.quote(step.name)},\"settings\":\{{settings}\},"
       + "\"inputs\":{json.encode(step.inputs)},\"outputs\":{json.encode(step.outputs)}\}"

@@ -1,7 +1,8 @@
 import tasks
 import server/scenarios { anonymous }
 import ./clients { ask, record, sign_up, with_server }
-import ./samples { digest_of }
+import ./model { Tolerances }
+import ./samples { digest_of, FileNumber }
 
 with scenarios
 
@@ -118,6 +119,54 @@ test "a supplied file gets a tolerance only by name" {
     named = ask(ann, original, rerun, `,"file_tolerances":{"raw":{"absolute":0.5}}`)
     expect named.text_at("steps.0.verdict") == "amplified"
   })
+}
+
+test "the general tolerance covers a file that a step wrote in just one of the runs" {
+  with_server(() => {
+    ann = sign_up("ann")
+    written = record(ann, "make: -> x=1.0; fit: x=1.0 -> end=1")
+    supplied = record(ann, "fit: x=1.1 -> end=1")
+    for (original, rerun, at) in [(written, supplied, 1), (supplied, written, 0)] {
+      report = ask(ann, original, rerun, `,"tolerance":{"absolute":0.5}`)
+      expect report.text_at("steps.{at}.verdict") == "within_tolerance"
+      expect report.text_at("steps.{at}.inputs.0.status") == "close"
+    }
+  })
+}
+
+type Allowance = Int where 0 <= it <= 3
+
+test "the server's report is the model's, whatever tolerances are declared" (
+  seed: u64,
+  general: Allowance?,
+  named: [(FileNumber, Allowance?); 2],
+) {
+  (original, reproduction) = samples.similar_runs(seed)
+  var tolerances = Tolerances { general, by_name: Map() }
+  for (file, allowed) in named {
+    name = "f{file}"
+    if (original + reproduction).any(step => step.inputs.has(name) or step.outputs.has(name)) {
+      tolerances.by_name[name] = allowed
+    }
+  }
+
+  by_name = tolerances.by_name.map((name, allowed) => "\"{name}\":{tolerance_json(allowed)}")
+  more = ",\"tolerance\":{tolerance_json(general)},\"file_tolerances\":\{{by_name.join(",")}\}"
+  with_server(() => {
+    (ann, bo) = (sign_up("ann"), sign_up("bo"))
+    for member in [ann, bo] {
+      for contents in ["1", "2", "4"] { _ = clients.upload(member, contents) }
+    }
+
+    first = ann.post("/runs", clients.steps_json(original)).text_at("id")
+    second = bo.post("/runs", clients.steps_json(reproduction)).text_at("id")
+    expect json.sort_keys(ask(bo, first, second, more).body)
+      == model.report_under(tolerances, original, reproduction, (first, second))
+  })
+}
+
+fn tolerance_json(allowed: Int?) -> Text {
+  json.object().put("absolute", allowed else return "null").finish()
 }
 
 test "a tolerance that makes no sense is refused" {

@@ -2,6 +2,7 @@
 // but mustn't call it, or one slip would change both.
 import json
 import ./findings { Verdict }
+import ./samples { digest_of }
 import ./steps { Files, Step }
 
 // `close` has the names of the files that are within their tolerance.
@@ -251,4 +252,43 @@ fn side_json(run_id: Str, position: Int, step: Step, verdict: Verdict) -> Text {
   if not is_suspect(verdict) { return side.finish() }
   kit = json.object().put("url", "/runs/{run_id}/steps/{position}/kit").put("files", step.inputs)
   side.object("kit", kit).finish()
+}
+
+// Absolute tolerances, where none asks for an exact match.
+pub data Tolerances { general: Int?, by_name: Map<Text, Int?> }
+
+fn number_in(run: [Step], name: Str) -> Int? {
+  [1, 2, 4].first_where(number => content_in(run, name) == digest_of("{number}"))
+}
+
+// Like `Runs.report`, but it applies the tolerances itself. Every file has to hold 1, 2 or 4.
+pub fn report_under(
+  tolerances: Tolerances,
+  original: [Step],
+  reproduction: [Step],
+  ids: (Str, Str),
+) -> Text? {
+  var close = Set<Text>(), checks = json.object()
+  for name in Set.of(original.flat_map(step => step.inputs.keys() + step.outputs.keys())) {
+    first = number_in(original, name) else panic("the original has this file")
+    second = number_in(reproduction, name) else continue
+    was_written = (original + reproduction).any(step => step.outputs.has(name))
+    general = if was_written { tolerances.general } else { none }
+    allowed = (if tolerances.by_name.get(name) is some(own) { own } else { general }) else continue
+    if first == second { continue }
+
+    var check =
+      json.object().object("tolerance", json.object().put("absolute", allowed).put("relative", 0))
+    if (first - second).abs() <= allowed {
+      close.add(name)
+    } else {
+      mismatch = json.object().put("line", 1).put("reason", "number")
+        .put("original", "{first}").put("reproduction", "{second}")
+      check = check.object("first_mismatch", mismatch)
+    }
+
+    checks = checks.object(name, check)
+  }
+
+  Runs { original, reproduction, close }.report(ids, checks.finish())
 }
