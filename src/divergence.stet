@@ -38,7 +38,12 @@ pub fn find(original: [Step], reproduction: [Step], close: Set<Text>) -> Diverge
   }
 
   // Nothing that happens downstream changes what a step is called.
-  claim every finding in result.findings { findings.is_fair(finding.verdict, finding.pair, close) }
+  spec all_pairs = pairing.pair_steps(original, reproduction)
+  claim result.findings.size == all_pairs.size
+  claim every i, finding in result.findings {
+    identical(finding.pair, all_pairs[i])
+      and findings.is_fair(finding.verdict, finding.pair, findings.context_for(all_pairs, close))
+  }
 
   pairs = pairing.pair_steps(original, reproduction)
   context = findings.context_for(pairs, close)

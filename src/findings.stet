@@ -23,8 +23,18 @@ pub data Context {
   same_writer: Set<Text>,  // Both runs have it as an output of the same pair.
 }
 
+spec fn has_same_writer(pairs: [Pair], name: Text) -> Bool {
+  any pair in pairs {
+    pair is :both(first, second) and first.step.outputs.has(name) and second.step.outputs.has(name)
+  }
+}
+
+pub spec fn Context.is_about(self, pairs: [Pair]) -> Bool {
+  every name: Text { @same_writer.has(name) == has_same_writer(pairs, name) }
+}
+
 pub fn context_for(pairs: [Pair], take close: Set<Text>) -> Context {
-  claim identical(result.close, close)
+  claim identical(result.close, close) and result.is_about(pairs)
 
   var same_writer = Set<Text>()
   for pair in pairs {
@@ -70,6 +80,7 @@ type Inputs = identical | close | inherited | changed
 fn compare_inputs(first: Files, second: Files, context: Context) -> Inputs {
   claim (result is :identical) == (first == second)
   claim (result is :identical | :close) == agree(first, second, context.close)
+  claim (result is :changed) == not is_explained(first, second, context)
 
   if first == second { return :identical }
   apart = changed_names(first, second)
@@ -98,23 +109,61 @@ spec fn agree(first: Files, second: Files, close: Set<Text>) -> Bool {
   }) and (every name, _ in second { first.has(name) })
 }
 
-// What the verdicts that matter most have to mean. One blames a step, and two clear it.
-pub spec fn is_fair(verdict: Verdict, pair: Pair, close: Set<Text>) -> Bool {
-  :both(first, second) = pair else return verdict is :missing | :added
+// Whether each input is on both sides, and matches exactly, is close or comes from one writer.
+spec fn is_explained(first: Files, second: Files, context: Context) -> Bool {
+  (every name, digest in first {
+    second.has(name)
+      and (second.get(name) == digest or context.close.has(name) or context.same_writer.has(name))
+  }) and (every name, _ in second { first.has(name) })
+}
+
+// What each verdict has to mean, as in README.md's table.
+pub spec fn is_fair(verdict: Verdict, pair: Pair, context: Context) -> Bool {
+  :both(first, second) = pair
+    else return if pair is :missing(_) { verdict is :missing } else { verdict is :added }
   (original, rerun) = (first.step, second.step)
   same_settings = original.settings == rerun.settings
   same_start = same_settings and original.inputs == rerun.inputs
-  outputs_agree = agree(original.outputs, rerun.outputs, close)
+  inputs_agree = agree(original.inputs, rerun.inputs, context.close)
+  inputs_changed = not is_explained(original.inputs, rerun.inputs, context)
+  only_inherits = same_settings and not inputs_agree and not inputs_changed
+  outputs_agree = agree(original.outputs, rerun.outputs, context.close)
   is_identical = same_start and original.outputs == rerun.outputs
-  is_close = same_settings and agree(original.inputs, rerun.inputs, close) and outputs_agree
+  is_close = same_settings and inputs_agree and outputs_agree
 
   (verdict is :unrepeatable) == (same_start and not outputs_agree)
     and (verdict is :identical) == is_identical
     and (verdict is :within_tolerance) == (is_close and not is_identical)
+    and (verdict is :amplified)
+      == (same_settings and inputs_agree and not same_start and not outputs_agree)
+    and (verdict is :inherited) == (only_inherits and not outputs_agree)
+    and (verdict is :absorbed) == (only_inherits and outputs_agree)
+    and (verdict is :changed_inputs) == (inputs_changed and same_settings)
+    and (verdict is :changed_settings) == (not inputs_changed and not same_settings)
+    and (verdict is :changed_inputs_and_settings) == (inputs_changed and not same_settings)
 }
 
 pub fn judge(pair: Pair, context: Context) -> Verdict {
-  claim is_fair(result, pair, context.close)
+  claim is_fair(result, pair, context)
+
+  // Nobody is told to look elsewhere when this step was run in another way, or did something else
+  // with the same inputs.
+  claim if not result.is_suspect {
+    pair is :both(first, second)
+      and first.step.settings == second.step.settings
+      and is_explained(first.step.inputs, second.step.inputs, context)
+      and (first.step.inputs != second.step.inputs
+        or agree(first.step.outputs, second.step.outputs, context.close))
+  }
+
+  // Nor is a step blamed for what it was handed.
+  claim if result.is_suspect
+      and pair is :both(first, second)
+      and first.step.settings == second.step.settings
+      and is_explained(first.step.inputs, second.step.inputs, context) {
+    agree(first.step.inputs, second.step.inputs, context.close)
+      and not agree(first.step.outputs, second.step.outputs, context.close)
+  }
 
   match pair {
     :missing(_) => :missing

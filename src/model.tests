@@ -282,8 +282,11 @@ pub fn report_under(
     if (first - second).abs() <= allowed {
       close.add(name)
     } else {
-      mismatch = json.object().put("line", 1).put("reason", "number")
-        .put("original", "{first}").put("reproduction", "{second}")
+      mismatch = json.object()
+        .put("line", 1)
+        .put("reason", "number")
+        .put("original", "{first}")
+        .put("reproduction", "{second}")
       check = check.object("first_mismatch", mismatch)
     }
 
