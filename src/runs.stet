@@ -42,7 +42,17 @@ pub fn setting_json(value: Str) -> RawJson {
   RawJson.read_json(value) else panic("a stored setting is JSON")
 }
 
+// Whether the step is what the client sent, apart from how its settings' values are spelled.
+spec fn is_as_given(step: Step, given: StepRecord) -> Bool {
+  step.name == given.name
+    and step.inputs == given.inputs
+    and step.outputs == given.outputs
+    and every name: Text { step.settings.has(name) == given.settings.has(name) }
+}
+
 fn step_of(given: StepRecord, position: Int) -> Step {
+  claim if succeeds { is_as_given(result, given) }
+
   var settings = Map<Text, Text>()
   for name, value in given.settings {
     settings[name] = json.sort_keys(value.text()) else fail error.with_field(
@@ -62,6 +72,14 @@ type StepRecords = List<StepRecord> where 1 <= it.size <= 10_000
 data NewRun is Json { title: Title, steps: StepRecords }
 
 fn checked_steps(new: NewRun) -> List<Step> {
+  claim if succeeds {
+    steps.is_well_linked(result) and result.size == new.steps.size
+  }
+
+  claim if succeeds {
+    every i, step in result { is_as_given(step, new.steps[i]) }
+  }
+
   var found = List<Step>()
   for position, given in new.steps { found.push(step_of(given, position)) }
   steps.check_links(found) catch BadRecord(bad) {

@@ -39,10 +39,40 @@ pub fn all_digests(steps: [Step]) -> List<Digest> {
   steps.flat_map(step => step.inputs.values() + step.outputs.values())
 }
 
+// Whether the step reads or writes this content under this name.
+pub spec fn Step.has_file(self, name: Text, digest: Text) -> Bool {
+  @inputs.get(name) == digest or @outputs.get(name) == digest
+}
+
+pub spec fn Step.has_name(self, name: Text) -> Bool { @inputs.has(name) or @outputs.has(name) }
+
 // Maps each file's name to its content.
 pub fn contents(steps: [Step]) -> Files {
+  claim every name: Text {
+    result.has(name) == any step in steps { step.has_name(name) }
+  }
+
+  claim every name, digest in result {
+    any step in steps { step.has_file(name, digest) }
+  }
+
+  claim if is_well_linked(steps) {
+    every step in steps { is_listed_in(step, result) }
+  }
+
   var found = Files()
-  for step in steps {
+  for position, step in steps {
+    // The prover can do without these, but only by a long search.
+    invariant every name, digest in found {
+      any i in 0..position { steps[i].has_file(name, digest) }
+    }
+
+    invariant every i in 0..position {
+      every name: Text {
+        if steps[i].has_name(name) { found.has(name) }
+      }
+    }
+
     for name, digest in step.inputs { found[name] = digest }
     for name, digest in step.outputs { found[name] = digest }
   }
@@ -50,8 +80,17 @@ pub fn contents(steps: [Step]) -> Files {
   found
 }
 
+pub spec fn is_written(steps: [Step], name: Text) -> Bool {
+  any step in steps { step.outputs.has(name) }
+}
+
 // Maps the name of each output to the position of the step that writes it.
 pub fn writers(steps: [Step]) -> Map<Text, Int> {
+  claim every name: Text { result.has(name) == is_written(steps, name) }
+  claim every name, position in result {
+    0 <= position < steps.size and steps[position].outputs.has(name)
+  }
+
   var found = Map<Text, Int>()
   for position, step in steps {
     for name, _ in step.outputs { found[name] = position }
@@ -89,16 +128,48 @@ pub table Flaw  | message: Literal {
 // `field` is a path into the run's JSON, such as steps[2].inputs.raw.csv.
 pub data BadRecord { field: Text, flaw: Flaw }
 
+// What a comparison takes for granted of a run. No two steps share a name, a file is written before
+// any other step mentions it, and those that read it agree about its content.
+pub spec fn is_well_linked(steps: [Step]) -> Bool {
+  every position in 0..steps.size { is_linked_at(steps, position) }
+}
+
+spec fn is_linked_at(steps: [Step], position: Int) -> Bool {
+  step = steps.get(position) else return false
+  (every name, _ in step.outputs { not step.inputs.has(name) })
+    and every earlier in 0..position { may_follow(steps[earlier], step) }
+}
+
+spec fn may_follow(earlier: Step, later: Step) -> Bool {
+  earlier.name != later.name
+    and (every name, _ in later.outputs { not earlier.has_name(name) })
+    and every name, digest in later.inputs {
+      if earlier.has_name(name) { earlier.has_file(name, digest) }
+    }
+}
+
 // Fails if the steps couldn't all be true of one run, or if their links would be ambiguous.
 pub fn check_links(steps: [Step]) {
+  claim if succeeds { is_well_linked(steps) }
+
   all_files = contents(steps)
   var names = Set<Text>(), written = Set<Text>(), seen = Files()
   for position, step in steps {
+    invariant every i in 0..position { names.has(steps[i].name) }
+    invariant every i in 0..position { is_listed_in(steps[i], seen) }
+    invariant every i in 0..position { is_linked_at(steps, i) }
+
+    spec seen_before = seen
     if not names.add(step.name) {
       fail BadRecord { field: "steps[{position}].name", flaw: :repeated_name }
     }
 
     for name, digest in step.inputs {
+      invariant every known, content in seen_before { seen.get(known) == content }
+      invariant every input, content in step.inputs {
+        _rest.has(input) or seen.get(input) == content
+      }
+
       field = "steps[{position}].inputs.{name}"
       if seen.get_or_insert(name, digest) != digest {
         fail BadRecord { field, flaw: :two_contents }
@@ -107,13 +178,24 @@ pub fn check_links(steps: [Step]) {
       if is_inside_a_file(name, all_files) { fail BadRecord { field, flaw: :inside_a_file } }
     }
 
+    spec seen_with_inputs = seen
     for name, digest in step.outputs {
+      invariant every known, content in seen_with_inputs { seen.get(known) == content }
+      invariant every output, content in step.outputs {
+        _rest.has(output) or (seen.get(output) == content and not seen_with_inputs.has(output))
+      }
+
       field = "steps[{position}].outputs.{name}"
       if not written.add(name) { fail BadRecord { field, flaw: :two_writers } }
       if seen.put(name, digest) is not none { fail BadRecord { field, flaw: :read_too_soon } }
       if is_inside_a_file(name, all_files) { fail BadRecord { field, flaw: :inside_a_file } }
     }
   }
+}
+
+spec fn is_listed_in(step: Step, files: Files) -> Bool {
+  (every name, digest in step.inputs { files.get(name) == digest })
+    and every name, digest in step.outputs { files.get(name) == digest }
 }
 
 fn is_inside_a_file(name: Str, files: Files) -> Bool {
