@@ -148,6 +148,18 @@ spec fn may_follow(earlier: Step, later: Step) -> Bool {
     }
 }
 
+pub proof fn names_and_writers_are_unique(steps: [Step]) {
+  claim if is_well_linked(steps) {
+    every i, one in steps {
+      every j, other in steps {
+        i == j
+          or (one.name != other.name
+            and every name, _ in one.outputs { not other.outputs.has(name) })
+      }
+    }
+  }
+}
+
 // Fails if the steps couldn't all be true of one run, or if their links would be ambiguous.
 pub fn check_links(steps: [Step]) {
   claim if succeeds { is_well_linked(steps) }
