@@ -6,8 +6,21 @@ import ./steps { FileName, Files, Step }
 
 pub type Match = identical | close | different | only_in_original | only_in_reproduction
 
+pub spec fn Match.describes(self, first: Text?, second: Text?, is_close: Bool) -> Bool {
+  in_both = first is not none and second is not none
+  match self {
+    :identical => in_both and first == second
+    :close => in_both and first != second and is_close
+    :different => in_both and first != second and not is_close
+    :only_in_original => first is not none and second is none
+    :only_in_reproduction => first is none
+  }
+}
+
 // `close` has the names of the files that differ only within their tolerance.
 pub fn match_file(name: Str, original: Files, reproduction: Files, close: Set<Text>) -> Match {
+  claim result.describes(original.get(name), reproduction.get(name), close.has(name))
+
   first = original.get(name) else return :only_in_reproduction
   second = reproduction.get(name) else return :only_in_original
   if first == second { :identical } else if close.has(name) { :close } else { :different }

@@ -1,10 +1,12 @@
 // A comparison as its reader gets it.
+part report_rules
+
 import json { Json, RawJson }
 import ./divergence { Finding, Match }
 import ./findings { Verdict }
 import ./kits { Offer }
 import ./numeric_text { Mismatch }
-import ./pairing { Placed }
+import ./pairing { Pair, Placed }
 import ./runs
 import ./steps { FileName, Files, Step }
 import ./tolerance { Declared }
@@ -49,11 +51,21 @@ pub fn report(
   reproduction: Compared,
   numeric_checks: Map<FileName, NumericCheck>,
 ) -> Report {
-  var close = Set<Text>()
-  for name, checked in numeric_checks {
-    if checked.first_mismatch is none { close.add(name) }
-  }
+  spec pairs = pairing.pair_steps(original.steps, reproduction.steps)
+  spec context = findings.context_for(pairs, close_files(numeric_checks))
 
+  // Each pair of steps is reported, with its verdict, all of its differences and any kits.
+  claim result.steps.size == pairs.size
+  claim every i, step in result.steps { findings.is_fair(step.verdict, pairs[i], context) }
+  claim every i, step in result.steps { step.lists_differences(pairs[i], context.close) }
+  claim every i, step in result.steps { step.shows_sides(pairs[i], (original.id, reproduction.id)) }
+
+  claim (result.outcome is :identical) == every step in result.steps { step.verdict is :identical }
+  claim (result.outcome is :diverged)
+    == any step in result.steps { step.verdict is not (:identical | :within_tolerance) }
+  claim identical(result.numeric_checks, numeric_checks)
+
+  close = close_files(numeric_checks)
   found = divergence.find(original.steps, reproduction.steps, close)
   Report {
     outcome: outcome(found.findings),
@@ -68,6 +80,20 @@ pub fn report(
     ),
     numeric_checks,
   }
+}
+
+fn close_files(numeric_checks: Map<FileName, NumericCheck>) -> Set<Text> {
+  claim every name: Text {
+    result.has(name)
+      == (numeric_checks.get(name) is some(checked) and checked.first_mismatch is none)
+  }
+
+  var close = Set<Text>()
+  for name, checked in numeric_checks {
+    if checked.first_mismatch is none { close.add(name) }
+  }
+
+  close
 }
 
 // Runs have diverged even if their results agree.
@@ -86,6 +112,10 @@ fn step_report(
   close: Set<Text>,
   run_ids: (Str, Str),
 ) -> StepReport {
+  claim result.verdict == finding.verdict
+  claim result.lists_differences(finding.pair, close)
+  claim result.shows_sides(finding.pair, run_ids)
+
   (original, reproduction) = (finding.pair.original(), finding.pair.reproduction())
   (first, second) = (original?.step else empty_step, reproduction?.step else empty_step)
   StepReport {
@@ -108,6 +138,8 @@ fn side(run_id: Str, placed: Placed, verdict: Verdict) -> Side {
 }
 
 fn setting_changes(first: Map<Text, Text>, second: Map<Text, Text>) -> List<SettingChange> {
+  claim lists_settings(result, first, second)
+
   findings.changed_names(first, second).map(name => SettingChange {
     name,
     original: first.get(name).map(value => runs.setting_json(value)),
@@ -116,9 +148,7 @@ fn setting_changes(first: Map<Text, Text>, second: Map<Text, Text>) -> List<Sett
 }
 
 fn file_changes(first: Files, second: Files, close: Set<Text>) -> List<FileChange> {
-  claim every name: FileName {
-    (first.get(name) != second.get(name)) == any change in result { change.name == name }
-  }
+  claim lists_files(result, first, second, close)
 
   findings.changed_names(first, second).map(name => FileChange {
     name,
