@@ -43,7 +43,7 @@ pub spec fn Pair.has_reproduction(self, run: [Step], position: Int) -> Bool {
   }
 }
 
-spec fn Placed.is_at(self, run: [Step], position: Int) -> Bool {
+pub spec fn Placed.is_at(self, run: [Step], position: Int) -> Bool {
   0 <= position < run.size and @position == position and identical(@step, run[position])
 }
 
@@ -79,6 +79,10 @@ pub fn pair_steps(original: [Step], reproduction: [Step]) -> List<Pair> {
   }
 
   claim every i in original.size..result.size { result[i] is :added(_) }
+  claim every pair in result {
+    if pair is :both(_, second) { second.is_at(reproduction, second.position) }
+  }
+
   claim if steps.is_well_linked(reproduction) {
     every pair in result { pair.is_right_for(original, reproduction) }
   }

@@ -3,6 +3,7 @@ part of reports
 
 // Whether it lists exactly what differs between the pair's steps. All of a lone step differs.
 spec fn StepReport.lists_differences(self, pair: Pair, close: Set<Text>) -> Bool {
+  opaque
   match pair {
     :both(first, second) => lists_settings(@settings, first.step.settings, second.step.settings)
       and lists_files(@inputs, first.step.inputs, second.step.inputs, close)
@@ -49,6 +50,7 @@ spec fn lists_files(changes: [FileChange], first: Files, second: Files, close: S
 
 // Whether it says where the step is in each run, and offers a kit from each just if it's a suspect.
 spec fn StepReport.shows_sides(self, pair: Pair, run_ids: (Str, Str)) -> Bool {
+  opaque
   @suspect == (@verdict is not (:identical | :within_tolerance | :inherited | :absorbed))
     and match pair {
       :both(first, second) => @name == first.step.name
@@ -71,4 +73,60 @@ spec fn is_side(shown: Side?, placed: Placed, run_id: Str, is_suspect: Bool) -> 
     and if side.kit is some(kit) {
       kit.files == placed.step.inputs and kit.url == "/runs/{run_id}/steps/{placed.position}/kit"
     }
+}
+
+spec fn has_twins(run: [Step], other_run: [Step]) -> Bool {
+  every step in run {
+    any twin in other_run { are_twins(step, twin) }
+  }
+}
+
+spec fn are_twins(step: Step, twin: Step) -> Bool {
+  step.settings == twin.settings and step.inputs == twin.inputs and step.outputs == twin.outputs
+}
+
+spec fn StepReport.differs_only_in_outputs(self) -> Bool {
+  @settings.is_empty()
+    and @inputs.is_empty()
+    and any change in @outputs { change.status is not (:identical | :close) }
+}
+
+proof fn identical_pairs_are_twins(
+  pairs: [Pair],
+  context: Context,
+  original: [Step],
+  reproduction: [Step],
+) {
+  require pairs.size >= original.size,
+    every i in 0..original.size { pairs[i].has_original(original, i) }
+  require every i in 0..reproduction.size {
+    any pair in pairs { pair.has_reproduction(reproduction, i) }
+  }
+
+  require every i in original.size..pairs.size { pairs[i] is :added(_) }
+  require every pair in pairs {
+    if pair is :both(_, second) { second.is_at(reproduction, second.position) }
+  }
+
+  claim if every pair in pairs { findings.is_fair(:identical, pair, context) } {
+    has_twins(original, reproduction) and has_twins(reproduction, original)
+  }
+}
+
+proof fn unrepeatable_step(step: StepReport, pair: Pair, context: Context) {
+  spec is_unrepeatable = step.verdict is :unrepeatable
+    and findings.is_fair(step.verdict, pair, context)
+    and step.lists_differences(pair, context.close)
+  claim if is_unrepeatable { step.differs_only_in_outputs() }
+
+  if is_unrepeatable and pair is :both(first, second) {
+    prove lists_settings(step.settings, first.step.settings, second.step.settings)
+    prove lists_files(step.inputs, first.step.inputs, second.step.inputs, context.close)
+    prove lists_files(step.outputs, first.step.outputs, second.step.outputs, context.close)
+    if step.settings.first() is some(change) {
+      prove first.step.settings.get(change.name) != second.step.settings.get(change.name)
+    }
+
+    if step.inputs.first() is some(change) { prove change.original != change.reproduction }
+  }
 }

@@ -3,7 +3,7 @@ part report_rules
 
 import json { Json, RawJson }
 import ./divergence { Finding, Match }
-import ./findings { Verdict }
+import ./findings { Context, Verdict }
 import ./kits { Offer }
 import ./numeric_text { Mismatch }
 import ./pairing { Pair, Placed }
@@ -52,18 +52,43 @@ pub fn report(
   numeric_checks: Map<FileName, NumericCheck>,
 ) -> Report {
   spec pairs = pairing.pair_steps(original.steps, reproduction.steps)
-  spec context = findings.context_for(pairs, close_files(numeric_checks))
+  spec near = close_files(numeric_checks)
+  spec context = findings.context_for(pairs, near)
 
   // Each pair of steps is reported, with its verdict, all of its differences and any kits.
   claim result.steps.size == pairs.size
   claim every i, step in result.steps { findings.is_fair(step.verdict, pairs[i], context) }
-  claim every i, step in result.steps { step.lists_differences(pairs[i], context.close) }
+  claim every i, step in result.steps { step.lists_differences(pairs[i], near) }
   claim every i, step in result.steps { step.shows_sides(pairs[i], (original.id, reproduction.id)) }
+
+  claim every from, step in result.steps {
+    every name: Text {
+      step.passes_to.has(name) == any to, next in result.steps {
+        next.name == name and divergence.passes(pairs, from, to, original.steps, reproduction.steps)
+      }
+    }
+  }
 
   claim (result.outcome is :identical) == every step in result.steps { step.verdict is :identical }
   claim (result.outcome is :diverged)
     == any step in result.steps { step.verdict is not (:identical | :within_tolerance) }
+  claim divergence.lists_results(result.results, original.steps, reproduction.steps, near)
   claim identical(result.numeric_checks, numeric_checks)
+
+  // Nobody is told that they reproduced a run exactly, if any step of either has no twin.
+  claim if result.outcome is :identical {
+    has_twins(original.steps, reproduction.steps) and has_twins(reproduction.steps, original.steps)
+  } by {
+    prove every pair in pairs { findings.is_fair(:identical, pair, context) }
+    identical_pairs_are_twins(pairs, context, original.steps, reproduction.steps)
+  }
+
+  // Nor is a step called unrepeatable, if it was given something else or its outputs agree.
+  claim every i, step in result.steps {
+    if step.verdict is :unrepeatable { step.differs_only_in_outputs() }
+  } by {
+    unrepeatable_step(step, pairs[i], context)
+  }
 
   close = close_files(numeric_checks)
   found = divergence.find(original.steps, reproduction.steps, close)
@@ -112,7 +137,12 @@ fn step_report(
   close: Set<Text>,
   run_ids: (Str, Str),
 ) -> StepReport {
-  claim result.verdict == finding.verdict
+  claim result.verdict == finding.verdict and result.name == finding.pair.name()
+  claim every name: Text {
+    result.passes_to.has(name)
+      == any to in finding.passes_to { 0 <= to < all.size and all[to].pair.name() == name }
+  }
+
   claim result.lists_differences(finding.pair, close)
   claim result.shows_sides(finding.pair, run_ids)
 
