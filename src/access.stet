@@ -5,12 +5,20 @@ import error
 import ./digests { Digest }
 import ./state { State, StoredFile, Upload }
 
+pub spec fn may_read(state: State, member: Text, digest: Digest) -> Bool {
+  state.uploads.row((digest, member)) is not none or state.is_published(digest)
+}
+
+// Whether someone uploaded this file with this digest.
+pub spec fn has_contents(state: State, file: StoredFile, digest: Digest) -> Bool {
+  any row in state.uploads.entries() { row.0.0 == digest and row.1.file == file }
+}
+
 // Returns none if the file isn't stored, or if this member may not read it.
 pub fn readable_file(state: State, member: Str, digest: Digest) -> StoredFile? {
-  claim if result is not none { state.is_stored(digest) }
-  claim if result is not none {
-    state.uploads.has((digest, member)) or state.is_in_use(digest)
-  }
+  claim (result is not none)
+    == (state.uploads.count_in(:under(digest)) > 0 and may_read(state, member, digest))
+  claim if result is some(file) { has_contents(state, file, digest) }
 
   if state.uploads.get((digest, member)) is some(own) { return own.file }
   if not state.is_in_use(digest) { return none }

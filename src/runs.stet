@@ -119,8 +119,8 @@ fn check_quota(state: State, member: Str, record_bytes: Size) {
 
 // Someone else's private upload gets the same answer as a file that nobody has uploaded.
 fn check_files(state: State, member: Str, run_steps: [Step]) {
-  claim if succeeds {
-    every digest in steps.all_digests(run_steps) { state.uploads.count_under(digest) > 0 }
+  claim succeeds == every digest in steps.all_digests(run_steps) {
+    state.uploads.count_in(:under(digest)) > 0 and access.may_read(state, member, digest)
   }
 
   for digest in steps.all_digests(run_steps) {

@@ -36,13 +36,15 @@ pub data RunIndexes { file: store.Index<Digest>, author: store.Index<Text> }
 pub RunIndexes is store.Indexes<Text, Run> {
   fn add_keys(edit self, _id: Text, run: Run) {
     claim every digest: Digest {
-      if run.refers_to(digest) { @file.has(digest) }
+      @file.has(digest) == ((old @file).has(digest) or run.refers_to(digest))
     }
 
     @author.add_amount(run.author, run.record_bytes)
     all_digests = steps.all_digests(run.steps)
     for done, digest in all_digests {
-      invariant every i in 0..done { @file.has(all_digests[i]) }
+      invariant every other: Digest {
+        @file.has(other) == ((old @file).has(other) or all_digests[..done].has(other))
+      }
 
       @file.add(digest)
     }
@@ -67,11 +69,13 @@ pub fn State.is_held(self, file_id: Str) -> Bool {
   @uploads.count_by(it => it.file_id, file_id) > 0
 }
 
+pub spec fn State.is_published(self, digest: Text) -> Bool {
+  any id: Text { @runs.row(id) is some(run) and run.refers_to(digest) }
+}
+
 // Whether a retained run refers to the file.
 pub fn State.is_in_use(self, digest: Digest) -> Bool {
-  claim every id: Text {
-    if @runs.row(id) is some(run) and run.refers_to(digest) { result }
-  }
+  claim result == @is_published(digest)
 
   @runs.count_by(it => it.file, digest) > 0
 }
@@ -115,6 +119,17 @@ pub State is saved_state.Stored {
 
     kept_files_exist = tx.keeps_rule("a run refers only to stored files", files_exist)
     proved require kept_files_exist
+
+    // Recording a run publishes its files, so this keeps an upload private.
+    files_are_readable = runs.all_changes(before.runs, (_, _, new_run) => {
+      run = new_run else return true
+      steps.all_digests(run.steps)
+        .all(digest => before.uploads.has((digest, tx.user_id)) or before.is_in_use(digest))
+    })
+
+    kept_files_are_readable =
+      tx.keeps_rule("a run publishes only its author's uploads", files_are_readable)
+    proved require kept_files_are_readable
 
     own_runs = runs.all_changes(before.runs, (_, old_run, new_run) => match (old_run, new_run) {
       (some(run), none) | (none, some(run)) => run.author == tx.user_id

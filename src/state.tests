@@ -63,6 +63,12 @@ test "a run refers only to stored files" {
   expect not is_allowed("ann", state => state.runs.put("new", run_by("ann", "a: x=raw -> y=lost")))
 }
 
+test "a run publishes only its author's uploads" {
+  expect is_allowed("bo", state => state.runs.put("new", run_by("bo", "a: x=used ->")))
+  expect not is_allowed("bo", state => state.runs.put("new", run_by("bo", "a: x=raw ->")))
+  expect not is_allowed("bo", state => state.runs.put("new", run_by("bo", "a: x=used -> y=raw")))
+}
+
 test "a run is added or deleted by its author, and never edited" {
   expect is_allowed("bo", state => state.runs.remove("first"))
   expect not is_allowed("ann", state => state.runs.remove("first"))
