@@ -31,6 +31,11 @@ pub fn file_of_run(state: State, member: Str, digest: Digest) -> StoredFile {
 }
 
 pub fn upload_to_delete(state: State, member: Str, digest: Digest) -> Upload {
+  // Someone else's private upload gets the same answer as a file that nobody has uploaded.
+  claim if not may_read(state, member, digest) {
+    fails refusal and identical(refusal, error.not_found())
+  }
+
   _ = error.found(readable_file(state, member, digest))
   state.uploads.get((digest, member))
     else fail error.forbidden("only its uploader can delete a file", code: "not_yours")

@@ -65,3 +65,18 @@ test "nobody else can tell that Ann has an upload which no run refers to" {
     _ = worlds.secretly(owner: ann, outsiders: [bo, anonymous()], () => upload(ann, "unpublished"))
   })
 }
+
+// The generated requests of two_worlds can't guess a file's bytes, or build a record around it.
+test "nor can someone who has guessed its contents, even if a run referred to it once" {
+  set_time_limit(5m)
+  two_worlds.run(with_server, worlds => {
+    (ann, bo) = (sign_up("ann"), sign_up("bo"))
+    path = "/files/{digest_of("withdrawn")}"
+    _ = ann.delete("/runs/{record(ann, "a: x=withdrawn ->")}")
+    _ = worlds.secretly(owner: ann, outsiders: [bo], () => ann.delete(path))
+
+    expect bo.get(path).status() == 404 and bo.delete(path).status() == 404
+    expect bo.post("/runs", run_json("a: x=withdrawn -> y=unknown")).status() == 409
+    expect upload(bo, "withdrawn").status() == 201 and bo.delete(path).status() == 204
+  })
+}

@@ -117,17 +117,27 @@ fn check_quota(state: State, member: Str, record_bytes: Size) {
   }
 }
 
-// Someone else's private upload gets the same answer as a file that nobody has uploaded.
+spec fn may_refer_to(state: State, member: Text, digest: Digest) -> Bool {
+  state.uploads.count_in(:under(digest)) > 0 and access.may_read(state, member, digest)
+}
+
 fn check_files(state: State, member: Str, run_steps: [Step]) {
-  claim succeeds == every digest in steps.all_digests(run_steps) {
-    state.uploads.count_in(:under(digest)) > 0 and access.may_read(state, member, digest)
+  spec digests = steps.all_digests(run_steps)
+  claim succeeds == every digest in digests { may_refer_to(state, member, digest) }
+
+  // Someone else's private upload gets the same answer as a file that nobody has uploaded.
+  claim if fails refusal {
+    digests.first_where(digest => not may_refer_to(state, member, digest)) is some(first)
+      and identical(refusal, missing_file(first))
   }
 
   for digest in steps.all_digests(run_steps) {
-    if access.readable_file(state, member, digest) is none {
-      fail error.with_field(error.conflict("hasn't been uploaded", code: "missing_file"), digest)
-    }
+    if access.readable_file(state, member, digest) is none { fail missing_file(digest) }
   }
+}
+
+fn missing_file(digest: Digest) -> error.Error {
+  error.with_field(error.conflict("hasn't been uploaded", code: "missing_file"), digest)
 }
 
 data RunSummary is Json {
