@@ -27,6 +27,8 @@ pub fn readable_file(state: State, member: Str, digest: Digest) -> StoredFile? {
 
 // `digest` has to come from a run in `state`.
 pub fn file_of_run(state: State, member: Str, digest: Digest) -> StoredFile {
+  claim has_contents(state, result, digest) and may_read(state, member, digest)
+
   readable_file(state, member, digest) else panic("a retained run's files are stored")
 }
 

@@ -9,7 +9,7 @@ import ./numeric_text
 import ./reports { Compared, NumericCheck, Report }
 import ./shelf
 import ./state { database, State, StoredFile }
-import ./steps { FileName }
+import ./steps { FileName, Step }
 import ./tolerance { Declared }
 
 pub fn add_routes(edit router: http.Router<Text>) {
@@ -43,9 +43,95 @@ data Candidate {
 // All that a comparison needs of the store, as it was at one moment.
 data Plan { original: Compared, reproduction: Compared, candidates: List<Candidate> }
 
+// The tolerance that README.md says the asker has declared for a file.
+spec fn declared_for(
+  name: FileName,
+  question: Question,
+  original: [Step],
+  reproduction: [Step],
+) -> Declared? {
+  if question.file_tolerances.get(name) is some(own) { return own }
+  if steps.is_written(original, name) or steps.is_written(reproduction, name) {
+    question.tolerance
+  } else {
+    none
+  }
+}
+
+// Whether the candidate is one file's two different contents, under the tolerance declared for it.
+spec fn Candidate.is_right_for(
+  self,
+  state: State,
+  question: Question,
+  original: [Step],
+  reproduction: [Step],
+) -> Bool {
+  steps.contents(original).get(@name) is some(first)
+    and steps.contents(reproduction).get(@name) is some(second)
+    and first != second
+    and access.has_contents(state, @original, first)
+    and access.has_contents(state, @reproduction, second)
+    and identical(some(@declared), declared_for(@name, question, original, reproduction))
+}
+
+// No file is excused by a tolerance that wasn't meant for it, and none is denied its own.
+spec fn are_candidates(
+  candidates: [Candidate],
+  state: State,
+  question: Question,
+  original: [Step],
+  reproduction: [Step],
+) -> Bool {
+  opaque
+  (every candidate in candidates {
+    candidate.is_right_for(state, question, original, reproduction)
+  })
+    and every name, first in steps.contents(original) {
+      if steps.contents(reproduction).get(name) is some(second)
+          and first != second
+          and declared_for(name, question, original, reproduction) is not none {
+        any candidate in candidates { candidate.name == name }
+      }
+    }
+}
+
+spec fn is_stored_run(run: Compared, state: State, id: Text) -> Bool {
+  run.id == id and state.runs.row(id) is some(stored) and identical(stored.steps, run.steps)
+}
+
 fn make_plan(state: State, member: Str, question: Question) -> Plan {
+  claim if succeeds {
+    is_stored_run(result.original, state, question.original)
+      and is_stored_run(result.reproduction, state, question.reproduction)
+  }
+
+  claim if succeeds {
+    are_candidates(
+      result.candidates, state, question, result.original.steps, result.reproduction.steps,
+    )
+  }
+
   original = error.found(state.runs.get(question.original)).steps
   reproduction = error.found(state.runs.get(question.reproduction)).steps
+  candidates = find_candidates(state, member, question, original, reproduction)
+  Plan {
+    original: Compared { id: question.original, steps: original },
+    reproduction: Compared { id: question.reproduction, steps: reproduction },
+    candidates,
+  }
+}
+
+fn find_candidates(
+  state: State,
+  member: Str,
+  question: Question,
+  original: [Step],
+  reproduction: [Step],
+) -> List<Candidate> {
+  claim if succeeds {
+    are_candidates(result, state, question, original, reproduction)
+  }
+
   (first_files, second_files) = (steps.contents(original), steps.contents(reproduction))
   for name, _ in question.file_tolerances {
     if not first_files.has(name) and not second_files.has(name) {
@@ -69,11 +155,11 @@ fn make_plan(state: State, member: Str, question: Question) -> Plan {
     }
   })
 
-  Plan {
-    original: Compared { id: question.original, steps: original },
-    reproduction: Compared { id: question.reproduction, steps: reproduction },
-    candidates,
+  prove every candidate in candidates {
+    candidate.is_right_for(state, question, original, reproduction)
   }
+
+  candidates
 }
 
 fn check_numbers(candidate: Candidate) -> NumericCheck {
