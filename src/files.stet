@@ -81,8 +81,9 @@ fn download(caller: SignedIn<Text>, edit out: http.Stream, request: Request, dig
 }
 
 fn delete(caller: SignedIn<Text>, request: Request, digest: Digest) -> Response {
-  found = database.state().uploads.get((digest, caller.id))
-  response = database.write(request, caller, (state, tx) => {
+  // Only the change knows which copy it removed, since an upload may be saved just ahead of it. It
+  // can only return a response, so that carries the copy's id.
+  saved = database.write(request, caller, (state, tx) => {
     stored = access.upload_to_delete(state, tx.user_id, digest)
     if state.is_in_use(digest) {
       fail error.conflict("a retained run refers to this file", code: "file_in_use")
@@ -91,9 +92,9 @@ fn delete(caller: SignedIn<Text>, request: Request, digest: Digest) -> Response 
     tx.allow_when_full()
     state.uploads.remove((digest, tx.user_id))
     state.loose_files.insert(stored.file.id, tx.now)
-    http.empty(204)
+    http.empty(204).header("file-id", stored.file.id)
   })
 
-  if found is some(stored) { shelf.erase_if_loose(stored.file.id) }
-  response
+  shelf.erase_if_loose(saved.get_header("file-id") else return saved)
+  if saved.is_repeat { http.empty(204).as_repeat() } else { http.empty(204) }
 }

@@ -51,6 +51,19 @@ test "deleting an upload leaves another member's copy" {
   })
 }
 
+test "a repeated delete gets the first answer, and leaves a later upload alone" {
+  with_server(() => {
+    ann = sign_up("ann")
+    path = "/files/{clients.upload(ann, "again").text_at("sha256")}"
+    first = ann.with_header("idempotency-key", "once").delete(path)
+    expect first.status() == 204 and not first.contains("file-id")
+    expect clients.upload(ann, "again").status() == 201
+    repeat = ann.with_header("idempotency-key", "once").delete(path)
+    expect repeat.status() == 204 and not repeat.contains("file-id")
+    expect ann.get(path).body == "again"
+  })
+}
+
 test "uploads are listed in pages" {
   with_server(() => {
     ann = sign_up("ann")
