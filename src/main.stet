@@ -2,6 +2,7 @@
 // from its original. NOTES.md lists the rules that must always hold, and README.md what checks
 // them.
 import cores
+import io
 import settings
 import system
 import server/auth
@@ -16,6 +17,11 @@ import ./kits
 import ./runs
 import ./shelf { Shelf }
 import ./state { database }
+
+// Contents are erased only after the store has said that no upload holds them.
+claim before io.remove(path, _) {
+  any shelf.is_loose(id) returned true { shelf.path_of(id) returned path }
+}
 
 fn add_routes(edit router: http.Router<Text>) {
   accounts.add_routes(edit router)

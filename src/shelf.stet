@@ -14,6 +14,8 @@ import ./state { database, StoredFile }
 
 pub data Shelf { folder: Path }
 
+fn is_loose(id: Str) -> Bool { database.state().loose_files.has(id) }
+
 fn path_of(id: Str) -> Path { "{settings.Given<Shelf>.get().folder}/{id}" }
 
 // Erases what an earlier process left behind. Call it before any upload can begin.
@@ -69,7 +71,7 @@ fn save(id: Str, source: fn() -> List<u8>? fails error.Error) -> (Digest, Size) 
 
 // If this fails, the file stays loose and the next start tries again, so the caller needn't know.
 pub fn erase_if_loose(id: Str) {
-  if not database.state().loose_files.has(id) { return }
+  if not is_loose(id) { return }
   as_cleanup(() => {
     io.remove(path_of(id))
     database.change(rules.no_caller(), (state, tx) => {
