@@ -1,3 +1,5 @@
+import big
+
 fn chunk_of(text: [u8], edit at: Int, size: Int) -> List<u8>? {
   if at == text.size { return none }
   chunk = text[at..].first_items(size)
@@ -76,4 +78,70 @@ test "a table is close when each of its cells is, however it's cut into chunks" 
   }
 
   expect mismatch(original, reproduction, chunk_size)?.line == bad_line
+}
+
+test "only the listed bytes separate a number from its neighbors" {
+  for value in 1..=255 {
+    byte = u8(value)
+    is_listed = ` ,;:=()[]{}<>|%"'`.bytes.has(byte) or byte is '\t' | '\r' | '\n'
+    expect (mismatch(concat(["x", [byte], "1"]), concat(["x", [byte], "2"])) is none) == is_listed
+    expect (mismatch(concat(["1", [byte], "x"]), concat(["2", [byte], "x"])) is none) == is_listed
+  }
+}
+
+test "bytes that aren't UTF-8 have to match, though the report shows them alike" {
+  expect mismatch([0xfe], [0xff])?.reason == :text
+  expect mismatch([0xff, ' ', '1'], [0xff, ' ', '2']) is none
+}
+
+test "a number may take 400 bytes, wherever it falls among the chunks" {
+  before = " ".repeat(each(0, 1, 400, 401))
+  (zeros, chunk_size) = ("0".repeat(399), each(1, 400, 401, 1_000))
+  expect mismatch("{before}{zeros}1", "{before}2", chunk_size) is none
+  expect mismatch("{before}{zeros}1", "{before}{zeros}3", chunk_size)?.reason == :number
+  expect mismatch("{before}{zeros}01", "{before}2", chunk_size)?.reason == :text
+  expect mismatch("{before}2", "{before}{zeros}01", chunk_size)?.reason == :text
+}
+
+// What follows is a slow reading of the rule, for texts that are made of these pieces.
+const pieces: List<Text> = ["0", "1", "2", "-", "x", ",", "\n", "\0", "0".repeat(399)]
+
+fn number_in(field: Str) -> big.Integer? {
+  digits = field.strip_prefix("-") else field
+  if field.size > 400 { return none }
+  magnitude = (try big.Nat.parse_decimal(digits)).to_integer()
+  if digits == field { magnitude } else { magnitude.neg() }
+}
+
+fn is_close_by_model(original: Str, reproduction: Str) -> Bool {
+  if original.has(0) or reproduction.has(0) { return false }
+  (first, second) = (
+    original.replace("\n", ",\n,").split(',').list(),
+    reproduction.replace("\n", ",\n,").split(',').list(),
+  )
+  if first.size != second.size { return false }
+  for i, field in first {
+    if field == second[i] { continue }
+    one = number_in(field) else return false
+    other = number_in(second[i]) else return false
+    if one.sub(other).abs().compare(big.Integer.from_int(1)) > 0 { return false }
+  }
+
+  true
+}
+
+test "every short text and each edit of its middle are close just when the model says so" {
+  set_time_limit(2m)
+  choices = pieces + [copy ""]
+  for before in choices {
+    for after in choices {
+      for one in choices {
+        for other in choices {
+          (original, reproduction) = ("{before}{one}{after}", "{before}{other}{after}")
+          expect (mismatch(original, reproduction, 7) is none)
+            == is_close_by_model(original, reproduction)
+        }
+      }
+    }
+  }
 }
