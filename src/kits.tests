@@ -1,4 +1,4 @@
-import server/scenarios { anonymous }
+import server/scenarios { anonymous, main_host, remove_file, write_file }
 import ./clients { ask, record, sign_up, with_server }
 import ./samples { digest_of }
 
@@ -58,5 +58,39 @@ test "a kit needs a member and a step that exists" {
     for position in ["1", "-1", "a"] {
       expect ann.get("/runs/{id}/steps/{position}/kit").status() == 404
     }
+  })
+}
+
+// Larger than the server holds back, so that it has answered 200 before it opens the second file.
+const large = "w".repeat(200_000)
+
+fn check_is_whole(kit: [u8]) {
+  expect unpack(kit)[1..] == [("inputs/first", large), ("inputs/second", "small")]
+}
+
+test "whatever fails, a kit that arrives has all of its files" {
+  with_server(() => {
+    ann = sign_up("ann")
+    id = record(ann, "a: first={large} second=small ->")
+    check_is_whole(ann.get("/runs/{id}/steps/0/kit").bytes())
+    reply = simulate(() => ann.get("/runs/{id}/steps/0/kit"))
+    if reply.end is :status(200) { check_is_whole(reply.bytes()) }
+  })
+}
+
+test "a kit or a comparison breaks off if a file has been lost or cut short on the disk" {
+  with_server(() => {
+    ann = sign_up("ann")
+    original = record(ann, "a: first={large} second=1.5,999 ->")
+    rerun = record(ann, "a: first={large} second=1 ->")
+    path = main_host().edit_disk(
+      disk => disk.files.keys()
+        .first_where(name => disk.files[name] == "1.5,999".bytes)
+        .map(name => copy name)
+    ) else panic("the upload is on the disk")
+    if each(true, false) { remove_file(path) } else { write_file(path, "1.5") }
+
+    expect ann.get("/runs/{original}/steps/0/kit").end is :truncated
+    expect ask(ann, original, rerun, `,"file_tolerances":{"second":{"absolute":1}}`).status() == 500
   })
 }

@@ -57,3 +57,26 @@ test lineage_of {
   "raw"     => ": raw"
   "unknown" => none
 }
+
+// Adds the steps and supplied files that went into a file, by asking who wrote each in turn.
+fn trace_back(all: [Step], name: FileName, digest: Digest, edit found: Lineage) {
+  position = all.find_where(step => step.outputs.has(name)) else {
+    found.sources[name] = digest
+    return
+  }
+
+  found.positions.push_unique(position)
+  for input, content in all[position].inputs { trace_back(all, input, content, edit found) }
+}
+
+test "a file's lineage agrees with a plain search" (seed: u64) {
+  all = samples.similar_runs(seed).0
+  for step in all {
+    for name, digest in step.outputs {
+      var expected = Lineage { positions: [], sources: Files() }
+      trace_back(all, name, digest, edit expected)
+      expected.positions.sort()
+      expect lineage(all, name) == expected
+    }
+  }
+}

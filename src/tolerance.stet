@@ -53,8 +53,14 @@ fn exact(number: [u8]) -> Exact {
   }
 }
 
+// The value `units` × 10 ^ `exponent`, as a count of 10 ^ `unit`.
+spec fn scaled(units: Int, exponent: Int, unit: Int) -> Int {
+  units * big.power(10, max(exponent - unit, 0))
+}
+
 fn Exact.in_units_of(self, exponent: Int) -> Integer {
   require exponent <= @exponent
+  claim result.value() == scaled(@units.value(), @exponent, exponent)
 
   @units.mul(Integer.from_int(10).pow(@exponent - exponent))
 }
@@ -107,6 +113,16 @@ fn Tolerance.estimate(self, original: F64, reproduction: F64) -> Bool? {
 }
 
 fn Tolerance.allows_exactly(self, original: Exact, reproduction: Exact) -> Bool {
+  // Every term is a whole number of 10 ^ `common`, so nothing is rounded.
+  spec share_exponent = @relative.exponent + original.exponent
+  spec common =
+    min(min(original.exponent, reproduction.exponent), min(@absolute.exponent, share_exponent))
+  spec first = scaled(original.units.value(), original.exponent, common)
+  spec second = scaled(reproduction.units.value(), reproduction.exponent, common)
+  spec limit = scaled(@absolute.units.value(), @absolute.exponent, common)
+    + scaled(@relative.units.value() * original.units.value().abs(), share_exponent, common)
+  claim result == (first - limit <= second <= first + limit)
+
   share = Exact {
     units: @relative.units.mul(original.units.abs()),
     exponent: @relative.exponent + original.exponent,
