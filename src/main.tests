@@ -2,7 +2,7 @@
 import tasks
 import server/access_test { Customer }
 import server/request_search
-import server/scenarios { Reply, TestClient, anonymous }
+import server/scenarios { Reply, TestClient, anonymous, as_user, fill_in_path, served_routes }
 import server/two_worlds
 import ./clients { ask, record, run_json, sign_up, upload, with_server }
 import ./samples { digest_of }
@@ -78,5 +78,25 @@ test "nor can someone who has guessed its contents, even if a run referred to it
     expect bo.get(path).status() == 404 and bo.delete(path).status() == 404
     expect bo.post("/runs", run_json("a: x=withdrawn -> y=unknown")).status() == 409
     expect upload(bo, "withdrawn").status() == 201 and bo.delete(path).status() == 204
+  })
+}
+
+test "every route but three turns away a stranger, and a member who has logged out" {
+  with_server(() => {
+    ann = sign_up("ann")
+    values = [record(ann, "a: x=raw ->"), digest_of("raw"), copy "0"]
+    expect ann.post("/logout", "").status() == 204
+    private = served_routes().filter(route => not ["/join", "/login", "/healthz"].has(route.1))
+    expect private.size >= 12
+    for (method, pattern) in private {
+      for path in fill_in_path(pattern, values) {
+        for client in [anonymous(), ann] { expect client.call(method, path, "").status() == 401 }
+      }
+    }
+
+    again =
+      as_user("ann").with_login(anonymous().post("/login", "name=ann&password=ann+password", :form))
+    expect again.get("/files").int_at("files.size") == 1
+    expect anonymous().post("/login", "name=ann&password=bo+password", :form).status() == 401
   })
 }
