@@ -61,6 +61,22 @@ test "settings are compared as written, apart from the order of their keys" {
   })
 }
 
+test "settings that are nearly the same still count as changed" {
+  with_server(() => {
+    ann = sign_up("ann")
+    for (one, other) in [
+      (`"a"`, `"A"`),
+      ("[1,2]", "[2,1]"),
+      ("1", `"1"`),
+      ("9007199254740993", "9007199254740992"),
+    ] {
+      report = ask(ann, record(ann, "a: -> y=1 | n={one}"), record(ann, "a: -> y=2 | n={other}"))
+      expect report.text_at("steps.0.verdict") == "changed_settings"
+      expect report.body.contains("\"original\":{one},\"reproduction\":{other}")
+    }
+  })
+}
+
 test "a step without a partner is reported with all of its files" {
   with_server(() => {
     ann = sign_up("ann")

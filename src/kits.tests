@@ -61,6 +61,22 @@ test "a kit needs a member and a step that exists" {
   })
 }
 
+test "each step's kit has its record and the files that it read, and no others" (seed: u64) {
+  run = samples.similar_runs(seed).0
+  with_server(() => {
+    (ann, bo) = (sign_up("ann"), sign_up("bo"))
+    for contents in ["1", "2", "4"] { _ = clients.upload(ann, contents) }
+    sent = clients.steps_json(run)
+    id = ann.post("/runs", sent).text_at("id")
+    for position, step in run {
+      kit = unpack(bo.get("/runs/{id}/steps/{position}/kit").bytes())
+      expect kit[0] == ("step.json", json.parse(sent).at("steps").item(position).json() + "\n")
+      expect kit[1..].map(((name, contents)) => (name, digest_of(contents)))
+        == step.inputs.map((name, digest) => ("inputs/{name}", "{digest}"))
+    }
+  })
+}
+
 // Larger than the server holds back, so that it has answered 200 before it opens the second file.
 const large = "w".repeat(200_000)
 

@@ -80,6 +80,14 @@ test "a table is close when each of its cells is, however it's cut into chunks" 
   expect mismatch(original, reproduction, chunk_size)?.line == bad_line
 }
 
+test "a comparison that runs out of time fails, and doesn't call the files close" {
+  start = "1,".repeat(1_000)
+  expect tasks.limit_waits(0s, () => mismatch("{start}1", "{start}9")) fails error.Error {
+    status: 504,
+    ..,
+  }
+}
+
 test "only the listed bytes separate a number from its neighbors" {
   for value in 1..=255 {
     byte = u8(value)

@@ -42,12 +42,13 @@ pub fn setting_json(value: Str) -> RawJson {
   RawJson.read_json(value) else panic("a stored setting is JSON")
 }
 
-// Whether the step is what the client sent, apart from how its settings' values are spelled.
+// Whether the step is what the client sent, apart from whitespace and the order of keys.
 spec fn is_as_given(step: Step, given: StepRecord) -> Bool {
   step.name == given.name
     and step.inputs == given.inputs
     and step.outputs == given.outputs
     and every name: Text { step.settings.has(name) == given.settings.has(name) }
+    and every name, value in given.settings { step.settings.get(name) == json.sort_keys(value.text()) }
 }
 
 fn step_of(given: StepRecord, position: Int) -> Step {

@@ -13,6 +13,7 @@ test is_file_name {
   "folder/"         => false
   `..\up`           => false
   "two\nlines"      => false
+  "rub\u{7f}out"    => false
 }
 
 expect is_file_name("a".repeat(255)) and not is_file_name("a".repeat(256))

@@ -34,6 +34,8 @@ test allowed {
   "0", "1e-3", "1e999", "1.001e999"                => true
   "0", "1e-3", "1e999", "-1e999"                   => false
   "0", "1e308", "1e-330", "1e-23"                  => true
+  "1e-324", "0", "2.4e-324", "2.6e-324"            => true
+  "3e-324", "0", "-2e-324", "2e-324"               => false
   "1e999", "1e999", "0", "1e308"                   => true
 
   "-1e-999", "0", "1", "1"                         => none
