@@ -38,6 +38,10 @@ fn upload(caller: SignedIn<Text>, edit out: http.Stream, request: Request) {
     () => out.next_chunk(request),
     (digest, file) => {
       database.change(rules.caller(caller), (state, tx) => {
+        claim if succeeds and result.status == 201 {
+          check_quota(_, tx.user_id, file.size) returned _
+        }
+
         if state.uploads.get((digest, tx.user_id)) is some(first) {
           return http.json_of(200, view(digest, first))
         }

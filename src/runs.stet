@@ -48,7 +48,9 @@ spec fn is_as_given(step: Step, given: StepRecord) -> Bool {
     and step.inputs == given.inputs
     and step.outputs == given.outputs
     and every name: Text { step.settings.has(name) == given.settings.has(name) }
-    and every name, value in given.settings { step.settings.get(name) == json.sort_keys(value.text()) }
+    and every name, value in given.settings {
+      step.settings.get(name) == json.sort_keys(value.text())
+    }
 }
 
 fn step_of(given: StepRecord, position: Int) -> Step {

@@ -1,5 +1,7 @@
 import tasks
-import server/scenarios { count_files_containing, power_loss, set_disk_fault, start }
+import server/scenarios {
+  count_files_containing, kill, power_loss, set_disk_fault, start, stored_rows, wait,
+}
 import ./clients { sign_up, upload, with_server }
 import ./samples { digest_of }
 
@@ -33,6 +35,53 @@ test "whatever fails, after a restart a file is on disk exactly if it's listed" 
     if reply.end is :status(204) { expect listed == 0 }
     expect count_files_containing(contents) == listed
     if listed == 1 { expect ann.get(path).body == contents }
+  })
+}
+
+test "an upload that's refused after it has arrived leaves nothing on the disk" {
+  with_server(() => {
+    ann = sign_up("ann")
+    statuses = tasks.map_index(2, i => {
+      if i == 0 { return upload(ann.with_slow_body(4s), contents).status() }
+      _ = tasks.sleep(2s)
+      ann.post("/logout", "").status()
+    })
+
+    expect statuses == [401, 204]
+    expect count_files_containing(contents) == 0 and stored_rows("loose_files").is_empty()
+  })
+}
+
+test "nor does one that's abandoned" {
+  with_server(() => {
+    ann = sign_up("ann")
+    replies = tasks.map_index(2, i => {
+      if i == 0 {
+        return upload(ann.with_slow_body(20s).with_timeout(4s), contents).end is :gave_up
+      }
+
+      _ = tasks.sleep(2s)
+      stored_rows("loose_files").size == 1
+    })
+
+    wait(2m)
+    expect replies == [true, true] and stored_rows("loose_files").is_empty()
+  })
+}
+
+test "an upload whose change failed to sync keeps its file, if that change was saved after all" {
+  with_server(() => {
+    ann = sign_up("ann")
+    set_disk_fault(:error_after(each(0..8)), optional: true)
+    _ = upload(ann, contents)
+    kill()
+    set_disk_fault(:ok)
+    start([])
+    listed = ann.get("/files").int_at("files.size")
+    expect count_files_containing(contents) == listed
+    if listed == 1 {
+      expect ann.get("/files/{digest_of(contents)}").body == contents
+    }
   })
 }
 

@@ -76,3 +76,10 @@ with Server():
 
     too_many = [{"name": str(i)} for i in range(MAX_STEPS + 1)]
     member.call("POST", "/runs", {"title": "too many", "steps": too_many}, 400)
+
+    # Sixteen of these fit in a member's 64 MiB, and deleting one makes room again.
+    kept = [member.record(one_setting(digests[0])) for _ in range(16)]
+    refusal = member.call("POST", "/runs", {"title": "a run", "steps": one_setting(digests[0])}, 403)
+    assert refusal["error"] == "over_quota"
+    member.call("DELETE", f"/runs/{kept[0]}", status=204)
+    member.record(one_setting(digests[0]))
