@@ -32,6 +32,11 @@ pub fn receive<T: Owned>(
   source: fn() -> List<u8>? fails error.Error,
   keep: fn(Digest, StoredFile) -> T fails error.Error,
 ) -> T {
+  // A change that failed may still have been saved, and then its upload needs the file.
+  claim before erase_if_loose(_) {
+    every hand_over<T>(_, _, _) failed e { e.had_no_effect() }
+  }
+
   id = database.change(rules.no_caller(), (state, tx) => {
     new_id = tx.new_id()
     state.loose_files.insert(new_id, tx.now)
@@ -43,7 +48,7 @@ pub fn receive<T: Owned>(
     fail e
   }
 
-  kept = keep(digest, StoredFile { id, size }) catch e {
+  kept = hand_over(keep, digest, StoredFile { id, size }) catch e {
     // If the change may yet turn out to be saved, only the next start can tell.
     if e.had_no_effect() { erase_if_loose(id) }
     fail e
@@ -51,6 +56,15 @@ pub fn receive<T: Owned>(
 
   erase_if_loose(id)
   kept
+}
+
+// A claim can ask about this function's calls, though not about a closure's.
+fn hand_over<T: Owned>(
+  keep: fn(Digest, StoredFile) -> T fails error.Error,
+  digest: Digest,
+  file: StoredFile,
+) -> T fails error.Error {
+  keep(digest, file)
 }
 
 fn save(id: Str, source: fn() -> List<u8>? fails error.Error) -> (Digest, Size) {
