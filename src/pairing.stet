@@ -90,7 +90,6 @@ pub fn pair_steps(original: [Step], reproduction: [Step]) -> List<Pair> {
   var pairs = List<Pair>(), is_paired = List.filled(reproduction.size, false)
   partners = find_partners(original, reproduction)
   for position, step in original {
-    invariant every i in 0..position { pairs[i].has_original(original, i) }
     invariant every i in 0..position {
       if partners[i] is some(at) { is_paired[at] }
     }
@@ -113,10 +112,6 @@ pub fn pair_steps(original: [Step], reproduction: [Step]) -> List<Pair> {
       if is_paired[i] or i < position {
         any pair in pairs { pair.has_reproduction(reproduction, i) }
       }
-    }
-
-    invariant if steps.is_well_linked(reproduction) {
-      every pair in pairs { pair.is_right_for(original, reproduction) }
     }
 
     if not is_paired[position] { pairs.push(:added(Placed { position, step })) }

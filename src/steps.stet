@@ -62,15 +62,15 @@ pub fn contents(steps: [Step]) -> Files {
 
   var found = Files()
   for position, step in steps {
-    // The prover can do without these, but only by a long search.
+    // The prover can do without this, but only by a long search.
     invariant every name, digest in found {
       any i in 0..position { steps[i].has_file(name, digest) }
     }
 
+    // This one saves a long search too.
     invariant every i in 0..position {
-      every name: Text {
-        if steps[i].has_name(name) { found.has(name) }
-      }
+      (every name, _ in steps[i].inputs { found.has(name) })
+        and every name, _ in steps[i].outputs { found.has(name) }
     }
 
     for name, digest in step.inputs { found[name] = digest }
