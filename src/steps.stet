@@ -58,6 +58,8 @@ pub fn contents(steps: [Step]) -> Files {
 
   claim if is_well_linked(steps) {
     every step in steps { is_listed_in(step, result) }
+  } by {
+    files_are_listed(steps, result)
   }
 
   var found = Files()
@@ -73,11 +75,48 @@ pub fn contents(steps: [Step]) -> Files {
         and every name, _ in steps[i].outputs { found.has(name) }
     }
 
+    spec earlier = found
     for name, digest in step.inputs { found[name] = digest }
     for name, digest in step.outputs { found[name] = digest }
+
+    // And so does this.
+    prove every name: Text {
+      if earlier.has(name) or step.has_name(name) { found.has(name) }
+    }
   }
 
   found
+}
+
+// Proving this apart from the loop above saves a long search.
+proof fn files_are_listed(steps: [Step], files: Files) {
+  require every name: Text {
+    files.has(name) == any step in steps { step.has_name(name) }
+  }
+
+  require every name, digest in files {
+    any step in steps { step.has_file(name, digest) }
+  }
+
+  claim if is_well_linked(steps) {
+    every step in steps { is_listed_in(step, files) }
+  }
+
+  // A name can't have two contents.
+  prove if is_well_linked(steps) {
+    every name, digest in files {
+      every step in steps {
+        if step.has_name(name) { step.has_file(name, digest) }
+      }
+    }
+  }
+
+  // Nor can it be both an input and an output of one step.
+  prove if is_well_linked(steps) {
+    every step in steps {
+      every name, _ in step.outputs { not step.inputs.has(name) }
+    }
+  }
 }
 
 pub spec fn is_written(steps: [Step], name: Text) -> Bool {
