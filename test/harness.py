@@ -7,6 +7,9 @@ import urllib.request
 
 
 class Server:
+    def __init__(self, **settings):
+        self.settings = os.environ | settings
+
     def __enter__(self):
         self.start()
         return self
@@ -17,7 +20,7 @@ class Server:
         assert failure or status == 0, "the server didn't stop cleanly"
 
     def start(self):
-        self.process = subprocess.Popen([os.environ["PROGRAM"]], stdout=subprocess.PIPE)
+        self.process = subprocess.Popen([os.environ["PROGRAM"]], env=self.settings, stdout=subprocess.PIPE)
         assert self.process.stdout.readline(), "the server didn't start"
 
     def crash_and_restart(self):
