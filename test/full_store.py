@@ -1,8 +1,9 @@
 #!/usr/bin/env python3
-"""Fills the store's memory, and checks that a run can still be deleted to make room."""
+"""Fills the store's memory, and checks that any run can still be deleted to make room."""
 import itertools
 
 from harness import Member, Server
+from shapes import SHAPES
 
 
 def sweep(step_count):
@@ -21,6 +22,14 @@ def fill(members):
 
 with Server(STET_MEMORY="1G"):
     author, others = Member("ann"), [Member(name) for name in ("bo", "cy", "di")]
-    run = author.record(sweep(10_000))
+    digest = author.upload(b"1")
+    runs = {shape.__name__: author.record(shape(digest)) for shape in SHAPES}
+    runs["sweep"] = author.record(sweep(10_000))
+    statuses = {}
+    for name, run in runs.items():
+        fill(others)
+        statuses[name] = author.open("DELETE", f"/runs/{run}").status
+    assert set(statuses.values()) == {204}, statuses
+
     fill(others)
-    author.call("DELETE", f"/runs/{run}", status=204)
+    author.call("DELETE", f"/files/{digest}", status=204)

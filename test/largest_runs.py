@@ -4,58 +4,12 @@ import json
 import time
 
 from harness import Member, Server
-
-MAX_STEPS = 10_000
-MAX_RECORD_BYTES = 4 << 20
-
-
-def chain(digest):
-    """The most steps, each of which reads the two before it."""
-    return [
-        {
-            "name": f"step {i} ".ljust(120, "n"),
-            "inputs": {f"f{j}": digest for j in (i - 1, i)},
-            "outputs": {f"f{i + 1}": digest},
-        }
-        for i in range(MAX_STEPS)
-    ]
-
-
-def dense(digest):
-    """The most links: each step reads all those before it, and has the longest name."""
-    return [
-        {
-            "name": str(i).ljust(200, "n"),
-            "inputs": {str(j): digest for j in range(i + 1)},
-            "outputs": {str(i + 1): digest},
-        }
-        for i in range(335)
-    ]
-
-
-def wide(digest):
-    """One step reads as many files as fit."""
-    return [{"name": "a", "inputs": {str(i): digest for i in range(55_000)}, "outputs": {"end": digest}}]
-
-
-def spread(digest):
-    """One step writes as many files as fit, and each is compared under the tolerance."""
-    return [{"name": "a", "outputs": {str(i): digest for i in range(55_000)}}]
-
-
-def many_settings(digest):
-    settings = {str(i): int(digest, 16) % 9 for i in range(380_000)}
-    return [{"name": "a", "settings": settings, "outputs": {"end": digest}}]
-
-
-def one_setting(digest):
-    return [{"name": "a", "settings": {"all": [int(digest, 16) % 9] * 2_090_000}, "outputs": {"end": digest}}]
-
+from shapes import MAX_RECORD_BYTES, MAX_STEPS, SHAPES, one_setting
 
 with Server():
     member = Member("ann")
     digests = [member.upload(b"1"), member.upload(b"9")]
-    for shape in (chain, dense, wide, spread, many_settings, one_setting):
+    for shape in SHAPES:
         began = time.monotonic()
         steps = shape(digests[0])
         assert len(json.dumps(steps, separators=(",", ":"))) > 0.9 * MAX_RECORD_BYTES, shape
