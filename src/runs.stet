@@ -103,7 +103,7 @@ fn record(caller: SignedIn<Text>, request: Request, new: NewRun) -> Response {
       author_name,
       title: new.title,
       recorded_at: tx.now,
-      steps: run_steps,
+      steps: Frozen.of(run_steps),
       record_bytes,
     }
 

@@ -98,7 +98,7 @@ test "a member's runs are limited in number and in size" {
     author_name: "ann",
     title: "",
     recorded_at: Moment.epoch(),
-    steps: [],
+    steps: Frozen.of([]),
     record_bytes: 1,
   }
 

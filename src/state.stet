@@ -23,8 +23,8 @@ pub data Run {
   author_name: Text,
   title: Text,
   recorded_at: Moment,
-  steps: List<Step>,
-  record_bytes: Size,  // what it takes of its author's quota
+  steps: Frozen<List<Step>>,  // Each lookup copies the row, and a full store has no room for these.
+  record_bytes: Size,         // what it takes of its author's quota
 }
 
 spec fn Run.refers_to(self, digest: Text) -> Bool {

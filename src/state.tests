@@ -28,7 +28,7 @@ fn run_by(author: Str, text: Str) -> Run {
     author_name: author,
     title: "",
     recorded_at: Moment.epoch(),
-    steps: samples.run(text),
+    steps: Frozen.of(samples.run(text)),
     record_bytes: 0,
   }
 }
