@@ -11,8 +11,8 @@ repeat each suspect step.
 
 It listens on 127.0.0.1:8080 and keeps its data in data/. Set HOST, PORT or DATA to change those.
 The contents of uploads are in data/files, outside the store, so back up the whole folder.
-Runs are kept in memory. Give the server at least 2 GiB, or once that's full it may lack the room to
-delete a run that has tens of thousands of files.
+Runs are kept in memory. Give the server at least 2 GiB, which it needs to compare the largest runs,
+and to delete them once that memory is full.
 
 ## An example
 ```sh

@@ -13,9 +13,11 @@ import ./steps { FileName, Step }
 import ./tolerance { Declared }
 
 pub fn add_routes(edit router: http.Router<Text>) {
-  router.with(http.Options { max_body: 1 << 20, cpu: 2s, time_limit: 30m }, group => {
-    group.read("POST /compare", compare)
-  })
+  // The largest report lists over a million changes, and needs up to half of this memory.
+  router.with(
+    http.Options { max_body: 1 << 20, cpu: 2s, time_limit: 30m, memory: 1 << 30 },
+    group => { group.read("POST /compare", compare) },
+  )
 }
 
 data Question is Json {

@@ -44,7 +44,7 @@ pub data FileChange { name: Text, status: Match, original: Text?, reproduction: 
 // How a file that differs fared under its tolerance. It's close if there's no mismatch.
 pub data NumericCheck { tolerance: Declared, first_mismatch: Mismatch? }
 
-pub data Compared { id: Text, steps: List<Step> }
+pub data Compared { id: Text, steps: Frozen<List<Step>> }
 
 pub fn report(
   original: Compared,

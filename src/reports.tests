@@ -13,7 +13,11 @@ fn report_on(original: [Step], reproduction: [Step], close: [Text], far: [Text] 
     checks[name] = NumericCheck { tolerance: Declared {}, first_mismatch: none }
   }
 
-  report(Compared { id: "A", steps: original }, Compared { id: "B", steps: reproduction }, checks)
+  report(
+    Compared { id: "A", steps: Frozen.of(copy original) },
+    Compared { id: "B", steps: Frozen.of(copy reproduction) },
+    checks,
+  )
 }
 
 test "a step that absorbs a difference still lists the input that differed" {

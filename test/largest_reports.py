@@ -52,7 +52,7 @@ def cases(digests):
         yield f"links to {letter!r}", most_links(digests, letter)
 
 
-with Server():
+with Server(STET_MEMORY="2G"):
     member = Member("ann")
     refused = {}
     for case, (runs, field, expected) in cases([member.upload(b"1"), member.upload(b"9")]):
