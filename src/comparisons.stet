@@ -176,8 +176,41 @@ fn check_numbers(candidate: Candidate) -> NumericCheck {
   NumericCheck { tolerance: candidate.declared, first_mismatch }
 }
 
+// Whether the two have the same contents and tolerance, whatever their names.
+spec fn Candidate.is_like(self, other: Candidate) -> Bool {
+  @original == other.original
+    and @reproduction == other.reproduction
+    and @declared == other.declared
+}
+
+fn check_all(candidates: [Candidate]) -> Map<FileName, NumericCheck> {
+  // Many steps may write the same contents, and reading those again for each could take hours.
+  claim before check_numbers(next) {
+    every check_numbers(done) returned _ { not done.is_like(next) }
+  }
+
+  // Yet each file gets an answer, and it's the one for its own contents and tolerance.
+  claim if succeeds {
+    every candidate in candidates { result.has(candidate.name) }
+  }
+
+  claim if succeeds {
+    every name, answer in result {
+      any candidate in candidates {
+        candidate.name == name and any check_numbers(done) returned found {
+          done.is_like(candidate) and identical(found, answer)
+        }
+      }
+    }
+  }
+
+  var checks = Map<FileName, NumericCheck>()
+  for candidate in candidates { checks[candidate.name] = check_numbers(candidate) }
+  checks
+}
+
 fn compare(caller: SignedIn<Text>, request: Request, question: Question) -> Report {
   plan = database.read(request, state => make_plan(state, caller.id, question))
-  checks = Map.of(plan.candidates, candidate => (candidate.name, check_numbers(candidate)))
+  checks = check_all(plan.candidates)
   request.compute(() => reports.report(plan.original, plan.reproduction, checks))
 }
