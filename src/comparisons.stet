@@ -34,13 +34,11 @@ fn Question.tolerance_for(self, name: FileName, is_output: Bool) -> Declared? {
   if is_output { @tolerance } else { none }
 }
 
+// Two contents, and the tolerance to compare them under. Several files may have the same job.
+data Job { declared: Declared, original: StoredFile, reproduction: StoredFile }
+
 // A file that differs between the runs, and has a tolerance.
-data Candidate {
-  name: FileName,
-  declared: Declared,
-  original: StoredFile,
-  reproduction: StoredFile,
-}
+data Candidate { name: FileName, job: Job }
 
 // All that a comparison needs of the store, as it was at one moment.
 data Plan { original: Compared, reproduction: Compared, candidates: List<Candidate> }
@@ -71,9 +69,9 @@ spec fn Candidate.is_right_for(
   steps.contents(original).get(@name) is some(first)
     and steps.contents(reproduction).get(@name) is some(second)
     and first != second
-    and access.has_contents(state, @original, first)
-    and access.has_contents(state, @reproduction, second)
-    and identical(some(@declared), declared_for(@name, question, original, reproduction))
+    and access.has_contents(state, @job.original, first)
+    and access.has_contents(state, @job.reproduction, second)
+    and identical(some(@job.declared), declared_for(@name, question, original, reproduction))
 }
 
 // No file is excused by a tolerance that wasn't meant for it, and none is denied its own.
@@ -149,12 +147,13 @@ fn find_candidates(
     second = try second_files.get(name)
     if first == second { return none }
     is_output = first_writers.has(name) or second_writers.has(name)
-    Candidate {
-      name,
+    job = Job {
       declared: try question.tolerance_for(name, is_output),
       original: access.file_of_run(state, member, first),
       reproduction: access.file_of_run(state, member, second),
     }
+
+    Candidate { name, job }
   })
 
   prove every candidate in candidates {
@@ -164,29 +163,26 @@ fn find_candidates(
   candidates
 }
 
-fn check_numbers(candidate: Candidate) -> NumericCheck {
-  (first, second) = (shelf.open(candidate.original), shelf.open(candidate.reproduction))
+fn check_numbers(job: Job) -> NumericCheck {
+  (first, second) = (shelf.open(job.original), shelf.open(job.reproduction))
   var first_at: Size = 0, second_at: Size = 0
   first_mismatch = numeric_text.first_mismatch(
-    candidate.declared.parsed(),
+    job.declared.parsed(),
     () => shelf.next_chunk(first, edit first_at),
     () => shelf.next_chunk(second, edit second_at),
   )
 
-  NumericCheck { tolerance: candidate.declared, first_mismatch }
+  NumericCheck { tolerance: job.declared, first_mismatch }
 }
 
-// Whether the two have the same contents and tolerance, whatever their names.
-spec fn Candidate.is_like(self, other: Candidate) -> Bool {
-  @original == other.original
-    and @reproduction == other.reproduction
-    and @declared == other.declared
+spec fn is_answer_to(job: Job, answer: NumericCheck) -> Bool {
+  any check_numbers(done) returned found { done == job and identical(found, answer) }
 }
 
 fn check_all(candidates: [Candidate]) -> Map<FileName, NumericCheck> {
   // Many steps may write the same contents, and reading those again for each could take hours.
   claim before check_numbers(next) {
-    every check_numbers(done) returned _ { not done.is_like(next) }
+    every check_numbers(done) returned _ { done != next }
   }
 
   // Yet each file gets an answer, and it's the one for its own contents and tolerance.
@@ -197,15 +193,23 @@ fn check_all(candidates: [Candidate]) -> Map<FileName, NumericCheck> {
   claim if succeeds {
     every name, answer in result {
       any candidate in candidates {
-        candidate.name == name and any check_numbers(done) returned found {
-          done.is_like(candidate) and identical(found, answer)
-        }
+        candidate.name == name and is_answer_to(candidate.job, answer)
       }
     }
   }
 
-  var checks = Map<FileName, NumericCheck>()
-  for candidate in candidates { checks[candidate.name] = check_numbers(candidate) }
+  var checks = Map<FileName, NumericCheck>(), answers = Map<Job, NumericCheck>()
+  for candidate in candidates {
+    invariant every check_numbers(done) returned _ { answers.has(done) }
+    invariant every job, answer in answers { is_answer_to(job, answer) }
+    invariant every name, answer in checks {
+      any other in candidates { other.name == name and is_answer_to(other.job, answer) }
+    }
+
+    if not answers.has(candidate.job) { answers[candidate.job] = check_numbers(candidate.job) }
+    checks[candidate.name] = answers[candidate.job]
+  }
+
   checks
 }
 
