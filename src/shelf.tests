@@ -1,6 +1,7 @@
 import tasks
 import server/scenarios {
-  count_files_containing, kill, power_loss, set_disk_fault, start, stored_rows, wait,
+  count_files_containing, kill, main_host, power_loss, remove_file, set_disk_fault, start,
+  stored_rows, wait,
 }
 import ./clients { sign_up, upload, with_server }
 import ./samples { digest_of }
@@ -92,5 +93,22 @@ test "a full disk refuses an upload" {
     expect upload(ann, contents).status() == 507
     set_disk_fault(:ok)
     expect ann.get("/files").int_at("files.size") == 0 and count_files_containing(contents) == 0
+  })
+}
+
+fn path_on_disk() -> Text {
+  main_host().edit_disk(
+    disk => disk.files.keys()
+      .first_where(name => disk.files[name] == contents.bytes)
+      .map(name => copy name)
+  ) else panic("the upload is on the disk")
+}
+
+test "a repeated upload isn't called stored if the first copy has been lost" {
+  with_server(() => {
+    ann = sign_up("ann")
+    _ = upload(ann, contents)
+    remove_file(path_on_disk())
+    expect upload(ann, contents).status() == 500
   })
 }
