@@ -1,7 +1,7 @@
 import tasks
 import server/scenarios {
   count_files_containing, kill, main_host, power_loss, remove_file, set_disk_fault, start,
-  stored_rows, wait,
+  stored_rows, wait, write_file,
 }
 import ./clients { sign_up, upload, with_server }
 import ./samples { digest_of }
@@ -110,5 +110,31 @@ test "a repeated upload isn't called stored if the first copy has been lost" {
     _ = upload(ann, contents)
     remove_file(path_on_disk())
     expect upload(ann, contents).status() == 500
+  })
+}
+
+type Damage = intact | lost | emptied | cut_short | added_to
+
+test "an upload is called stored just when it can then be downloaded" {
+  with_server(() => {
+    (ann, bo) = (sign_up("ann"), sign_up("bo"))
+    digest = upload(ann, contents).text_at("sha256")
+    if each(false, true) {
+      run = `{"title":"t","steps":[{"name":"a","inputs":{"x":"DIGEST"}}]}`
+      expect ann.post("/runs", run.replace("DIGEST", digest)).status() == 201
+    }
+
+    match each(Damage.all) {
+      :intact => {}
+      :lost => remove_file(path_on_disk())
+      :emptied => write_file(path_on_disk(), "")
+      :cut_short => write_file(path_on_disk(), contents[..5])
+      :added_to => write_file(path_on_disk(), "{contents}!")
+    }
+
+    for member in [ann, bo] {
+      is_called_stored = upload(member, contents).status() is 200 | 201
+      expect is_called_stored == (member.get("/files/{digest}").body == contents)
+    }
   })
 }
