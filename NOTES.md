@@ -25,8 +25,9 @@
 
 ## Other rules
 - A file takes at most 1 GiB, and a member's uploads 20 GiB or 100,000 files. Uploading the same
-  bytes again gives 200 and keeps the first copy. Each member who uploads them has their own copy,
-  and none of those can be deleted while a run refers to that content.
+  bytes again gives 200 and keeps the first copy, or 500 if that has been lost from the disk or has
+  the wrong size. Each member who uploads them has their own copy, and none of those can be deleted
+  while a run refers to that content.
 - A deleted file is erased from the disk at once, or at the next start if that fails. A download or
   a comparison that has already opened it still finishes.
 - A run has 1 to 10,000 steps and at most 4 MiB of JSON. A member may keep 10,000 runs, or 64 MiB of

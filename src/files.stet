@@ -34,27 +34,29 @@ fn view(digest: Digest, stored: Upload) -> UploadView {
 // Uploading the same bytes again keeps the first copy, and answers 200 in place of 201. So a retry
 // needs no idempotency key.
 fn upload(caller: SignedIn<Text>, edit out: http.Stream, request: Request) {
-  response = shelf.receive(
+  (response, kept) = shelf.receive(
     () => out.next_chunk(request),
     (digest, file) => {
       database.change(rules.caller(caller), (state, tx) => {
-        claim if succeeds and result.status == 201 {
+        claim if succeeds and result.0.status == 201 {
           check_quota(_, tx.user_id, file.size) returned _
         }
 
         if state.uploads.get((digest, tx.user_id)) is some(first) {
-          return http.json_of(200, view(digest, first))
+          return (http.json_of(200, view(digest, first)), first.file)
         }
 
         check_quota(state, tx.user_id, file.size)
         stored = Upload { file, uploaded_at: tx.now }
         state.loose_files.remove(file.id)
         state.uploads.insert((digest, tx.user_id), stored)
-        http.json_of(201, view(digest, stored))
+        (http.json_of(201, view(digest, stored)), file)
       })
     },
   )
 
+  // The member may discard their own copy once we say that we have an earlier one.
+  if response.status == 200 { shelf.check_is_there(kept) }
   out.send(response)
 }
 

@@ -112,6 +112,11 @@ pub fn open(file: StoredFile) -> io.File {
   opened
 }
 
+// Fails if the file has been lost from the disk or has the wrong size, unless it was just deleted.
+pub fn check_is_there(file: StoredFile) {
+  _ = open(file) catch error.Error { status: 404, .. } { return }
+}
+
 // Returns the chunk that begins at `at`, and moves `at` past it. Returns none at the end.
 pub fn next_chunk(file: io.File, edit at: Size) -> List<u8>? {
   file.next_at(edit at) catch e { fail e.no_effect_error() }
