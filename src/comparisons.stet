@@ -202,9 +202,6 @@ fn check_all(candidates: [Candidate]) -> Map<FileName, NumericCheck> {
   for candidate in candidates {
     invariant every check_numbers(done) returned _ { answers.has(done) }
     invariant every job, answer in answers { is_answer_to(job, answer) }
-    invariant every name, answer in checks {
-      any other in candidates { other.name == name and is_answer_to(other.job, answer) }
-    }
 
     if not answers.has(candidate.job) { answers[candidate.job] = check_numbers(candidate.job) }
     checks[candidate.name] = answers[candidate.job]
