@@ -5,11 +5,30 @@
   every member, and anyone may join. An upload that no run refers to is private. There are no
   embargoed runs.
 - **How long is a run retained?** Until its author deletes it. So another member's run can keep a
-  file, and the quota that it takes, for as long as they like.
+  file, and the quota that it takes, for as long as they like. That holds even for an upload that I
+  never published, if someone else publishes the same bytes. The alternative is to hand my copy over
+  to whoever still refers to it.
 - **Do outputs "differ" if they're within the tolerance?** Here they don't make a step unrepeatable,
   though the report still shows them. Inputs never get that allowance, since they must match exactly.
 - **Who declares a tolerance?** Whoever asks for the comparison. The report repeats it beside each
   file that it was used on.
+- **Should spacing count under a tolerance?** Here it does. So in aligned columns, `-0.000` against
+  ` 0.000`, or ` 9.999` against `10.000`, makes a step unrepeatable however wide the tolerance is.
+  So does any change in `1.0D+00`, or in a number just after a byte order mark. The alternative is
+  to treat a run of spaces as one, and to read those forms.
+- **Should a tolerance cover every number in a file?** Here it does, so ids 100001 and 100002 are
+  close under a relative 1e-4, and version 3.10 is close to 3.1. A comma always separates, so
+  `1,000` and `2,000` are close under an absolute 1. The alternative is a tolerance for chosen
+  columns.
+- **Is a renamed output a different output?** Here it is, so a step that puts the date in its file's
+  name is unrepeatable even if the bytes match. The alternative is to pair such files by content.
+- **What if the disk damages a file?** Here only a lost file or a wrong size is noticed. Other
+  damage is served as if it were right, and can make differing files close. Uploading the bytes
+  again doesn't mend a copy, so while a run refers to it only the operator can. The alternative is
+  to check the digest on each read, and to let an upload replace a damaged copy.
+- **Should anyone be able to join?** Quotas are for each member, and nothing limits their sum. One
+  member's runs can take about 750 MB of memory, so a few accounts can fill the store and stop
+  everyone's uploads, and only they can delete those runs. The alternative is to join by invitation.
 
 ## Rules that must always hold
 1. A step is called unrepeatable only when its inputs and settings match exactly and its outputs

@@ -89,17 +89,17 @@ the files that are written and never read, and `outcome` is `identical`, `within
 `diverged`.
 
 ## What's proved, and what's tested
-The rules are numbered as in NOTES.md. The proofs take the store's library on trust, and take equal
-SHA-256 digests for equal files. Those about a report are about the value that `reports.report`
-returns, given two runs and which of their files are close. Passing it those, and writing its answer
-as JSON, are only tested.
+The rules are numbered as in NOTES.md. The proofs take the store's library on trust, take equal
+SHA-256 digests for equal files, and assume that the disk keeps a file's bytes. Those about a report
+are about the value that `reports.report` returns, given two runs and which of their files are
+close. Passing it those, and writing its answer as JSON, are only tested.
 
 | Rule | Proved | Only tested |
 |-|-|-|
 | 1. Unrepeatable | Each verdict is given exactly when the table above says. An unrepeatable step lists no changed input or setting, and lists an output that isn't close | |
 | 2. Every difference | Every step of both runs is in the report, with exactly the settings, inputs and outputs that differ, whatever its verdict. `results`, `passes_to` and `outcome` are as described above. Runs are called `identical` only if each step has a twin in the other | `reaches_results`, and that no step or difference is listed twice |
 | 3. Retained files | No route removes or replaces an upload while a run refers to it, or records a run whose file hasn't been uploaded. A file's contents are erased only after the store has marked them for erasing, and not while their upload may have been saved | Saving the contents, erasing them promptly, and surviving crashes and races |
-| 4. Close files | The files chosen for checking are just those that differ and have a tolerance, each with its own tolerance and its two uploads. Once two numbers are parsed, their exact comparison is right | Reading the files, splitting them into fields, parsing numbers, and the quicker estimate in floats that decides most of them |
+| 4. Close files | The files chosen for checking are just those that differ and have a tolerance, each with its own tolerance and its two uploads. Each gets the answer for those, and files that have all three in common are read just once. Once two numbers are parsed, their exact comparison is right | Reading the files, splitting them into fields, parsing numbers, and the quicker estimate in floats that decides most of them |
 | 5. Earliest steps and kits | A step is offered a kit from each of its runs exactly when it's a suspect, and the offer names that step and just its inputs | Which steps are `earliest`, that they account for every departure, and what's in the archive |
 | 6. Other members' data | No route edits a run, or deletes another member's run or upload | That the caller is who they say, and that routes turn strangers away |
 | 7. Private uploads | No route records a run that publishes someone else's private upload. The lookup behind downloads, kits and comparisons finds a stored file exactly if it's yours or a run refers to it. A refusal to delete or record it is the same as for a file that nobody has | That each handler makes that lookup for the real caller, and that no other reply, such as a list, depends on the upload |
@@ -115,4 +115,4 @@ upload's contents are marked for erasing. That last one isn't proved.
 Reports are tested against a slow model that calls none of the code (src/model.tests), both directly
 and through the server. Close files, lineage and several members' requests at once have models of
 their own, and the tolerance arithmetic is tested against exact fractions. The scripts in test/ run
-the largest files and runs through the built program.
+the largest files, runs and reports through the built program, and delete from a full store.
