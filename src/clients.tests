@@ -1,6 +1,6 @@
 // What the tests of the whole server share.
 import json
-import server/scenarios { Reply, TestClient, anonymous, as_user }
+import server/scenarios { Reply, TestClient, anonymous, as_user, main_host }
 import ./main
 import ./samples
 import ./steps { Step }
@@ -39,6 +39,22 @@ pub fn record(client: TestClient, steps: Str) -> Text {
   reply = client.post("/runs", run_json(steps))
   expect reply.status() == 201
   reply.text_at("id")
+}
+
+// Records a run whose files are all written as `name=*`, and have these contents.
+pub fn record_with(client: TestClient, steps: Str, contents: Str) -> Text {
+  digest = upload(client, contents).text_at("sha256")
+  reply = client.post("/runs", run_json(steps).replace(samples.digest_of("*"), digest))
+  expect reply.status() == 201
+  reply.text_at("id")
+}
+
+// Returns the path of the one file on the server's disk that has these contents.
+pub fn path_on_disk(contents: Str) -> Text {
+  paths = main_host()
+    .edit_disk(disk => disk.files.keys().filter(name => disk.files[name] == contents.bytes))
+  expect paths.size == 1
+  paths[0]
 }
 
 // Asks for a comparison. `more` has any other members of the request, each after a comma.

@@ -1,4 +1,4 @@
-import server/scenarios { anonymous, main_host, remove_file, write_file }
+import server/scenarios { anonymous, remove_file, write_file }
 import ./clients { ask, record, sign_up, with_server }
 import ./samples { digest_of }
 
@@ -99,11 +99,7 @@ test "a kit or a comparison breaks off if a file has been lost or cut short on t
     ann = sign_up("ann")
     original = record(ann, "a: first={large} second=1.5,999 ->")
     rerun = record(ann, "a: first={large} second=1 ->")
-    path = main_host().edit_disk(
-      disk => disk.files.keys()
-        .first_where(name => disk.files[name] == "1.5,999".bytes)
-        .map(name => copy name)
-    ) else panic("the upload is on the disk")
+    path = clients.path_on_disk("1.5,999")
     if each(true, false) { remove_file(path) } else { write_file(path, "1.5") }
 
     expect ann.get("/runs/{original}/steps/0/kit").end is :truncated

@@ -1,9 +1,9 @@
 import tasks
 import server/scenarios {
-  count_files_containing, kill, main_host, power_loss, remove_file, set_disk_fault, start,
-  stored_rows, wait, write_file,
+  count_files_containing, kill, power_loss, remove_file, set_disk_fault, start, stored_rows, wait,
+  write_file,
 }
-import ./clients { sign_up, upload, with_server }
+import ./clients { path_on_disk, sign_up, upload, with_server }
 import ./samples { digest_of }
 
 with scenarios
@@ -96,19 +96,11 @@ test "a full disk refuses an upload" {
   })
 }
 
-fn path_on_disk() -> Text {
-  main_host().edit_disk(
-    disk => disk.files.keys()
-      .first_where(name => disk.files[name] == contents.bytes)
-      .map(name => copy name)
-  ) else panic("the upload is on the disk")
-}
-
 test "a repeated upload isn't called stored if the first copy has been lost" {
   with_server(() => {
     ann = sign_up("ann")
     _ = upload(ann, contents)
-    remove_file(path_on_disk())
+    remove_file(path_on_disk(contents))
     expect upload(ann, contents).status() == 500
   })
 }
@@ -126,10 +118,10 @@ test "an upload is called stored just when it can then be downloaded" {
 
     match each(Damage.all) {
       :intact => {}
-      :lost => remove_file(path_on_disk())
-      :emptied => write_file(path_on_disk(), "")
-      :cut_short => write_file(path_on_disk(), contents[..5])
-      :added_to => write_file(path_on_disk(), "{contents}!")
+      :lost => remove_file(path_on_disk(contents))
+      :emptied => write_file(path_on_disk(contents), "")
+      :cut_short => write_file(path_on_disk(contents), contents[..5])
+      :added_to => write_file(path_on_disk(contents), "{contents}!")
     }
 
     for member in [ann, bo] {
