@@ -49,10 +49,14 @@ pub fn record_with(client: TestClient, steps: Str, contents: Str) -> Text {
   reply.text_at("id")
 }
 
-// Returns the path of the one file on the server's disk that has these contents.
-pub fn path_on_disk(contents: Str) -> Text {
-  paths = main_host()
+// Returns the paths of the files on the server's disk that have these contents.
+pub fn paths_on_disk(contents: Str) -> List<Text> {
+  main_host()
     .edit_disk(disk => disk.files.keys().filter(name => disk.files[name] == contents.bytes))
+}
+
+pub fn path_on_disk(contents: Str) -> Text {
+  paths = paths_on_disk(contents)
   expect paths.size == 1
   paths[0]
 }

@@ -1,4 +1,6 @@
 // The disk loses or changes a stored copy, and members go on using the file.
+import sim
+import tasks
 import server/scenarios { Reply, TestClient, remove_file, write_file }
 import ./clients { ask, path_on_disk, record_with, sign_up, upload, with_server }
 import ./samples { digest_of }
@@ -85,5 +87,132 @@ test "a damaged file doesn't make a sound step unrepeatable" {
     rerun = record_with(ann, "a: -> x=*", "1.001\n2\n")
     write_file(path_on_disk("1.001\n2\n"), "9.001\n2\n")
     check_is_refused(ask(ann, original, rerun, within_a_hundredth), "1.001\n2\n")
+  })
+}
+
+// Returns numbered rows, so that no part of a file looks like another.
+fn table_of(first_line: Str, size: Int) -> Text {
+  var text = "{first_line}\n"
+  while text.size < size { text.add("{text.size},{"w".repeat(390)}\n") }
+  text.first_bytes(size)
+}
+
+const sizes = [0, 10, 1 << 18, 600_000]
+
+// Where in a file, in tenths of the way from its first byte to its last.
+type Place = Int where 0 <= it <= 10
+type Fate = intact | lost | changed(Place) | cut_short(Place) | added_to
+
+// Returns whether the copy is still sound.
+fn befall(path: Str, contents: Str, fate: Fate) -> Bool {
+  var bytes = copy contents.bytes
+  last = max(bytes.size - 1, 0)
+  match fate {
+    :intact => {}
+    :lost => {
+      remove_file(path)
+      return false
+    }
+    :changed(place) => if not bytes.is_empty() { bytes[last * place / 10] ^= 1 }
+    :cut_short(place) => bytes.truncate(last * place / 10)
+    :added_to => bytes.push('0')
+  }
+
+  write_file(path, bytes)
+  bytes == contents.bytes
+}
+
+// Returns the path of the new copy.
+fn upload_copy(member: TestClient, contents: Str) -> Text {
+  before = clients.paths_on_disk(contents)
+  expect upload(member, contents).status() == 201
+  clients.paths_on_disk(contents).filter(path => not before.has(path))[0]
+}
+
+// Each way to read a file. The last three need runs.
+type Use = download | range | kit | as_original | as_reproduction
+
+data Experiment { digest: Text, run: Text = "none", other_run: Text = "none" }
+
+fn Experiment.read(self, member: TestClient, use: Use) -> Reply {
+  match use {
+    :download => member.get("/files/{@digest}")
+    :range => member.with_header("range", "bytes=0-4").get("/files/{@digest}")
+    :kit => member.get("/runs/{@run}/steps/1/kit")
+    :as_original => ask(member, @run, @other_run, within_a_hundredth)
+    :as_reproduction => ask(member, @other_run, @run, within_a_hundredth)
+  }
+}
+
+fn publish(author: TestClient, contents: Str, other_contents: Str) -> Experiment {
+  steps = "fit: -> m=*; plot: m=* ->"
+  Experiment {
+    digest: digest_of(contents),
+    run: record_with(author, steps, contents),
+    other_run: record_with(author, steps, other_contents),
+  }
+}
+
+type Which = Int where 0 <= it <= 3
+
+test "whatever befalls the copies, a reply is as before if a usable one is sound, or else 409" (
+  size: Which,
+  fates: [Fate; 3],
+  is_published: Bool,
+  differs_at_once: Bool,
+) {
+  set_time_limit(2m)
+  contents = table_of("1.000", sizes[size])
+  other_contents = table_of(if differs_at_once { "9.000" } else { "1.001" }, max(sizes[size], 10))
+  with_server(() => {
+    members = ["ann", "bob", "cyd", "dee"].map(name => sign_up(name))
+    paths = members[..3].map(member => upload_copy(member, contents))
+    experiment = if is_published {
+      publish(members[0], contents, other_contents)
+    } else {
+      Experiment { digest: digest_of(contents) }
+    }
+
+    before = members.map(member => Use.all.map(use => experiment.read(member, use)))
+    are_sound = List.filled_by(3, i => befall(paths[i], contents, fates[i]))
+    for i, member in members {
+      has_sound_copy = if is_published { are_sound.has(true) } else { are_sound.get(i) == true }
+      for use in Use.all {
+        (first, reply) = (before[i][Int(use)], experiment.read(member, use))
+        if has_sound_copy or first.status() == 404 {
+          expect reply.status() == first.status() and reply.bytes() == first.bytes()
+        } else {
+          check_is_refused(reply, contents)
+        }
+      }
+    }
+  })
+}
+
+test "a copy that's damaged while it's being read never gives a wrong byte" {
+  set_time_limit(2m)
+  contents = table_of("1.000", 600_000)
+  with_server(() => {
+    (ann, bob) = (sign_up("ann"), sign_up("bob"))
+    path = upload_copy(ann, contents)
+    experiment = publish(ann, contents, table_of("1.001", 600_000))
+    has_spare = each(false, true)
+    if has_spare { _ = upload_copy(bob, contents) }
+    use = each(Use.all)
+    right = experiment.read(ann, use)
+    reply = simulate(only: [], () => tasks.map_index(2, i => {
+      if i == 0 { return experiment.read(ann, use) }
+      for _ in 0..Sim.below(40) { _ = tasks.sleep(0s) }
+      _ = befall(path, contents, :changed(if use is :range { 0 } else { 10 }))
+      right
+    }))[0]
+
+    if has_spare or reply.end == right.end {
+      expect reply.end == right.end and reply.bytes() == right.bytes()
+    } else if reply.end is :truncated {
+      expect right.bytes().starts_with(reply.bytes())
+    } else {
+      check_is_refused(reply, contents)
+    }
   })
 }
