@@ -22,10 +22,8 @@
   columns.
 - **Is a renamed output a different output?** Here it is, so a step that puts the date in its file's
   name is unrepeatable even if the bytes match. The alternative is to pair such files by content.
-- **What if the disk damages a file?** Here only a lost file or a wrong size is noticed. Other
-  damage is served as if it were right, and can make differing files close. Uploading the bytes
-  again doesn't mend a copy, so while a run refers to it only the operator can. The alternative is
-  to check the digest on each read, and to let an upload replace a damaged copy.
+- **What if the disk damages a file?** Uploading the bytes again doesn't mend a copy, so while a
+  run refers to it only the operator can. The alternative is to let an upload replace it.
 - **Should anyone be able to join?** Quotas are for each member, and nothing limits their sum. One
   member's runs can take about 750 MB of memory, so a few accounts can fill the store and stop
   everyone's uploads, and only they can delete those runs. The alternative is to join by invitation.
@@ -40,7 +38,8 @@
 5. Every departure is traced to an earliest step, and each suspect step is offered with the files
    that it read, and no others.
 6. Nobody can alter a recorded run, or delete someone else's run or upload.
-7. Nobody else can read my upload until a run refers to it.
+7. Nobody else can read my upload until a run refers to it, and no answer reveals it.
+8. Nobody is given a file, a kit or a report that was made from bytes other than those uploaded.
 
 ## Other rules
 - A file takes at most 1 GiB, and a member's uploads 20 GiB or 100,000 files. Uploading the same
@@ -49,6 +48,11 @@
   while a run refers to that content.
 - A deleted file is erased from the disk at once, or at the next start if that fails. A download or
   a comparison that has already opened it still finishes.
+- If the only sound copy is damaged after a download or a kit has begun to arrive, the reply breaks
+  off before the first wrong byte.
+- A copy that the disk refuses to read may yet be sound. It's passed over, but if no other will do,
+  the answer is the disk's error and not `damaged_file`.
+- A download's ETag is the file's digest.
 - A run has 1 to 10,000 steps and at most 4 MiB of JSON. A member may keep 10,000 runs, or 64 MiB of
   them. A title takes up to 1,000 bytes, and a step's name 200.
 - A file's name is a relative path of up to 255 bytes that's safe to unpack, and can't also be the

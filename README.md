@@ -64,6 +64,12 @@ List a run's steps in the order that they ran, each with its own name. Files lin
 so in one run a name has one content and at most one writer. Record a step's code and environment
 among its inputs or settings, since the service knows only what's recorded.
 
+## Damaged files
+A stored copy is damaged if it's lost or doesn't match its digest. A download, a kit or a comparison
+checks the whole of each file that it reads, even for a range, so a large one takes a while to begin.
+If a run refers to the file, any member's sound copy will do, and otherwise only your own. Failing
+that, the answer is 409 `damaged_file`, with the digest as `field`, and the log names the copy.
+
 ## Comparing
 Steps are paired by name, or failing that by the names of their outputs. Files are compared exactly
 unless you declare a tolerance. `tolerance` covers every file that a step wrote, and
@@ -89,20 +95,21 @@ the files that are written and never read, and `outcome` is `identical`, `within
 `diverged`.
 
 ## What's proved, and what's tested
-The rules are numbered as in NOTES.md. The proofs take the store's library on trust, take equal
-SHA-256 digests for equal files, and assume that the disk keeps a file's bytes. Those about a report
-are about the value that `reports.report` returns, given two runs and which of their files are
-close. Passing it those, and writing its answer as JSON, are only tested.
+The rules are numbered as in NOTES.md. The proofs take the store's library on trust, and take equal
+SHA-256 digests for equal files. Those about a report are about the value that `reports.report`
+returns, given two runs and which of their files are close. Passing it those, and writing its answer
+as JSON, are only tested.
 
 | Rule | Proved | Only tested |
 |-|-|-|
 | 1. Unrepeatable | Each verdict is given exactly when the table above says. An unrepeatable step lists no changed input or setting, and lists an output that isn't close | |
 | 2. Every difference | Every step of both runs is in the report, with exactly the settings, inputs and outputs that differ, whatever its verdict. `results`, `passes_to` and `outcome` are as described above. Runs are called `identical` only if each step has a twin in the other | `reaches_results`, and that no step or difference is listed twice |
 | 3. Retained files | No route removes or replaces an upload while a run refers to it, or records a run whose file hasn't been uploaded. A file's contents are erased only after the store has marked them for erasing, and not while their upload may have been saved | Saving the contents, erasing them promptly, and surviving crashes and races |
-| 4. Close files | The files chosen for checking are just those that differ and have a tolerance, each with its own tolerance and its two uploads. Each gets the answer for those, and files that have all three in common are read just once. Once two numbers are parsed, their exact comparison is right | Reading the files, splitting them into fields, parsing numbers, and the quicker estimate in floats that decides most of them |
+| 4. Close files | The files chosen for checking are just those that differ and have a tolerance, each with its own tolerance and its two contents. Each gets the answer for those, and files that have all three in common are compared just once. Once two numbers are parsed, their exact comparison is right | Reading the files, splitting them into fields, parsing numbers, and the quicker estimate in floats that decides most of them |
 | 5. Earliest steps and kits | A step is offered a kit from each of its runs exactly when it's a suspect, and the offer names that step and just its inputs | Which steps are `earliest`, that they account for every departure, and what's in the archive |
 | 6. Other members' data | No route edits a run, or deletes another member's run or upload | That the caller is who they say, and that routes turn strangers away |
 | 7. Private uploads | No route records a run that publishes someone else's private upload. The lookup behind downloads, kits and comparisons finds a stored file exactly if it's yours or a run refers to it. A refusal to delete or record it is the same as for a file that nobody has | That each handler makes that lookup for the real caller, and that no other reply, such as a list, depends on the upload |
+| 8. Damaged files | The copies that may stand in for a damaged one are all those of that file if a run refers to it, and otherwise just your own | Trying each of those, and checking its bytes |
 
 It's also proved that steps are paired as described above, and that a record which passes its checks
 has the steps that were sent, with one content and at most one writer for each file's name. That
@@ -110,9 +117,12 @@ only such a record is saved, and that a valid one is accepted, are tested. So ar
 quotas.
 
 **Checked at run time,** on every change: all that the table says no route does, and that no
-upload's contents are marked for erasing. That last one isn't proved.
+upload's contents are marked for erasing. That last one isn't proved. On every read, a file is
+checked against its digest, and each block is then checked again as it's used, by a 64-bit checksum
+from the first reading. The limits in package.stet keep a route from reading a file any other way.
 
 Reports are tested against a slow model that calls none of the code (src/model.tests), both directly
 and through the server. Close files, lineage and several members' requests at once have models of
 their own, and the tolerance arithmetic is tested against exact fractions. The scripts in test/ run
-the largest files, runs and reports through the built program, and delete from a full store.
+the largest files, runs and reports through the built program, delete from a full store, and damage a
+file during its download. slow/full_quota.py, which is run by hand, downloads a kit of 20 GiB.

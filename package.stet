@@ -8,4 +8,7 @@ limits src/main.stet
   may edit ($DATA or data) including $MORE_DATA
   // Only the shelf changes an upload's contents, and no change escapes the store's proved rules.
   only src/main, src/shelf may use files except files.read
+  // No route can read those contents without checking them.
+  only src/main, src/shelf, src/checking may use files.read
+  only src/checking may use src/shelf.open
   nobody may use saved_state.Tx.skip_proof

@@ -25,6 +25,29 @@ pub fn readable_file(state: State, member: Str, digest: Digest) -> StoredFile? {
   state.uploads.all().under(digest).limit(1).values().first()?.file
 }
 
+// The copies that may stand in for a damaged one.
+pub fn usable_copies(state: State, member: Str, digest: Digest) -> List<StoredFile> {
+  // Nobody learns of another's private copy by having it stand in for their own.
+  claim if not state.is_published(digest) {
+    every file in result { state.uploads.row((digest, member))?.file == file }
+  }
+
+  claim every file in result { has_contents(state, file, digest) }
+
+  // Nor is a file refused while a copy that could be used goes untried.
+  claim every row in state.uploads.entries() {
+    if row.0.0 == digest and (row.0.1 == member or state.is_published(digest)) {
+      result.has(row.1.file)
+    }
+  }
+
+  if state.is_in_use(digest) {
+    return state.uploads.all().under(digest).values().map(upload => upload.file)
+  }
+
+  if state.uploads.get((digest, member)) is some(own) { [own.file] } else { [] }
+}
+
 // `digest` has to come from a run in `state`.
 pub fn file_of_run(state: State, member: Str, digest: Digest) -> StoredFile {
   claim has_contents(state, result, digest) and may_read(state, member, digest)

@@ -5,10 +5,10 @@ import json { Json }
 import server/http { Request, SignedIn }
 import server/verbs { Verbs }
 import ./access
+import ./checking { Checker, Wanted }
 import ./numeric_text
 import ./reports { Compared, NumericCheck, Report }
-import ./shelf
-import ./state { database, State, StoredFile }
+import ./state { database, State }
 import ./steps { FileName, Step }
 import ./tolerance { Declared }
 
@@ -35,7 +35,7 @@ fn Question.tolerance_for(self, name: FileName, is_output: Bool) -> Declared? {
 }
 
 // Two contents, and the tolerance to compare them under. Several files may have the same job.
-data Job { declared: Declared, original: StoredFile, reproduction: StoredFile }
+data Job { declared: Declared, original: Wanted, reproduction: Wanted }
 
 // A file that differs between the runs, and has a tolerance.
 data Candidate { name: FileName, job: Job }
@@ -69,8 +69,10 @@ spec fn Candidate.is_right_for(
   steps.contents(original).get(@name) is some(first)
     and steps.contents(reproduction).get(@name) is some(second)
     and first != second
-    and access.has_contents(state, @job.original, first)
-    and access.has_contents(state, @job.reproduction, second)
+    and @job.original.digest == first
+    and @job.reproduction.digest == second
+    and access.has_contents(state, @job.original.file, first)
+    and access.has_contents(state, @job.reproduction.file, second)
     and identical(some(@job.declared), declared_for(@name, question, original, reproduction))
 }
 
@@ -149,8 +151,8 @@ fn find_candidates(
     is_output = first_writers.has(name) or second_writers.has(name)
     job = Job {
       declared: try question.tolerance_for(name, is_output),
-      original: access.file_of_run(state, member, first),
-      reproduction: access.file_of_run(state, member, second),
+      original: Wanted { digest: first, file: access.file_of_run(state, member, first) },
+      reproduction: Wanted { digest: second, file: access.file_of_run(state, member, second) },
     }
 
     Candidate { name, job }
@@ -163,26 +165,26 @@ fn find_candidates(
   candidates
 }
 
-fn check_numbers(job: Job) -> NumericCheck {
-  (first, second) = (shelf.open(job.original), shelf.open(job.reproduction))
+fn check_numbers(job: Job, edit checker: Checker) -> NumericCheck {
+  var (first, second) = checker.open_both(job.original, job.reproduction)
   var first_at: Size = 0, second_at: Size = 0
   first_mismatch = numeric_text.first_mismatch(
     job.declared.parsed(),
-    () => shelf.next_chunk(first, edit first_at),
-    () => shelf.next_chunk(second, edit second_at),
+    () => first.next_at(edit first_at),
+    () => second.next_at(edit second_at),
   )
 
   NumericCheck { tolerance: job.declared, first_mismatch }
 }
 
 spec fn is_answer_to(job: Job, answer: NumericCheck) -> Bool {
-  any check_numbers(done) returned found { done == job and identical(found, answer) }
+  any check_numbers(done, _) returned found { done == job and identical(found, answer) }
 }
 
-fn check_all(candidates: [Candidate]) -> Map<FileName, NumericCheck> {
+fn check_all(member: Str, candidates: [Candidate]) -> Map<FileName, NumericCheck> {
   // Many steps may write the same contents, and reading those again for each could take hours.
-  claim before check_numbers(next) {
-    every check_numbers(done) returned _ { done != next }
+  claim before check_numbers(next, _) {
+    every check_numbers(done, _) returned _ { done != next }
   }
 
   // Yet each file gets an answer, and it's the one for its own contents and tolerance.
@@ -199,11 +201,15 @@ fn check_all(candidates: [Candidate]) -> Map<FileName, NumericCheck> {
   }
 
   var checks = Map<FileName, NumericCheck>(), answers = Map<Job, NumericCheck>()
+  var checker = Checker(member)
   for candidate in candidates {
-    invariant every check_numbers(done) returned _ { answers.has(done) }
+    invariant every check_numbers(done, _) returned _ { answers.has(done) }
     invariant every job, answer in answers { is_answer_to(job, answer) }
 
-    if not answers.has(candidate.job) { answers[candidate.job] = check_numbers(candidate.job) }
+    if not answers.has(candidate.job) {
+      answers[candidate.job] = check_numbers(candidate.job, edit checker)
+    }
+
     checks[candidate.name] = answers[candidate.job]
   }
 
@@ -212,6 +218,6 @@ fn check_all(candidates: [Candidate]) -> Map<FileName, NumericCheck> {
 
 fn compare(caller: SignedIn<Text>, request: Request, question: Question) -> Report {
   plan = database.read(request, state => make_plan(state, caller.id, question))
-  checks = check_all(plan.candidates)
+  checks = check_all(caller.id, plan.candidates)
   request.compute(() => reports.report(plan.original, plan.reproduction, checks))
 }

@@ -5,6 +5,7 @@ import server/http { Request, Response, SignedIn }
 import server/rules
 import server/verbs { Verbs }
 import ./access
+import ./checking { Checker }
 import ./digests { Digest }
 import ./paging { PageSize }
 import ./shelf
@@ -21,7 +22,9 @@ pub fn add_routes(edit router: http.Router<Text>) {
   )
 
   router.read("GET /files", list)
-  router.stream("GET /files/:digest", download)
+
+  // Nothing is sent until a copy has been found sound. Other requests get their turns meanwhile.
+  router.any_cpu(group => group.stream("GET /files/:digest", download))
   router.write("DELETE /files/:digest", delete)
 }
 
@@ -83,7 +86,29 @@ fn list(caller: SignedIn<Text>, request: Request, wanted: Wanted) -> UploadList 
 fn download(caller: SignedIn<Text>, edit out: http.Stream, request: Request, digest: Digest) {
   file =
     database.read(request, state => error.found(access.readable_file(state, caller.id, digest)))
-  out.send_file(request, shelf.open(file), http.download(digest, []))
+  var checker = Checker(caller.id)
+  var reader = checker.open(checking.Wanted { digest, file })
+
+  // This does the work of `send_file`, which would read the copy without checking it.
+  version = http.Version { tag: digest, size: file.size }
+  condition = request.check_preconditions(version)
+  (first, upto) = match condition {
+    :full => (0, file.size)
+    :partial(from, to) => (from, to)
+    :not_modified => {
+      return out.send(
+        condition.empty_response(version).header("cache-control", "private, no-store")
+      )
+    }
+    :precondition_failed => fail error.new(412, "the version doesn't match")
+    :unsatisfiable => fail http.range_error(file.size)
+  }
+
+  head = http.download(digest, []).header("etag", version.etag()).header("accept-ranges", "bytes")
+  out.send_with(head, to => {
+    if condition is :full { to.set_length(file.size) } else { to.set_range(first, upto, file.size) }
+    reader.send(first, upto, bytes => to.add(bytes))
+  })
 }
 
 fn delete(caller: SignedIn<Text>, request: Request, digest: Digest) -> Response {

@@ -1,3 +1,4 @@
+import random
 import server/scenarios { anonymous, kill, start }
 import ./clients { sign_up, with_server }
 import ./samples { digest_of }
@@ -27,6 +28,38 @@ test "a file comes back byte for byte, even an empty one" (contents: List<u8>) {
     digest = ann.call_with_bytes("POST", "/files", contents).text_at("sha256")
     reply = ann.get("/files/{digest}")
     expect reply.status() == 200 and reply.bytes() == contents
+  })
+}
+
+test "a range is just those bytes, wherever it falls among the blocks" {
+  set_time_limit(2m)
+  contents = random.new(1).bytes(600_000)
+  with_server(() => {
+    ann = sign_up("ann")
+    path = "/files/{ann.call_with_bytes("POST", "/files", contents).text_at("sha256")}"
+    edges = [0, 1, (1 << 18) - 1, 1 << 18, (1 << 19) + 1, contents.size - 1]
+    for i, first in edges {
+      for last in edges[i..] {
+        reply = ann.with_header("range", "bytes={first}-{last}").get(path)
+        expect reply.status() == 206 and reply.bytes() == contents[first..last + 1]
+        expect reply.header("content-range") == "bytes {first}-{last}/{contents.size}"
+      }
+    }
+
+    expect ann.with_header("range", "bytes={contents.size}-").get(path).status() == 416
+  })
+}
+
+test "a download can be made conditional on its tag" {
+  with_server(() => {
+    ann = sign_up("ann")
+    path = "/files/{clients.upload(ann, "1,2,3").text_at("sha256")}"
+    tag = ann.get(path).header("etag")
+    expect ann.with_header("if-none-match", tag).get(path).status() == 304
+    expect ann.with_header("if-match", `"other"`).get(path).status() == 412
+    resuming = ann.with_header("range", "bytes=2-")
+    expect resuming.with_header("if-range", tag).get(path).body == "2,3"
+    expect resuming.with_header("if-range", `"other"`).get(path).body == "1,2,3"
   })
 }
 

@@ -5,16 +5,16 @@ import json { Json }
 import server/http { Request, SignedIn }
 import server/verbs { Verbs }
 import ./access
+import ./checking { Checker, Wanted }
 import ./runs
-import ./shelf
-import ./state { database, StoredFile }
+import ./state { database }
 import ./steps { FileName, Files, Step }
 import ./tar
 
 pub fn add_routes(edit router: http.Router<Text>) {
-  router.with(http.Options { cpu: 2s }, group => {
-    group.stream("GET /runs/:id/steps/:position/kit", download)
-  })
+  // Every input is checked before anything is sent, and nothing limits their total size. Other
+  // requests get their turns meanwhile.
+  router.any_cpu(group => group.stream("GET /runs/:id/steps/:position/kit", download))
 }
 
 // What a report says of a kit.
@@ -24,7 +24,7 @@ pub fn offer(run_id: Str, position: Int, step: Step) -> Offer {
   Offer { url: "/runs/{run_id}/steps/{position}/kit", files: step.inputs }
 }
 
-data Kit { record: Text, inputs: List<(FileName, StoredFile)>, recorded_at: Moment }
+data Kit { record: Text, inputs: List<(FileName, Wanted)>, recorded_at: Moment }
 
 fn download(
   caller: SignedIn<Text>,
@@ -39,28 +39,32 @@ fn download(
     Kit {
       record: json.encode(runs.record_of(step)) + "\n",
       inputs: step.inputs.map(
-        (name, digest) => (name, access.file_of_run(state, caller.id, digest))
+        (name, digest) => (
+          name,
+          Wanted { digest, file: access.file_of_run(state, caller.id, digest) },
+        )
       ),
       recorded_at: run.recorded_at,
     }
   })
 
+  var checker = Checker(caller.id)
+  for (_, input) in kit.inputs { _ = checker.open(input) }
   out.send_with(
     http.download("step-{position}.tar", []),
-    to => write_archive(kit, bytes => to.add(bytes)),
+    to => write_archive(kit, edit checker, bytes => to.add(bytes)),
   )
 }
 
-fn write_archive(kit: Kit, add: fn([u8]) fails error.Error) {
+fn write_archive(kit: Kit, edit checker: Checker, add: fn([u8]) fails error.Error) {
   add(tar.header("step.json", kit.record.size, kit.recorded_at))
   add(kit.record)
   add(tar.padding(kit.record.size))
-  for (name, file) in kit.inputs {
-    add(tar.header("inputs/{name}", file.size, kit.recorded_at))
-    opened = shelf.open(file)
-    var at: Size = 0
-    while shelf.next_chunk(opened, edit at) is some(chunk) { add(chunk) }
-    add(tar.padding(file.size))
+  for (name, input) in kit.inputs {
+    add(tar.header("inputs/{name}", input.file.size, kit.recorded_at))
+    var reader = checker.open(input)
+    reader.send(0, input.file.size, add)
+    add(tar.padding(input.file.size))
   }
 
   add(tar.ending)

@@ -94,7 +94,7 @@ test "whatever fails, a kit that arrives has all of its files" {
   })
 }
 
-test "a kit or a comparison breaks off if a file has been lost or cut short on the disk" {
+test "a kit or a comparison is refused if a later file has been lost or cut short on the disk" {
   with_server(() => {
     ann = sign_up("ann")
     original = record(ann, "a: first={large} second=1.5,999 ->")
@@ -102,7 +102,7 @@ test "a kit or a comparison breaks off if a file has been lost or cut short on t
     path = clients.path_on_disk("1.5,999")
     if each(true, false) { remove_file(path) } else { write_file(path, "1.5") }
 
-    expect ann.get("/runs/{original}/steps/0/kit").end is :truncated
-    expect ask(ann, original, rerun, `,"file_tolerances":{"second":{"absolute":1}}`).status() == 500
+    expect ann.get("/runs/{original}/steps/0/kit").status() == 409
+    expect ask(ann, original, rerun, `,"file_tolerances":{"second":{"absolute":1}}`).status() == 409
   })
 }

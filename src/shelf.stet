@@ -2,7 +2,6 @@
 //
 // The store knows of every such file: either an upload holds it, or it's listed as loose. Only a
 // loose file is ever erased, so a crash at any point leaves nothing lost and nothing forgotten.
-import codec
 import error
 import file_changes
 import io
@@ -80,7 +79,7 @@ fn save(id: Str, source: fn() -> List<u8>? fails error.Error) -> (Digest, Size) 
     fail e.no_effect_error()
   }
 
-  (Digest.of(codec.hex(hash.digest())) else panic("hex is in lower case"), size)
+  (digests.of(hash), size)
 }
 
 // If this fails, the file stays loose and the next start tries again, so the caller needn't know.
@@ -97,27 +96,21 @@ pub fn erase_if_loose(id: Str) {
   }
 }
 
-// Fails with 404 if the file has been deleted since it was looked up. Once it's open, it can be
-// read to its end even if it's deleted.
-pub fn open(file: StoredFile) -> io.File {
+// Returns none if the file is gone or has the wrong size. Its bytes may still be wrong, so read
+// them through checking.stet.
+pub fn open(file: StoredFile) -> io.File? {
   opened = io.open(path_of(file.id)) catch e {
-    if e.reason is :missing and not database.state().is_held(file.id) { fail error.not_found() }
+    if e.reason is :missing { return none }
     fail error.other("a stored file can't be opened: {e}")
   }
 
-  if opened.size() != file.size {
-    fail error.other("the stored file {file.id} has the wrong size")
-  }
-
-  opened
+  size = opened.size() catch e { fail e.no_effect_error() }
+  if size == file.size { opened } else { none }
 }
 
 // Fails if the file has been lost from the disk or has the wrong size, unless it was just deleted.
 pub fn check_is_there(file: StoredFile) {
-  _ = open(file) catch error.Error { status: 404, .. } { return }
-}
-
-// Returns the chunk that begins at `at`, and moves `at` past it. Returns none at the end.
-pub fn next_chunk(file: io.File, edit at: Size) -> List<u8>? {
-  file.next_at(edit at) catch e { fail e.no_effect_error() }
+  if open(file) is none and database.state().is_held(file.id) {
+    fail error.other("the stored file {file.id} is damaged")
+  }
 }

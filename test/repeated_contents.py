@@ -1,5 +1,6 @@
 #!/usr/bin/env python3
-"""Checks that contents which many steps write are compared about as quickly as if one wrote them."""
+"""Checks that contents which many steps write are compared about as quickly as if one wrote them,
+and are checked for damage just once."""
 import time
 
 from harness import Member, Server
@@ -21,3 +22,11 @@ with Server():
     digests = [member.upload(number * 1_000_000) for number in (b"0.12345\n", b"0.12346\n")]
     one, many = (seconds_to_compare(member, digests, step_count) for step_count in (1, 1_000))
     assert many < 10 * one + 5, f"one step took {one:.1f} s, and 1,000 took {many:.1f} s"
+
+    # Each of these pairs differs in its first number, so checking is most of the work.
+    large = member.upload(b"0.12345\n" * 16_000_000)
+    original = member.record([{"name": "a", "outputs": {str(i): large for i in range(500)}}])
+    rerun = member.record([{"name": "a", "outputs": {str(i): member.upload(b"%d" % i) for i in range(500)}}])
+    began = time.monotonic()
+    assert member.compare(original, rerun, tolerance={"relative": 1e-3})["outcome"] == "diverged"
+    assert time.monotonic() - began < 10 * one + 5, "a file was checked again for each comparison"
