@@ -1,7 +1,7 @@
 // The disk loses or changes a stored copy, and members go on using the file.
 import sim
 import tasks
-import server/scenarios { Reply, TestClient, remove_file, write_file }
+import server/scenarios { Reply, TestClient, kill, remove_file, start, write_file }
 import ./clients { ask, path_on_disk, record_with, sign_up, upload, with_server }
 import ./samples { digest_of }
 
@@ -55,6 +55,23 @@ test "a damaged file is refused by every route that would read it" {
       check_is_refused(ask(member, lab.original, lab.rerun, within_a_hundredth), slope)
       expect ask(member, lab.original, lab.rerun).text_at("outcome") == "diverged"
     }
+  })
+}
+
+test "uploading a damaged file again mends it, though a run refers to it" {
+  with_server(() => {
+    lab = damaged_lab()
+    listed = lab.ann.get("/files")
+    again = upload(lab.ann, slope)
+    expect again.status() == 200 and again.body == listed.json_at("files.0")
+    expect lab.ann.get("/files").body == listed.body
+    lab.check_is_sound()
+
+    kill()
+    start([])
+    lab.check_is_sound()
+    refusal = lab.ann.delete("/files/{digest_of(slope)}")
+    expect refusal.status() == 409 and refusal.text_at("error") == "file_in_use"
   })
 }
 
