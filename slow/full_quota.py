@@ -1,6 +1,7 @@
 #!/usr/bin/env python3
 """Fills a member's 20 GiB with files of the largest size, and downloads them as one kit, which the
-server has to check before it sends anything. It needs 22 GiB of disk. Run `stet build` first."""
+server has to check before it sends anything. One is damaged and mended on the way.
+It needs 22 GiB of disk. Run `stet build` first."""
 import hashlib
 import json
 import os
@@ -26,6 +27,14 @@ with tempfile.TemporaryDirectory() as data, Server(DATA=data):
     inputs = {str(byte): json.load(upload_gibibyte(ann, byte))["sha256"] for byte in range(20)}
     assert ann.call("POST", "/files", b"1", 403)["error"] == "over_quota"
     kit = f"/runs/{ann.record([{'name': 'use', 'inputs': inputs}])}/steps/0/kit"
+
+    with open(max(pathlib.Path(data, "files").iterdir(), key=os.path.getmtime), "r+b") as last:
+        last.seek(-1, os.SEEK_END)
+        last.write(b"!")
+    assert ann.call("GET", kit, status=409)["field"] == inputs["19"]
+    assert upload_gibibyte(ann, 19).status == 200
+    assert len(os.listdir(f"{data}/files")) == 20
+    ann.call("POST", "/files", b"1", 403)
 
     with tarfile.open(fileobj=ann.open("GET", kit), mode="r|", bufsize=1 << 18) as archive:
         unpacked = {entry.name: hashlib.file_digest(archive.extractfile(entry), "sha256") for entry in archive}

@@ -1,7 +1,7 @@
 // The disk loses or changes a stored copy, and members go on using the file.
 import sim
 import tasks
-import server/scenarios { Reply, TestClient, kill, remove_file, start, write_file }
+import server/scenarios { Reply, TestClient, kill, power_loss, remove_file, start, write_file }
 import ./clients { ask, path_on_disk, record_with, sign_up, upload, with_server }
 import ./samples { digest_of }
 
@@ -230,6 +230,103 @@ test "a copy that's damaged while it's being read never gives a wrong byte" {
       expect right.bytes().starts_with(reply.bytes())
     } else {
       check_is_refused(reply, contents)
+    }
+  })
+}
+
+// Returns the contents of every file in the shelf's folder, in order.
+fn shelved() -> List<Text> {
+  scenarios.main_host()
+    .edit_disk(disk => disk.files.filter_map((path, bytes) => {
+      if path.contains("data/files/") { bytes.utf8_lossy() } else { none }
+    }))
+    .sorted()
+}
+
+test "whatever befell my copy, uploading it again leaves one sound copy and changes nothing else" (
+  size: Which,
+  fate: Fate,
+  is_published: Bool,
+  has_spare: Bool,
+) {
+  set_time_limit(2m)
+  contents = table_of("1.000", sizes[size])
+  with_server(() => {
+    (ann, bob) = (sign_up("ann"), sign_up("bob"))
+    path = upload_copy(ann, contents)
+    if is_published { _ = record_with(ann, "fit: -> m=*", contents) }
+    if has_spare { _ = upload_copy(bob, contents) }
+    (listed, on_disk) = (ann.get("/files"), shelved())
+    is_sound = befall(path, contents, fate)
+
+    again = upload(ann, contents)
+    expect again.status() == 200 and again.body == listed.json_at("files.0")
+    expect ann.get("/files").body == listed.body and shelved() == on_disk
+    expect ann.get("/files/{digest_of(contents)}").body == contents
+    if is_sound { expect clients.paths_on_disk(contents).has(path) }
+  })
+}
+
+test "whatever fails while a copy is mended, it's as it was or sound, and nothing strays" {
+  with_server(() => {
+    ann = sign_up("ann")
+    _ = record_with(ann, "fit: -> m=*", slope)
+    listed = ann.get("/files")
+    _ = befall(path_on_disk(slope), slope, each(Fate.lost, Fate.changed(5)))
+    damaged = shelved()
+    reply = simulate(() => upload(ann, slope))
+    power_loss()
+    start([])
+
+    expect ann.get("/files").body == listed.body
+    download = ann.get("/files/{digest_of(slope)}")
+    if reply.end is :status(200) or download.status() == 200 {
+      expect download.body == slope and shelved() == [slope]
+    } else {
+      check_is_refused(download, slope)
+      expect shelved() == damaged
+    }
+  })
+}
+
+test "several requests may mend and read a copy at once" {
+  with_server(() => {
+    (ann, bob) = (sign_up("ann"), sign_up("bob"))
+    experiment = publish(ann, slope, "slope=0.50\n")
+    use = each(Use.all)
+    right = experiment.read(bob, use)
+    _ = befall(path_on_disk(slope), slope, :changed(5))
+    simulate(only: [], () => _ = tasks.map_index(4, i => {
+      is_mending = i < 2
+      if is_mending { expect upload(ann, slope).status() == 200 }
+      reply = experiment.read(bob, use)
+      if is_mending or reply.end == right.end {
+        expect reply.bytes() == right.bytes()
+      } else {
+        check_is_refused(reply, slope)
+      }
+    }))
+
+    expect shelved() == ["slope=0.50\n", slope]
+  })
+}
+
+test "a copy that's deleted as it's mended is on the disk just if it's listed" {
+  with_server(() => {
+    ann = sign_up("ann")
+    _ = befall(upload_copy(ann, slope), slope, :changed(5))
+    scenarios.set_disk_fault(:slow(40ms))
+    delay = 50ms * each(0..12)
+    statuses = simulate(only: [], () => tasks.map_index(2, i => {
+      if i == 0 { return upload(ann, slope).status() }
+      _ = tasks.sleep(delay)
+      ann.delete("/files/{digest_of(slope)}").status()
+    }))
+
+    if ann.get("/files").int_at("files.size") == 1 {
+      expect statuses == [201, 204] and shelved() == [slope]
+    } else {
+      expect statuses == [200, 204] and shelved().is_empty()
     }
   })
 }
