@@ -22,8 +22,6 @@
   columns.
 - **Is a renamed output a different output?** Here it is, so a step that puts the date in its file's
   name is unrepeatable even if the bytes match. The alternative is to pair such files by content.
-- **What if the disk damages a file?** Uploading the bytes again doesn't mend a copy, so while a
-  run refers to it only the operator can. The alternative is to let an upload replace it.
 - **Should anyone be able to join?** Quotas are for each member, and nothing limits their sum. One
   member's runs can take about 750 MB of memory, so a few accounts can fill the store and stop
   everyone's uploads, and only they can delete those runs. The alternative is to join by invitation.
@@ -40,12 +38,14 @@
 6. Nobody can alter a recorded run, or delete someone else's run or upload.
 7. Nobody else can read my upload until a run refers to it, and no answer reveals it.
 8. Nobody is given a file, a kit or a report that was made from bytes other than those uploaded.
+9. Mending only ever puts back the bytes that the digest names. A crash during it leaves the copy as
+   it was, or mended, and nothing stray on the disk after the next start.
 
 ## Other rules
 - A file takes at most 1 GiB, and a member's uploads 20 GiB or 100,000 files. Uploading the same
-  bytes again gives 200 and keeps the first copy, or 500 if that has been lost from the disk or has
-  the wrong size. Each member who uploads them has their own copy, and none of those can be deleted
-  while a run refers to that content.
+  bytes again gives 200, and keeps the first copy unless it's damaged or can't be read. Each member
+  who uploads them has their own copy, and none of those can be deleted while a run refers to that
+  content. An upload mends only its sender's copy.
 - A deleted file is erased from the disk at once, or at the next start if that fails. A download or
   a comparison that has already opened it still finishes.
 - If the only sound copy is damaged after a download or a kit has begun to arrive, the reply breaks

@@ -70,6 +70,9 @@ checks the whole of each file that it reads, even for a range, so a large one ta
 If a run refers to the file, any member's sound copy will do, and otherwise only your own. Failing
 that, the answer is 409 `damaged_file`, with the digest as `field`, and the log names the copy.
 
+To mend your copy, upload the same bytes again. That answers 200, keeps `uploaded_at`, and works
+even if a run refers to the file or your quota is full.
+
 ## Comparing
 Steps are paired by name, or failing that by the names of their outputs. Files are compared exactly
 unless you declare a tolerance. `tolerance` covers every file that a step wrote, and
@@ -104,12 +107,13 @@ as JSON, are only tested.
 |-|-|-|
 | 1. Unrepeatable | Each verdict is given exactly when the table above says. An unrepeatable step lists no changed input or setting, and lists an output that isn't close | |
 | 2. Every difference | Every step of both runs is in the report, with exactly the settings, inputs and outputs that differ, whatever its verdict. `results`, `passes_to` and `outcome` are as described above. Runs are called `identical` only if each step has a twin in the other | `reaches_results`, and that no step or difference is listed twice |
-| 3. Retained files | No route removes or replaces an upload while a run refers to it, or records a run whose file hasn't been uploaded. A file's contents are erased only after the store has marked them for erasing, and not while their upload may have been saved | Saving the contents, erasing them promptly, and surviving crashes and races |
+| 3. Retained files | No route removes an upload while a run refers to it, or records a run whose file hasn't been uploaded. A file's contents are erased only after the store has marked them for erasing, and not while their upload may have been saved | Saving the contents, erasing them promptly, and surviving crashes and races |
 | 4. Close files | The files chosen for checking are just those that differ and have a tolerance, each with its own tolerance and its two contents. Each gets the answer for those, and files that have all three in common are compared just once. Once two numbers are parsed, their exact comparison is right | Reading the files, splitting them into fields, parsing numbers, and the quicker estimate in floats that decides most of them |
 | 5. Earliest steps and kits | A step is offered a kit from each of its runs exactly when it's a suspect, and the offer names that step and just its inputs | Which steps are `earliest`, that they account for every departure, and what's in the archive |
 | 6. Other members' data | No route edits a run, or deletes another member's run or upload | That the caller is who they say, and that routes turn strangers away |
 | 7. Private uploads | No route records a run that publishes someone else's private upload. The lookup behind downloads, kits and comparisons finds a stored file exactly if it's yours or a run refers to it. A refusal to delete or record it is the same as for a file that nobody has | That each handler makes that lookup for the real caller, and that no other reply, such as a list, depends on the upload |
 | 8. Damaged files | The copies that may stand in for a damaged one are all those of that file if a run refers to it, and otherwise just your own | Trying each of those, and checking its bytes |
+| 9. Mending | No route changes an upload's digest, size or time, or drops its file without marking that for erasing. An arriving file is offered to the store under the digest and size that were worked out as it was saved | Working those out, that the store files it under them, that a copy is replaced just when it isn't sound, and surviving crashes and races |
 
 It's also proved that steps are paired as described above, and that a record which passes its checks
 has the steps that were sent, with one content and at most one writer for each file's name. That
@@ -125,4 +129,5 @@ Reports are tested against a slow model that calls none of the code (src/model.t
 and through the server. Close files, lineage and several members' requests at once have models of
 their own, and the tolerance arithmetic is tested against exact fractions. The scripts in test/ run
 the largest files, runs and reports through the built program, delete from a full store, and damage a
-file during its download. slow/full_quota.py, which is run by hand, downloads a kit of 20 GiB.
+file during its download. slow/full_quota.py, which is run by hand, mends a file with the quota
+full and downloads a kit of 20 GiB.

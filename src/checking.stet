@@ -52,6 +52,16 @@ fn Checker.check(edit self, take copies: Copies) -> Reader {
   Reader { copies, size, checksums: @checked[digest].checksums }
 }
 
+// Returns false if the copy is damaged, or can't be read.
+pub fn is_sound(file: StoredFile, digest: Digest) -> Bool {
+  {
+    shelf.open(file) is some(opened) and checksums_if_sound(opened, file.size, digest) is not none
+  } catch e {
+    Log.line("the stored file {file.id} can't be checked: {e}")
+    false
+  }
+}
+
 fn checksums_if_sound(opened: io.File, size: Size, digest: Digest) -> List<u64>? {
   var hash = sha256.Sha256.new(), checksums = List<u64>()
   for index in 0..size.ceil_div(block_bytes) {

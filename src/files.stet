@@ -9,15 +9,16 @@ import ./checking { Checker }
 import ./digests { Digest }
 import ./paging { PageSize }
 import ./shelf
-import ./state { database, State, Upload }
+import ./state { database, State, StoredFile, Upload }
 
 const max_file_bytes = 1 << 30
 const max_bytes_per_member = 20 << 30
 const max_files_per_member = 100_000
 
 pub fn add_routes(edit router: http.Router<Text>) {
+  // The CPU limit leaves time to check an earlier copy, during which nothing is read or sent.
   router.with(
-    http.Options { max_body: max_file_bytes, stream_body: true, time_limit: 2h },
+    http.Options { max_body: max_file_bytes, stream_body: true, cpu: 60s, time_limit: 2h },
     group => { group.write_stream("POST /files", upload) },
   )
 
@@ -34,33 +35,47 @@ fn view(digest: Digest, stored: Upload) -> UploadView {
   UploadView { sha256: digest, size: stored.file.size, uploaded_at: stored.uploaded_at }
 }
 
-// Uploading the same bytes again keeps the first copy, and answers 200 in place of 201. So a retry
-// needs no idempotency key.
+data Outcome { response: Response, replaced: StoredFile? = none }
+
+// Uploading the same bytes again answers 200 in place of 201, so a retry needs no idempotency key.
+// The member may then discard their own copy, so ours is replaced unless it's been found sound.
 fn upload(caller: SignedIn<Text>, edit out: http.Stream, request: Request) {
-  (response, kept) = shelf.receive(
+  outcome = shelf.receive(
     () => out.next_chunk(request),
     (digest, file) => {
+      sound = sound_copy(caller.id, digest)
       database.change(rules.caller(caller), (state, tx) => {
-        claim if succeeds and result.0.status == 201 {
+        claim if succeeds and result.response.status == 201 {
           check_quota(_, tx.user_id, file.size) returned _
         }
 
         if state.uploads.get((digest, tx.user_id)) is some(first) {
-          return (http.json_of(200, view(digest, first)), first.file)
+          response = http.json_of(200, view(digest, first))
+          if first.file == sound { return Outcome { response } }
+
+          mended = Upload { ..first, file: StoredFile { ..first.file, id: file.id } }
+          state.loose_files.remove(file.id)
+          state.uploads.put((digest, tx.user_id), mended)
+          state.loose_files.insert(first.file.id, tx.now)
+          return Outcome { response, replaced: first.file }
         }
 
         check_quota(state, tx.user_id, file.size)
         stored = Upload { file, uploaded_at: tx.now }
         state.loose_files.remove(file.id)
         state.uploads.insert((digest, tx.user_id), stored)
-        (http.json_of(201, view(digest, stored)), file)
+        Outcome { response: http.json_of(201, view(digest, stored)) }
       })
     },
   )
 
-  // The member may discard their own copy once we say that we have an earlier one.
-  if response.status == 200 { shelf.check_is_there(kept) }
-  out.send(response)
+  if outcome.replaced is some(file) { shelf.erase_if_loose(file.id) }
+  out.send(outcome.response)
+}
+
+fn sound_copy(member: Str, digest: Digest) -> StoredFile? {
+  file = (try database.state().uploads.get((digest, member))).file
+  if checking.is_sound(file, digest) { file } else { none }
 }
 
 fn check_quota(state: State, member: Str, size: Size) {

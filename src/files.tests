@@ -2,7 +2,6 @@ import random
 import server/scenarios { anonymous, kill, start }
 import ./clients { sign_up, with_server }
 import ./samples { digest_of }
-import ./state { StoredFile }
 
 with scenarios
 

@@ -36,6 +36,11 @@ pub fn receive<T: Owned>(
     every hand_over<T>(_, _, _) failed e { e.had_no_effect() }
   }
 
+  // A file is offered only under the digest of the bytes that were saved in it.
+  claim before hand_over<T>(_, digest, file) {
+    any save(saved_id, _) returned saved { saved_id == file.id and saved == (digest, file.size) }
+  }
+
   id = database.change(rules.no_caller(), (state, tx) => {
     new_id = tx.new_id()
     state.loose_files.insert(new_id, tx.now)
@@ -106,11 +111,4 @@ pub fn open(file: StoredFile) -> io.File? {
 
   size = opened.size() catch e { fail e.no_effect_error() }
   if size == file.size { opened } else { none }
-}
-
-// Fails if the file has been lost from the disk or has the wrong size, unless it was just deleted.
-pub fn check_is_there(file: StoredFile) {
-  if open(file) is none and database.state().is_held(file.id) {
-    fail error.other("the stored file {file.id} is damaged")
-  }
 }

@@ -96,12 +96,12 @@ test "a full disk refuses an upload" {
   })
 }
 
-test "a repeated upload isn't called stored if the first copy has been lost" {
+test "a repeated upload is stored if the first copy has been lost" {
   with_server(() => {
     ann = sign_up("ann")
     _ = upload(ann, contents)
     remove_file(path_on_disk(contents))
-    expect upload(ann, contents).status() == 500
+    expect upload(ann, contents).status() == 200 and count_files_containing(contents) == 1
   })
 }
 

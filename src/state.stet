@@ -106,11 +106,28 @@ pub State is saved_state.Stored {
     tx.guard_rule("a file that an upload holds is never loose", held_files_are_safe)
 
     files_stay = uploads.all_changes(before.uploads, ((digest, _), old_upload, upload) => {
-      upload == old_upload or old_upload is none or not after.is_in_use(digest)
+      old_upload is none or upload is not none or not after.is_in_use(digest)
     })
 
     kept_files_stay = tx.keeps_rule("no file is deleted while a run refers to it", files_stay)
     proved require kept_files_stay
+
+    // Mending moves an upload to a new file, and that's the only way in which one changes.
+    only_mended = uploads.all_changes(before.uploads, (_, old_upload, upload) => {
+      (some(was), some(now)) = (old_upload, upload) else return true
+      now == Upload { ..was, file: StoredFile { ..was.file, id: now.file.id } }
+    })
+
+    kept_only_mended = tx.keeps_rule("an upload changes only by being mended", only_mended)
+    proved require kept_only_mended
+
+    none_forgotten = uploads.all_changes(before.uploads, (_, old_upload, upload) => {
+      id = (old_upload else return true).file.id
+      upload?.file.id == id or loose_files.has(id)
+    })
+
+    kept_none_forgotten = tx.keeps_rule("a file that an upload lets go is loose", none_forgotten)
+    proved require kept_none_forgotten
 
     files_exist = runs.all_changes(before.runs, (_, _, new_run) => {
       run = new_run else return true

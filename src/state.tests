@@ -33,9 +33,20 @@ fn run_by(author: Str, text: Str) -> Run {
   }
 }
 
+// Deletes or replaces one of Ann's uploads, and marks its file for erasing.
+fn let_go(edit state: State, contents: Str, replacement: Upload? = none) {
+  key = (digest_of(contents), copy "ann")
+  state.uploads.remove(key)
+  if replacement is some(upload) { state.uploads.put(key, upload) }
+  state.loose_files.put(contents, Moment.epoch())
+}
+
+const mended = Upload { file: StoredFile { id: "new", size: 4 }, uploaded_at: Moment.epoch() }
+
 test "a member changes only their own uploads" {
-  expect is_allowed("ann", state => state.uploads.remove((digest_of("raw"), "ann")))
-  expect not is_allowed("bo", state => state.uploads.remove((digest_of("raw"), "ann")))
+  expect is_allowed("ann", state => let_go(edit state, "raw"))
+  expect not is_allowed("bo", state => let_go(edit state, "raw"))
+  expect not is_allowed("bo", state => let_go(edit state, "used", mended))
   expect is_allowed("bo", state => add_upload(edit state, "bo", "new"))
   expect not is_allowed("bo", state => add_upload(edit state, "ann", "new"))
 }
@@ -50,11 +61,19 @@ test "a file that an upload holds is never loose" {
 }
 
 test "no file is deleted while a run refers to it" {
-  expect not is_allowed("ann", state => state.uploads.remove((digest_of("used"), "ann")))
-  expect not is_allowed(
-    "ann",
-    state => state.uploads.put((digest_of("used"), "ann"), upload_of("forged")),
-  )
+  expect not is_allowed("ann", state => let_go(edit state, "used"))
+}
+
+test "an upload changes only by being mended" {
+  expect is_allowed("ann", state => let_go(edit state, "used", mended))
+  expect not is_allowed("ann", state => let_go(edit state, "used", upload_of("forged")))
+  later = Upload { ..mended, uploaded_at: Moment.epoch() + 1s }
+  expect not is_allowed("ann", state => let_go(edit state, "used", later))
+}
+
+test "a file that an upload lets go is loose" {
+  expect not is_allowed("ann", state => state.uploads.remove((digest_of("raw"), "ann")))
+  expect not is_allowed("ann", state => state.uploads.put((digest_of("used"), "ann"), mended))
 }
 
 test "a run refers only to stored files" {
