@@ -1,6 +1,6 @@
 import tasks
-import server/scenarios { anonymous }
-import ./clients { ask, record, sign_up, with_server }
+import server/scenarios { Reply, TestClient, anonymous }
+import ./clients { ask, record, record_with, sign_up, with_server }
 import ./model { Tolerances }
 import ./samples { digest_of, FileNumber }
 
@@ -123,6 +123,72 @@ test "outputs within the tolerance are reported, but don't make a step unrepeata
     exact =
       ask(ann, original, rerun, `,"tolerance":{"absolute":10},"file_tolerances":{"loss":null}`)
     expect exact.json_at("results") == `{"loss":"different","time":"close"}`
+  })
+}
+
+// Compares two runs of one step that differ only in what it wrote.
+fn compare_outputs(member: TestClient, original: Str, reproduction: Str, absolute: Str?) -> Reply {
+  ask(
+    member,
+    record_with(member, "a: -> x=*", original),
+    record_with(member, "a: -> x=*", reproduction),
+    ",\"tolerance\":{if absolute is some(number) { "\{\"absolute\":{number}\}" } else { "null" }}",
+  )
+}
+
+test "aligned columns don't make a sound step unrepeatable" {
+  with_server(() => {
+    ann = sign_up("ann")
+    (original, rerun) = ("  -0.000  10.000\n", "   0.000   9.999\n")
+    loose = compare_outputs(ann, original, rerun, "0.01")
+    expect loose.text_at("steps.0.verdict") == "within_tolerance"
+    expect loose.text_at("steps.0.outputs.0.status") == "close"
+
+    tight = compare_outputs(ann, original, rerun, "0.0001")
+    expect tight.text_at("steps.0.verdict") == "unrepeatable"
+    expect tight.json_at("numeric_checks.x.first_mismatch")
+      == `{"line":1,"reason":"number","original":"10.000","reproduction":"9.999"}`
+    expect compare_outputs(ann, original, rerun, none).text_at("steps.0.verdict") == "unrepeatable"
+  })
+}
+
+test "padding, CR LF, a byte order mark and D exponents are excused, but only by a tolerance" {
+  with_server(() => {
+    ann = sign_up("ann")
+    for (original, rerun) in [
+      ("[ 1. -0.]", "[1. 0.]"),
+      ("x= 1 \r\n", "x=1\n"),
+      ("a\r\nb\r\n", "a\nb\n"),
+      ("1.0D+00", "1.001"),
+      ("\u{feff}1.000,2", "1.001,2"),
+      ("{" ".repeat(1_000)}1", "1"),
+    ] {
+      report = compare_outputs(ann, original, rerun, "0.01")
+      expect report.text_at("outcome") == "within_tolerance"
+      expect report.text_at("steps.0.outputs.0.status") == "close"
+      expect compare_outputs(ann, original, rerun, none).text_at("results.x") == "different"
+    }
+  })
+}
+
+test "forms that only look like those still count" {
+  with_server(() => {
+    ann = sign_up("ann")
+    for (original, rerun) in [
+      ("1 2", "12"),
+      ("a b 1", "a  b 1"),
+      ("x= nan", "x=nan"),
+      ("1\t\t2", "1\t2"),
+      ("1\r2", "1\n2"),
+      ("1\n", "1"),
+      ("1d2", "100"),
+    ] {
+      expect compare_outputs(ann, original, rerun, "0.01").text_at("results.x") == "different"
+    }
+
+    report = compare_outputs(ann, "1\r\n 2.0d+00\r\n", "1\n30\n", "0.01")
+    expect report.json_at("numeric_checks.x.first_mismatch")
+      == `{"line":2,"reason":"number","original":"2.0d+00","reproduction":"30"}`
   })
 }
 
