@@ -1,4 +1,6 @@
+import arrays
 import big
+import random
 
 fn chunk_of(text: [u8], edit at: Int, size: Int) -> List<u8>? {
   if at == text.size { return none }
@@ -31,8 +33,8 @@ test "everything else has to match" {
   expect reason("sample_12", "sample_13") == :text
   expect reason("2027-01-08", "2027-01-09") == :text
   expect reason("1,2", "1;2") == :text
-  expect reason("1 2", "1  2") == :text
-  expect reason("1\n", "1\r\n") == :text
+  expect reason("a b", "a  b") == :text
+  expect reason("1\n", "1\r") == :text and reason("1\r\n", "1\r\r\n") == :text
   expect reason("nan", "0") == :text
   expect reason("1", "1\n") == :text and reason("1\n2", "1\n") == :text and reason("", "0") == :text
 }
@@ -45,6 +47,9 @@ test "the end of a long field isn't a number" {
   start = each("x", "1").repeat(each(400, 401, 402, 802))
   expect reason("{start}1 5", "{start}2 5") == :text
   expect reason("{start}1 5", "{start}1 6") is none
+  expect reason("{start}x 5", "{start}x   6") is none
+  expect reason("{start}x 5", "{start}x5") == :text
+    and reason("{start}x1 a", "{start}x1  a") == :text
 }
 
 test "the first mismatch is given with its line" {
@@ -80,9 +85,71 @@ test "a table is close when each of its cells is, however it's cut into chunks" 
   expect mismatch(original, reproduction, chunk_size)?.line == bad_line
 }
 
+type Width = Int where 0 <= it <= 900
+type Notation = plain | lower_e | lower_d | upper_d
+
+// How a program prints a table of numbers.
+data Layout { width: Width, aligns_left: Bool, notation: Notation, has_crlf: Bool, has_bom: Bool }
+
+fn Layout.number(self, value: Int) -> Text {
+  match @notation {
+    :plain => "{value}"
+    :lower_e => "{value}0e-1"
+    :lower_d => "{value}0d-1"
+    :upper_d => "{value}.0D+00"
+  }
+}
+
+fn Layout.print(self, rows: [[Int; 3]]) -> Text {
+  lines = rows.map(row => {
+    cells = row.map(value => if @aligns_left {
+      @number(value).pad_end(@width)
+    } else {
+      @number(value).pad_start(@width)
+    })
+
+    "{cells[0]} {cells[1]},{cells[2]}{if @has_crlf { "\r\n" } else { "\n" }}"
+  })
+
+  (if @has_bom { "\u{feff}" } else { "" }) + lines.join("")
+}
+
+test "however two tables are laid out, only their numbers decide, and are quoted as written" (
+  rows: List<[(i8, Step); 3]>,
+  layouts: [Layout; 2],
+  chunk_size: ChunkSize,
+) {
+  var expected: Mismatch? = none
+  for index, row in rows {
+    (value, step) = row.first_where(cell => cell.1.abs() > 1) else continue
+    expected = Mismatch {
+      line: index + 1,
+      reason: :number,
+      original: layouts[0].number(value),
+      reproduction: layouts[1].number(value + step),
+    }
+
+    break
+  }
+
+  original = layouts[0].print(rows.map(row => arrays.map(row, cell => Int(cell.0))))
+  reproduction = layouts[1].print(rows.map(row => arrays.map(row, cell => cell.0 + cell.1)))
+  expect mismatch(original, reproduction, chunk_size) == expected
+}
+
+test "a space is quoted only if it's what differs" {
+  expect mismatch("a b", "a   b")
+    == Mismatch { line: 1, reason: :text, original: "b", reproduction: " " }
+  expect mismatch("1     nan", "1  10.000")
+    == Mismatch { line: 1, reason: :text, original: "nan", reproduction: "10.000" }
+  expect mismatch("x     nan", "x  10.000")
+    == Mismatch { line: 1, reason: :text, original: "nan", reproduction: "10.000" }
+}
+
 test "a comparison that runs out of time fails, and doesn't call the files close" {
-  start = "1,".repeat(1_000)
-  expect tasks.limit_waits(0s, () => mismatch("{start}1", "{start}9")) fails error.Error {
+  (left, right) = each(("1,", "1,"), (" ", ""))
+  (original, reproduction) = (left.repeat(1_000) + "1", right.repeat(1_000) + "9")
+  expect tasks.limit_waits(0s, () => mismatch(original, reproduction)) fails error.Error {
     status: 504,
     ..,
   }
@@ -112,27 +179,70 @@ test "a number may take 400 bytes, wherever it falls among the chunks" {
 }
 
 // What follows is a slow reading of the rule, for texts that are made of these pieces.
-const pieces: List<Text> = ["0", "1", "2", "-", "x", ",", "\n", "\0", "0".repeat(399)]
+const pieces: List<Text> = [
+  "",
+  "0",
+  "1",
+  "2",
+  "-",
+  "x",
+  "d",
+  "D+",
+  ",",
+  " ",
+  "\t",
+  "\r",
+  "\n",
+  "\0",
+  "\u{feff}",
+  "0".repeat(399),
+]
 
+fn ten_to_the(power: Int) -> big.Integer { big.Integer.from_int(10).pow(power) }
+
+// Returns the number times 10 ^ 999, which is whole whatever its exponent.
 fn number_in(field: Str) -> big.Integer? {
-  digits = field.strip_prefix("-") else field
   if field.size > 400 { return none }
+  lowered = field.lower_ascii()
+  (mantissa, marked) = lowered.cut('d')
+  exponent = marked else "+0"
+  if exponent.size > 4 or exponent.get(0) is not some('+' | '-') { return none }
+  digits = mantissa.strip_prefix("-") else mantissa
   magnitude = (try big.Nat.parse_decimal(digits)).to_integer()
-  if digits == field { magnitude } else { magnitude.neg() }
+  (if digits == mantissa { magnitude } else { magnitude.neg() }).mul(
+    ten_to_the(999 + try exponent.to_int())
+  )
+}
+
+// Returns the text's fields and separators, apart from those that don't count.
+fn parts_of(text: Str) -> List<Text> {
+  var marked = text.trim_prefix("\u{feff}").replace("\r\n", "\n")
+  for separator in [",", " ", "\t", "\r", "\n"] {
+    marked = marked.replace(separator, "#{separator}#")
+  }
+
+  parts = marked.split('#').filter(part => not part.is_empty())
+  var kept = List<Text>()
+  for i, part in parts {
+    neighbors = [
+      parts[..i].last_where(it => it != " ") else "",
+      parts[i..].first_where(it => it != " ") else "",
+    ]
+    if part != " " or neighbors.all(it => number_in(it) is none) { kept.push(part) }
+  }
+
+  kept
 }
 
 fn is_close_by_model(original: Str, reproduction: Str) -> Bool {
   if original.has(0) or reproduction.has(0) { return false }
-  (first, second) = (
-    original.replace("\n", ",\n,").split(',').list(),
-    reproduction.replace("\n", ",\n,").split(',').list(),
-  )
+  (first, second) = (parts_of(original), parts_of(reproduction))
   if first.size != second.size { return false }
   for i, field in first {
     if field == second[i] { continue }
     one = number_in(field) else return false
     other = number_in(second[i]) else return false
-    if one.sub(other).abs().compare(big.Integer.from_int(1)) > 0 { return false }
+    if one.sub(other).abs().compare(ten_to_the(999)) > 0 { return false }
   }
 
   true
@@ -140,16 +250,30 @@ fn is_close_by_model(original: Str, reproduction: Str) -> Bool {
 
 test "every short text and each edit of its middle are close just when the model says so" {
   set_time_limit(2m)
-  choices = pieces + [copy ""]
-  for before in choices {
-    for after in choices {
-      for one in choices {
-        for other in choices {
+  for before in pieces {
+    for after in pieces {
+      for one in pieces {
+        for other in pieces {
           (original, reproduction) = ("{before}{one}{after}", "{before}{other}{after}")
           expect (mismatch(original, reproduction, 7) is none)
             == is_close_by_model(original, reproduction)
         }
       }
     }
+  }
+}
+
+test "so are longer texts with many spaces, and a few edits" (seed: u64, chunk_size: ChunkSize) {
+  var rng = random.new(seed)
+  choices = pieces + [copy "1", copy "x", copy "\r\n", "x".repeat(401)] + List.filled(10, copy " ")
+  for _ in 0..200 {
+    original = List.filled_by(8, _ => copy choices[rng.below(choices.size)])
+    var edited = copy original
+    for _ in 0..=rng.below(2) {
+      edited[rng.below(8)] = choices[rng.below(choices.size)].repeat(rng.below(3))
+    }
+
+    (first, second) = (original.join(""), edited.join(""))
+    expect (mismatch(first, second, chunk_size) is none) == is_close_by_model(first, second)
   }
 }
