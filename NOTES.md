@@ -12,10 +12,6 @@
   though the report still shows them. Inputs never get that allowance, since they must match exactly.
 - **Who declares a tolerance?** Whoever asks for the comparison. The report repeats it beside each
   file that it was used on.
-- **Should spacing count under a tolerance?** Here it does. So in aligned columns, `-0.000` against
-  ` 0.000`, or ` 9.999` against `10.000`, makes a step unrepeatable however wide the tolerance is.
-  So does any change in `1.0D+00`, or in a number just after a byte order mark. The alternative is
-  to treat a run of spaces as one, and to read those forms.
 - **Should a tolerance cover every number in a file?** Here it does, so ids 100001 and 100002 are
   close under a relative 1e-4, and version 3.10 is close to 3.1. A comma always separates, so
   `1,000` and `2,000` are close under an absolute 1. The alternative is a tolerance for chosen
@@ -32,7 +28,8 @@
 2. Every difference between two runs is reported, even one that disappears downstream.
 3. No file is deleted while a retained run refers to it, and no run refers to a file that isn't
    stored.
-4. Files are called close only when nothing but their numbers differ, each within the tolerance.
+4. Files are called close only when their numbers are within the tolerance and all else matches,
+   apart from padding, CR LF and a byte order mark, as README.md describes them.
 5. Every departure is traced to an earliest step, and each suspect step is offered with the files
    that it read, and no others.
 6. Nobody can alter a recorded run, or delete someone else's run or upload.
@@ -67,8 +64,10 @@
 - If the runs order some steps in opposite ways, so that each passes a difference to the other,
   neither counts as earlier.
 - Under a tolerance, a number is a whole field between whitespace or any of `,;:=()[]{}<>|%"'`, with
-  at most 400 bytes and three digits of exponent. All other text has to match exactly, including
-  spacing, line endings, `nan` and `inf`. A file with a zero byte is never close.
+  at most 400 bytes and three digits of exponent. `nan` and `inf` are text, so they have to match
+  exactly, and the spaces beside them count. A file with a zero byte is never close.
+- Where one file has a number and the other has text, `first_mismatch` quotes those two, and not the
+  spaces before them. It quotes a CR LF whole.
 - The general tolerance covers a file that a step wrote in either run, even if the other run was
   supplied with it.
 - A tolerance for a file that neither run has is refused, since it's probably a typo.

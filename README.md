@@ -78,7 +78,15 @@ Steps are paired by name, or failing that by the names of their outputs. Files a
 unless you declare a tolerance. `tolerance` covers every file that a step wrote, and
 `file_tolerances` overrides it by name, as in `{"raw.csv": {"relative": 1e-9}, "ids.txt": null}`,
 where null means exact. Two text files are `close` if only their numbers differ, each by at most
-`absolute + relative × |original|`. `numeric_checks` gives the first mismatch in those that aren't.
+`absolute + relative × |original|`. `numeric_checks` gives the first mismatch in those that aren't,
+and quotes numbers as they were written.
+
+Under a tolerance these don't count either, though files that differ in them are never `identical`:
+- Spaces just before or just after a number, however many. They still end a field. Other spaces,
+  and all tabs, count.
+- CR LF in place of LF. A lone CR counts, and so does a missing last line ending.
+- A UTF-8 byte order mark at the very start of a file.
+- `D` or `d` in place of an exponent's `e`, if a sign follows it, as in `1.0D+00`.
 
 | Verdict | Meaning | Suspect |
 |-|-|-|
@@ -108,7 +116,7 @@ as JSON, are only tested.
 | 1. Unrepeatable | Each verdict is given exactly when the table above says. An unrepeatable step lists no changed input or setting, and lists an output that isn't close | |
 | 2. Every difference | Every step of both runs is in the report, with exactly the settings, inputs and outputs that differ, whatever its verdict. `results`, `passes_to` and `outcome` are as described above. Runs are called `identical` only if each step has a twin in the other | `reaches_results`, and that no step or difference is listed twice |
 | 3. Retained files | No route removes an upload while a run refers to it, or records a run whose file hasn't been uploaded. A file's contents are erased only after the store has marked them for erasing, and not while their upload may have been saved | Saving the contents, erasing them promptly, and surviving crashes and races |
-| 4. Close files | The files chosen for checking are just those that differ and have a tolerance, each with its own tolerance and its two contents. Each gets the answer for those, and files that have all three in common are compared just once. Once two numbers are parsed, their exact comparison is right | Reading the files, splitting them into fields, parsing numbers, and the quicker estimate in floats that decides most of them |
+| 4. Close files | The files chosen for checking are just those that differ and have a tolerance, each with its own tolerance and its two contents. Each gets the answer for those, and files that have all three in common are compared just once. Once two numbers are parsed, their exact comparison is right | Reading the files, splitting them into fields, passing over padding and the other forms, parsing numbers, and the quicker estimate in floats that decides most of them |
 | 5. Earliest steps and kits | A step is offered a kit from each of its runs exactly when it's a suspect, and the offer names that step and just its inputs | Which steps are `earliest`, that they account for every departure, and what's in the archive |
 | 6. Other members' data | No route edits a run, or deletes another member's run or upload | That the caller is who they say, and that routes turn strangers away |
 | 7. Private uploads | No route records a run that publishes someone else's private upload. The lookup behind downloads, kits and comparisons finds a stored file exactly if it's yours or a run refers to it. A refusal to delete or record it is the same as for a file that nobody has | That each handler makes that lookup for the real caller, and that no other reply, such as a list, depends on the upload |

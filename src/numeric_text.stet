@@ -2,6 +2,7 @@
 //
 // A file is a series of fields and separators. Only a whole field counts as a number, so the digits
 // in a name or a date, as in sample_12 or 2027-01-08, have to match exactly like all other text.
+// Only the spaces beside a number, the CR of a CR LF and a leading byte order mark don't count.
 import error
 import streams
 import tasks
@@ -14,37 +15,68 @@ const max_piece_bytes = max_number_bytes + 1
 
 const pieces_per_turn = 256
 
+const byte_order_mark = "\u{feff}"
+
 // A file that has a zero byte is binary, and its bytes only look like numbers by chance.
 pub type Reason = number | text | binary
 
 // `original` and `reproduction` are the pieces that disagree, and are empty at the end of a file.
 pub data Mismatch { line: Int, reason: Reason, original: Text, reproduction: Text }
 
+fn Mismatch.of(line: Int, reason: Reason, first: [u8], second: [u8]) -> Mismatch {
+  Mismatch { line, reason, original: first.utf8_lossy(), reproduction: second.utf8_lossy() }
+}
+
 pub type Source = fn() -> List<u8>? fails error.Error
+
+type Side = original | reproduction
 
 // Returns none if the files are close. A source may be called again after it has returned none.
 pub fn first_mismatch(allowed: Tolerance, original: Source, reproduction: Source) -> Mismatch? {
-  var left = streams.Buffer.new(), right = streams.Buffer.new()
-  var line = 1, pieces = 0, is_inside_field = false
+  var left = start_reading(original), right = start_reading(reproduction)
+  var line = 1, pieces = 0, is_inside_field = false, follows_number = false
+  var has_more_spaces: Side? = none
   loop {
     _ = left.fill(max_piece_bytes, original)
     _ = right.fill(max_piece_bytes, reproduction)
     (first, second) = (next_piece(left.buffered()), next_piece(right.buffered()))
-    if first.is_empty() and second.is_empty() { return none }
-    if disagreement(allowed, first, second, is_inside_field) is some(reason) {
-      return Mismatch {
-        line,
-        reason,
-        original: first.utf8_lossy(),
-        reproduction: second.utf8_lossy(),
-      }
-    }
+    if first == " " and second == " " {
+      is_inside_field = false
+      left.skip(1)
+      right.skip(1)
+    } else if (first == " " or second == " ") and not is_inside_field {
+      // These may be padding, which isn't known until the piece after them.
+      has_more_spaces = if first == " " { :original } else { :reproduction }
+      if first == " " { left.skip(1) } else { right.skip(1) }
+    } else {
+      if has_more_spaces is some(side) {
+        if not (follows_number or is_number(first) or is_number(second)) {
+          reason: Reason = if first == "\0" or second == "\0" { :binary } else { :text }
+          return match side {
+            :original => Mismatch.of(line, reason, " ", second)
+            :reproduction => Mismatch.of(line, reason, first, " ")
+          }
+        }
 
-    if first == "\n" { line += 1 }
-    is_inside_field = first.size == max_piece_bytes
-    (first_size, second_size) = (first.size, second.size)
-    left.skip(first_size)
-    right.skip(second_size)
+        has_more_spaces = none
+      }
+
+      if first.is_empty() and second.is_empty() { return none }
+      if disagreement(allowed, first, second, is_inside_field) is some(reason) {
+        return Mismatch.of(line, reason, first, second)
+      }
+
+      if is_line_end(first) { line += 1 }
+
+      // This only matters before a space, so most fields needn't be parsed for it.
+      follows_number = not is_inside_field
+        and (left.buffered().get(first.size) == ' ' or right.buffered().get(second.size) == ' ')
+        and is_number(first)
+      is_inside_field = first.size == max_piece_bytes
+      (first_size, second_size) = (first.size, second.size)
+      left.skip(first_size)
+      right.skip(second_size)
+    }
 
     pieces += 1
     if pieces % pieces_per_turn == 0 and not tasks.yield_now() {
@@ -53,16 +85,26 @@ pub fn first_mismatch(allowed: Tolerance, original: Source, reproduction: Source
   }
 }
 
-// Returns a separator, a field, or as much of a long field as a piece can hold.
+fn start_reading(source: Source) -> streams.Buffer {
+  var input = streams.Buffer.new()
+  _ = input.fill(byte_order_mark.size, source)
+  if input.buffered().starts_with(byte_order_mark) { input.skip(byte_order_mark.size) }
+  input
+}
+
+// Returns a separator, a CR LF, a field, or as much of a long field as a piece can hold.
 fn next_piece(bytes: [u8]) -> [u8] {
   window = bytes.first_items(max_piece_bytes)
   end = window.find_in(separators) else return window
-  window[..max(end, 1)]
+  if end > 0 { return window[..end] }
+  if window.starts_with("\r\n") { window[..2] } else { window[..1] }
 }
+
+fn is_line_end(piece: [u8]) -> Bool { piece == "\n" or piece == "\r\n" }
 
 fn disagreement(allowed: Tolerance, first: [u8], second: [u8], is_inside_field: Bool) -> Reason? {
   if first == "\0" or second == "\0" { return :binary }
-  if first == second { return none }
+  if first == second or (is_line_end(first) and is_line_end(second)) { return none }
   if is_inside_field or not is_number(first) or not is_number(second) { return :text }
   if allowed.allows(first, second) { none } else { :number }
 }

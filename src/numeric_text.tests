@@ -41,6 +41,7 @@ test "everything else has to match" {
 
 test "a binary file is never close" {
   expect reason("\0 1", "\0 2") == :binary and reason("1 \0", "2 \0") == :binary
+  expect reason("a \0", "a\0") == :binary
 }
 
 test "the end of a long field isn't a number" {

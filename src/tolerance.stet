@@ -9,9 +9,12 @@ const max_exponent_digits = 3
 
 const digits = ascii_set("0123456789")
 const signs = ascii_set("+-")
-const exponent_marks = ascii_set("eE")
+const exponent_marks = ascii_set("eEdD")
 
-// Accepts such forms as 12, -0.5, +.5, 3. and 6.02E+23.
+// These mark an exponent only before a sign, so that an id such as 1d2 isn't a number.
+const fortran_marks = ascii_set("dD")
+
+// Accepts such forms as 12, -0.5, +.5, 3., 6.02E+23 and 1.0D+00.
 pub fn is_number(text: [u8]) -> Bool {
   if text.size > max_number_bytes { return false }
   start = after_sign(text, 0)
@@ -22,6 +25,7 @@ pub fn is_number(text: [u8]) -> Bool {
   mark = text.get(end) else return true
   exponent_start = after_sign(text, end + 1)
   exponent_marks.has(mark)
+    and (exponent_start > end + 1 or not fortran_marks.has(mark))
     and text.skip(exponent_start, digits) == text.size
     and 1 <= text.size - exponent_start <= max_exponent_digits
 }
@@ -66,7 +70,13 @@ fn Exact.in_units_of(self, exponent: Int) -> Integer {
 }
 
 // A number that's too large for a float becomes infinite, which leaves the estimate undecided.
-fn rough(number: [u8]) -> F64 { number.to_float() else F64.infinity() }
+fn rough(number: [u8]) -> F64 {
+  number.to_float() else with_usual_mark(number).to_float() else F64.infinity()
+}
+
+fn with_usual_mark(number: [u8]) -> List<u8> {
+  number.map(byte => if fortran_marks.has(byte) { 'e' } else { byte })
+}
 
 pub type Tolerance { absolute: Exact, relative: Exact, rough_absolute: F64, rough_relative: F64 }
 

@@ -3,7 +3,9 @@ test "what counts as a number" {
   expect not is_number(each("", "-", ".", "-.", "e5", "1e", "1e+", "1e1000", "1.2.3", "--1", "1x"))
   expect not is_number(each("nan", "inf", "0x10", "1_000", "2027-01-08", " 1", "1e1.5"))
   expect is_number(each("1.0D+00", "1d-5", "-.5D+100", "1.d+1"))
-  expect not is_number(each("1d2", "1D2", "1d", "1d+", "d+1", "1d+1000", "1d+1e1", "1e1d+1", "1d+-1"))
+  expect not is_number(
+    each("1d2", "1D2", "1d", "1d+", "d+1", "1d+1000", "1d+1e1", "1e1d+1", "1d+-1")
+  )
   expect is_number("9".repeat(400)) and not is_number("9".repeat(401))
 }
 
@@ -21,7 +23,7 @@ test allowed {
 
   // With no allowance, only a number's spelling may differ.
   "0", "0", "1500", "1.5e3"                        => true
-  "0", "0", "1.5D+03", "15000d-1" => true
+  "0", "0", "1.5D+03", "15000d-1"                  => true
   "0", "0", "-0.0", "0"                            => true
   "0", "0", "9007199254740993", "9007199254740992" => false
 
@@ -71,6 +73,10 @@ test "whole numbers agree with plain arithmetic near the limit, at any scale" (
     "{reproduction}e{scale - 2}",
   )
   expect answer == (gap.abs() <= limit)
+}
+
+test "a number with a D exponent gets the quick estimate too" {
+  expect rough("1.5D+03") == 1500.0 and rough("-25d-2") == -0.25
 }
 
 test "an estimate never contradicts the exact answer" (units: [Int; 4], scales: [Scale; 4]) {
