@@ -1,26 +1,7 @@
 # Notes
 
 ## Open questions
-- **Who may see what?** The spec doesn't say. Here, recording a run publishes it and its files to
-  every member, and anyone may join. An upload that no run refers to is private. There are no
-  embargoed runs.
-- **How long is a run retained?** Until its author deletes it. So another member's run can keep a
-  file, and the quota that it takes, for as long as they like. That holds even for an upload that I
-  never published, if someone else publishes the same bytes. The alternative is to hand my copy over
-  to whoever still refers to it.
-- **Do outputs "differ" if they're within the tolerance?** Here they don't make a step unrepeatable,
-  though the report still shows them. Inputs never get that allowance, since they must match exactly.
-- **Who declares a tolerance?** Whoever asks for the comparison. The report repeats it beside each
-  file that it was used on.
-- **Should a tolerance cover every number in a file?** Here it does, so ids 100001 and 100002 are
-  close under a relative 1e-4, and version 3.10 is close to 3.1. A comma always separates, so
-  `1,000` and `2,000` are close under an absolute 1. The alternative is a tolerance for chosen
-  columns.
-- **Is a renamed output a different output?** Here it is, so a step that puts the date in its file's
-  name is unrepeatable even if the bytes match. The alternative is to pair such files by content.
-- **Should anyone be able to join?** Quotas are for each member, and nothing limits their sum. One
-  member's runs can take about 750 MB of memory, so a few accounts can fill the store and stop
-  everyone's uploads, and only they can delete those runs. The alternative is to join by invitation.
+None.
 
 ## Rules that must always hold
 1. A step is called unrepeatable only when its inputs and settings match exactly and its outputs
@@ -39,6 +20,19 @@
    it was, or mended, and nothing stray on the disk after the next start.
 
 ## Other rules
+- Anyone who can reach the server may join. Quotas are for each member, and nothing limits their sum.
+- Recording a run publishes it and its files to every member. There are no embargoed runs.
+- A run is retained until its author deletes it. So another member's run can keep my copy of a file,
+  and the quota that it takes, even if I never published it.
+- Outputs that are close don't make a step unrepeatable, though the report still shows them. Inputs
+  never get that allowance, since they must match exactly.
+- Whoever asks for a comparison declares its tolerance, and the report repeats it beside each file
+  that it was used on.
+- A tolerance covers every number in its file. So ids 100001 and 100002 are close under a relative
+  1e-4, and version 3.10 is close to 3.1. A comma always separates, so `1,000` and `2,000` are close
+  under an absolute 1.
+- A renamed output is a different output, so a step that puts the date in its file's name is
+  unrepeatable even if the bytes match.
 - A file takes at most 1 GiB, and a member's uploads 20 GiB or 100,000 files. Uploading the same
   bytes again gives 200, and keeps the first copy unless it's damaged or can't be read. Each member
   who uploads them has their own copy, and none of those can be deleted while a run refers to that

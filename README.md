@@ -14,6 +14,11 @@ The contents of uploads are in data/files, outside the store, so back up the who
 Runs are kept in memory. Give the server at least 2 GiB, which it needs to compare the largest runs,
 and to delete them once that memory is full.
 
+**It's meant for a trusted network,** because anyone who can reach it may join. A member can read
+every run and its files. Quotas are for each member and nothing limits their sum, so a few accounts
+can fill the disk or the memory (about 750 MB each) and stop everyone's uploads, and only they can
+delete what they stored.
+
 ## An example
 ```sh
 api=http://127.0.0.1:8080
