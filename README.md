@@ -126,7 +126,7 @@ as JSON, are only tested.
 | 6. Other members' data | No route edits a run, or deletes another member's run or upload | That the caller is who they say, and that routes turn strangers away |
 | 7. Private uploads | No route records a run that publishes someone else's private upload. The lookup behind downloads, kits and comparisons finds a stored file exactly if it's yours or a run refers to it. A refusal to delete or record it is the same as for a file that nobody has | That each handler makes that lookup for the real caller, and that no other reply, such as a list, depends on the upload |
 | 8. Damaged files | The copies that may stand in for a damaged one are all those of that file if a run refers to it, and otherwise just your own | Trying each of those, and checking its bytes |
-| 9. Mending | No route changes an upload's digest, size or time, or drops its file without marking that for erasing. An arriving file is offered to the store under the digest and size that were worked out as it was saved | Working those out, that the store files it under them, that a copy is replaced just when it isn't sound, and surviving crashes and races |
+| 9. Mending | No route changes an upload's size or time, or drops its file without marking that for erasing. An arriving file is offered to the store under the digest and size that were worked out as it was saved | Working those out, that the store files it under them, that a copy is replaced just when it isn't sound, and surviving crashes and races |
 
 It's also proved that steps are paired as described above, and that a record which passes its checks
 has the steps that were sent, with one content and at most one writer for each file's name. That
@@ -141,6 +141,6 @@ from the first reading. The limits in package.stet keep a route from reading a f
 Reports are tested against a slow model that calls none of the code (src/model.tests), both directly
 and through the server. Close files, lineage and several members' requests at once have models of
 their own, and the tolerance arithmetic is tested against exact fractions. The scripts in test/ run
-the largest files, runs and reports through the built program, delete from a full store, and damage a
-file during its download. slow/full_quota.py, which is run by hand, mends a file with the quota
+the largest files, runs and reports through the built program, delete from a full store, and damage
+a file during its download. slow/full_quota.py, which is run by hand, mends a file with the quota
 full and downloads a kit of 20 GiB.
