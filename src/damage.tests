@@ -1,8 +1,9 @@
 // The disk loses or changes a stored copy, and members go on using the file.
-import sim
 import tasks
-import server/scenarios { Reply, TestClient, kill, power_loss, remove_file, start, write_file }
-import ./clients { ask, path_on_disk, record_with, sign_up, upload, with_server }
+import server/scenarios {
+  Reply, TestClient, kill, power_loss, remove_file, set_disk_fault, start, write_file,
+}
+import ./clients { ask, path_on_disk, record, record_with, sign_up, upload, with_server }
 import ./samples { digest_of }
 
 with scenarios
@@ -206,28 +207,34 @@ test "whatever befalls the copies, a reply is as before if a usable one is sound
   })
 }
 
-test "a copy that's damaged while it's being read never gives a wrong byte" {
+// A download has no second file to be held up at, so test/damage_in_flight.py covers those.
+test "a copy that's damaged after it's been checked never gives a wrong byte" {
   set_time_limit(2m)
-  contents = table_of("1.000", 600_000)
+  (contents, near) = ("1.000,{"w".repeat(600_000)}", "1.001,{"w".repeat(600_000)}")
   with_server(() => {
     (ann, bob) = (sign_up("ann"), sign_up("bob"))
     path = upload_copy(ann, contents)
-    experiment = publish(ann, contents, table_of("1.001", 600_000))
-    has_spare = each(false, true)
+    original = record(ann, "a: -> x={contents} gate=7 y={contents}; b: x={contents} gate=7 ->")
+    rerun = record(ann, "a: -> x={near} gate=8 y={near.replace("1.001", "1.002")}")
+    experiment = Experiment { digest: digest_of(contents), run: original, other_run: rerun }
+    (has_spare, use, place) = (each(false, true), each(Use.kit, Use.as_original), each(0, 10))
     if has_spare { _ = upload_copy(bob, contents) }
-    use = each(Use.all)
     right = experiment.read(ann, use)
-    reply = simulate(only: [], () => tasks.map_index(2, i => {
-      if i == 0 { return experiment.read(ann, use) }
-      for _ in 0..Sim.below(40) { _ = tasks.sleep(0s) }
-      _ = befall(path, contents, :changed(if use is :range { 0 } else { 10 }))
-      right
-    }))[0]
 
-    if has_spare or reply.end == right.end {
-      expect reply.end == right.end and reply.bytes() == right.bytes()
-    } else if reply.end is :truncated {
-      expect right.bytes().starts_with(reply.bytes())
+    // The request checks the file, hangs on `gate`, and then comes back to read it.
+    set_disk_fault(:stalled(path_on_disk("7")))
+    reply = tasks.map_index(2, i => {
+      if i == 0 { return experiment.read(ann, use) }
+      _ = tasks.sleep(1s)
+      _ = befall(path, contents, :changed(place))
+      set_disk_fault(:ok)
+      right
+    })[0]
+
+    if has_spare {
+      expect reply.status() == 200 and reply.bytes() == right.bytes()
+    } else if use is :kit and place == 10 {
+      expect reply.end is :truncated and right.bytes().starts_with(reply.bytes())
     } else {
       check_is_refused(reply, contents)
     }
@@ -315,7 +322,7 @@ test "a copy that's deleted as it's mended is on the disk just if it's listed" {
   with_server(() => {
     ann = sign_up("ann")
     _ = befall(upload_copy(ann, slope), slope, :changed(5))
-    scenarios.set_disk_fault(:slow(40ms))
+    set_disk_fault(:slow(40ms))
     delay = 50ms * each(0..12)
     statuses = simulate(only: [], () => tasks.map_index(2, i => {
       if i == 0 { return upload(ann, slope).status() }
