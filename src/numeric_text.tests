@@ -1,4 +1,3 @@
-import arrays
 import big
 import random
 
@@ -101,7 +100,7 @@ fn Layout.number(self, value: Int) -> Text {
   }
 }
 
-fn Layout.print(self, rows: [[Int; 3]]) -> Text {
+fn Layout.print(self, rows: [List<Int>]) -> Text {
   lines = rows.map(row => {
     cells = row.map(value => if @aligns_left {
       @number(value).pad_end(@width)
@@ -133,8 +132,8 @@ test "however two tables are laid out, only their numbers decide, and are quoted
     break
   }
 
-  original = layouts[0].print(rows.map(row => arrays.map(row, cell => Int(cell.0))))
-  reproduction = layouts[1].print(rows.map(row => arrays.map(row, cell => cell.0 + cell.1)))
+  original = layouts[0].print(rows.map(row => row.map(cell => Int(cell.0))))
+  reproduction = layouts[1].print(rows.map(row => row.map(cell => cell.0 + cell.1)))
   expect mismatch(original, reproduction, chunk_size) == expected
 }
 
