@@ -1,7 +1,10 @@
 # Notes
 
 ## Open questions
-None.
+- What makes two tables "readable", so that a name which neither has is `unknown_column`? I took it
+  that both can be read to their ends, whatever their keys. So a ragged row or broken quoting in
+  either gives a `problem`, while a missing or repeated key doesn't hide the typo.
+- What `tolerance` does a key column report? I give null, since its cells are matched exactly.
 
 ## Rules that must always hold
 1. A step is called unrepeatable only when its inputs and settings match exactly and its outputs
@@ -9,8 +12,9 @@ None.
 2. Every difference between two runs is reported, even one that disappears downstream.
 3. No file is deleted while a retained run refers to it, and no run refers to a file that isn't
    stored.
-4. Files are called close only when their numbers are within the tolerance and all else matches,
-   apart from padding, CR LF and a byte order mark, as README.md describes them.
+4. Files that aren't described as tables are called close only when their numbers are within the
+   tolerance and all else matches, apart from padding, CR LF and a byte order mark, as README.md
+   describes them.
 5. Every departure is traced to an earliest step, and each suspect step is offered with the files
    that it read, and no others.
 6. Nobody can alter a recorded run, or delete someone else's run or upload.
@@ -18,6 +22,10 @@ None.
 8. Nobody is given a file, a kit or a report that was made from bytes other than those uploaded.
 9. Mending only ever puts back the bytes that the digest names. A crash during it leaves the copy as
    it was, or mended, and nothing stray on the disk after the next start.
+10. Tables are close only if every row has exactly one partner, and every cell that isn't ignored
+    passes. They're still listed as differing.
+11. Declaring a reported gap as its column's tolerance makes all that column's pairs of numbers pass.
+12. A comparison without `tables` reads no file as a table, and its `table_checks` is empty.
 
 ## Other rules
 - Anyone who can reach the server may join. Quotas are for each member, and nothing limits their sum.
@@ -28,9 +36,9 @@ None.
   never get that allowance, since they must match exactly.
 - Whoever asks for a comparison declares its tolerance, and the report repeats it beside each file
   that it was used on.
-- A tolerance covers every number in its file. So ids 100001 and 100002 are close under a relative
-  1e-4, and version 3.10 is close to 3.1. A comma always separates, so `1,000` and `2,000` are close
-  under an absolute 1.
+- Unless a file is described as a table, a tolerance covers every number in it. So ids 100001 and
+  100002 are close under a relative 1e-4, and version 3.10 is close to 3.1. A comma always separates,
+  so `1,000` and `2,000` are close under an absolute 1.
 - A renamed output is a different output, so a step that puts the date in its file's name is
   unrepeatable even if the bytes match.
 - A file takes at most 1 GiB, and a member's uploads 20 GiB or 100,000 files. Uploading the same
@@ -65,5 +73,18 @@ None.
 - The general tolerance covers a file that a step wrote in either run, even if the other run was
   supplied with it.
 - A tolerance for a file that neither run has is refused, since it's probably a typo.
+- A description is refused if it's null, if its key is empty or names a column twice, or if its
+  comment has a CR, an LF or a zero byte. A field of it that's null counts as left out.
+- In a column's tolerance a null counts as 0, so that a gap can be declared just as it was reported.
+- In a table, a lone CR is text, and so is a quote inside a cell that doesn't start with one. A line
+  of spaces is a row. Inside quotes, CR LF isn't the same as LF.
+- A cell is a number only if all of it is one, apart from spaces at its ends. `first_failure` quotes
+  the whole cell with those spaces. Names and keys are never trimmed.
+- A `problem` is on the line where its row or comment begins, and a missing header is on line 1. A
+  zero byte counts even in a comment.
+- Names and cells are compared as bytes. The report shows U+FFFD for what isn't UTF-8, and numbers a
+  name that would then look like another. A description uses the names that the report shows.
+- A gap is spelled so that it's accepted as a tolerance, as `10e999` is and `1e1000` isn't. So it's
+  null from 1e1395 up, and is rounded up to a multiple of 1e-1392.
 - A comparison may take 30 minutes, and an upload two hours. A member may have 32 requests open.
 - An account can't be deleted or renamed.
