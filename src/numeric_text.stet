@@ -85,7 +85,8 @@ pub fn first_mismatch(allowed: Tolerance, original: Source, reproduction: Source
   }
 }
 
-fn start_reading(source: Source) -> streams.Buffer {
+// Passes over a byte order mark.
+pub fn start_reading(source: Source) -> streams.Buffer {
   var input = streams.Buffer.new()
   _ = input.fill(byte_order_mark.size, source)
   if input.buffered().starts_with(byte_order_mark) { input.skip(byte_order_mark.size) }

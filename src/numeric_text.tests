@@ -1,12 +1,6 @@
 import big
 import random
-
-fn chunk_of(text: [u8], edit at: Int, size: Int) -> List<u8>? {
-  if at == text.size { return none }
-  chunk = text[at..].first_items(size)
-  at += chunk.size
-  copy chunk
-}
+import ./samples { chunk_of }
 
 // Compares the texts to within 1, reading them in chunks of the given size.
 fn mismatch(original: [u8], reproduction: [u8], chunk_size: Int = 1_000) -> Mismatch? {

@@ -6,6 +6,13 @@ import ./steps { Files, Step }
 
 pub fn digest_of(contents: Str) -> Text { codec.hex(sha256.sha256(contents)) }
 
+pub fn chunk_of(text: [u8], edit at: Int, size: Int) -> List<u8>? {
+  if at == text.size { return none }
+  chunk = text[at..].first_items(size)
+  at += chunk.size
+  copy chunk
+}
+
 // Reads "a=1 b=2" as two names with their values.
 pub fn entries(text: Str) -> List<(Text, Text)> {
   text.words().map(word => {
