@@ -35,10 +35,10 @@ fn after_sign(text: [u8], at: Size) -> Size {
 }
 
 // The value `units` × 10 ^ `exponent`.
-data Exact { units: Integer, exponent: Int }
+pub data Exact { units: Integer, exponent: Int }
 
 // `number` must have passed `is_number`.
-fn exact(number: [u8]) -> Exact {
+pub fn exact(number: [u8]) -> Exact {
   mark = number.find_in(exponent_marks) else number.size
   power = if mark == number.size {
     0
@@ -62,7 +62,7 @@ spec fn scaled(units: Int, exponent: Int, unit: Int) -> Int {
   units * big.power(10, max(exponent - unit, 0))
 }
 
-fn Exact.in_units_of(self, exponent: Int) -> Integer {
+pub fn Exact.in_units_of(self, exponent: Int) -> Integer {
   require exponent <= @exponent
   claim result.value() == scaled(@units.value(), @exponent, exponent)
 
