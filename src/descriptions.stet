@@ -1,0 +1,62 @@
+// What a client says of a table. It's kept as it was written, so that the report can repeat it.
+import json { Json }
+import ./tolerance { Declared, Tolerance }
+
+pub data Description {
+  separator: Separator? = none,
+  comment: Comment? = none,
+  columns: Entries? = none,
+}
+
+pub Description is Json
+
+type Separator = Text
+  where it == "," or it == "\t" or it == ";", "must be a comma, a tab or a semicolon"
+
+type Comment = Text
+  where not it.is_empty() and it.find_in(ascii_set("\r\n\0")) is none,
+    "can't be empty, or have a line ending or a zero byte"
+
+// It's a list so that a description can be part of a Map's key.
+type Entries { all: List<(Text, Entry?)> }
+
+pub Entries is StandIn {
+  fn stand_in(self) -> Map<Text, Entry?> { Map.of_pairs(@all) }
+  fn from_stand_in(take by_name: Map<Text, Entry?>) -> Entries? {
+    Entries { all: by_name.into_list() }
+  }
+}
+
+type Entry = within(Allowance) | ignored(Ignore)
+Entry is Json { tag = :untagged }
+
+pub type Ignore = ignore
+
+// A tolerance whose parts may be null, as those of a reported gap may.
+data Allowance { absolute: json.Number?? = none, relative: json.Number?? = none }
+  where Tolerance.of(or_zero(absolute).source, or_zero(relative).source) is not none,
+    "can't be negative, or have an exponent of over three digits"
+
+fn or_zero(part: json.Number??) -> json.Number {
+  if part is some(some(number)) { number } else { json.Number.from_int(0) }
+}
+
+// How a column's cells are judged. With no rule, only the same text passes.
+pub type Rule = within(Declared) | ignored(Ignore)
+pub Rule is Json { tag = :untagged }
+
+pub fn Description.separator_byte(self) -> u8 { (@separator else return ',')[0] }
+
+// Returns the rule of each column that has an entry.
+pub fn Description.rules(self) -> Map<Text, Rule?> {
+  entries = @columns else return Map()
+  Map.of(entries.all, ((name, entry)) => (copy name, entry.map(it => it.rule())))
+}
+
+fn Entry.rule(self) -> Rule {
+  match self {
+    :within(it) =>
+      :within(Declared { absolute: or_zero(it.absolute), relative: or_zero(it.relative) })
+    :ignored(word) => :ignored(word)
+  }
+}
