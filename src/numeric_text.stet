@@ -29,7 +29,7 @@ fn Mismatch.of(line: Int, reason: Reason, first: [u8], second: [u8]) -> Mismatch
 
 pub type Source = fn() -> List<u8>? fails error.Error
 
-type Side = original | reproduction
+pub type Side = original | reproduction
 
 // Returns none if the files are close. A source may be called again after it has returned none.
 pub fn first_mismatch(allowed: Tolerance, original: Source, reproduction: Source) -> Mismatch? {
@@ -79,9 +79,14 @@ pub fn first_mismatch(allowed: Tolerance, original: Source, reproduction: Source
     }
 
     pieces += 1
-    if pieces % pieces_per_turn == 0 and not tasks.yield_now() {
-      fail error.new(504, "the comparison was canceled or ran out of time")
-    }
+    if pieces % pieces_per_turn == 0 { take_turns() }
+  }
+}
+
+// Lets other requests run.
+pub fn take_turns() {
+  if not tasks.yield_now() {
+    fail error.new(504, "the comparison was canceled or ran out of time")
   }
 }
 
