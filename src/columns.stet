@@ -80,8 +80,11 @@ pub fn Tally.add(edit self, original: Row, reproduction: Row) {
   if @rule is some(:ignored(_)) { return }
   @failed += 1
   if @first_failure is none {
-    @first_failure =
-      Failure { line: original.line, original: first.utf8_lossy(), reproduction: second.utf8_lossy() }
+    @first_failure = Failure {
+      line: original.line,
+      original: first.utf8_lossy(),
+      reproduction: second.utf8_lossy(),
+    }
   }
 }
 

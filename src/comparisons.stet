@@ -6,10 +6,12 @@ import server/http { Request, SignedIn }
 import server/verbs { Verbs }
 import ./access
 import ./checking { Checker, Wanted }
-import ./numeric_text
-import ./reports { Compared, NumericCheck, Report }
+import ./descriptions { Description }
+import ./numeric_text { Source }
+import ./reports { Check, Compared, NumericCheck, Report }
 import ./state { database, State }
-import ./steps { FileName, Step }
+import ./steps { FileName, Files, Step }
+import ./tables { UnknownColumn }
 import ./tolerance { Declared }
 
 pub fn add_routes(edit router: http.Router<Text>) {
@@ -25,6 +27,7 @@ data Question is Json {
   reproduction: Text,
   tolerance: Declared? = none,
   file_tolerances: Map<FileName, Declared?> = Map(),  // A null asks for an exact match.
+  tables: Map<FileName, Description> = Map(),
 }
 
 // The general tolerance leaves out supplied files, or it would excuse an edit to a script or to raw
@@ -34,10 +37,20 @@ fn Question.tolerance_for(self, name: FileName, is_output: Bool) -> Declared? {
   if is_output { @tolerance } else { none }
 }
 
-// Two contents, and the tolerance to compare them under. Several files may have the same job.
-data Job { declared: Declared, original: Wanted, reproduction: Wanted }
+// How to compare a file's contents, and under what tolerance.
+type Method = as_text(Declared) | as_table(Description, Declared?)
 
-// A file that differs between the runs, and has a tolerance.
+// Returns none if the file has to match exactly.
+fn Question.method_for(self, name: FileName, is_output: Bool) -> Method? {
+  declared = @tolerance_for(name, is_output)
+  if @tables.get(name) is some(description) { return :as_table(description, declared) }
+  :as_text(try declared)
+}
+
+// Two contents, and how to compare them. Several files may have the same job.
+data Job { method: Method, original: Wanted, reproduction: Wanted }
+
+// A file that differs between the runs, and has a tolerance or a description.
 data Candidate { name: FileName, job: Job }
 
 // All that a comparison needs of the store, as it was at one moment.
@@ -58,7 +71,8 @@ spec fn declared_for(
   }
 }
 
-// Whether the candidate is one file's two different contents, under the tolerance declared for it.
+// Whether the candidate is one file's two different contents, with its own tolerance and any
+// description.
 spec fn Candidate.is_right_for(
   self,
   state: State,
@@ -73,10 +87,16 @@ spec fn Candidate.is_right_for(
     and @job.reproduction.digest == second
     and access.has_contents(state, @job.original.file, first)
     and access.has_contents(state, @job.reproduction.file, second)
-    and identical(some(@job.declared), declared_for(@name, question, original, reproduction))
+    and match @job.method {
+      :as_text(declared) => not question.tables.has(@name)
+        and identical(some(declared), declared_for(@name, question, original, reproduction))
+      :as_table(description, declared) => identical(some(description), question.tables.get(@name))
+        and identical(declared, declared_for(@name, question, original, reproduction))
+    }
 }
 
-// No file is excused by a tolerance that wasn't meant for it, and none is denied its own.
+// No file is excused by a tolerance or a description that wasn't meant for it, and none is denied
+// its own.
 spec fn are_candidates(
   candidates: [Candidate],
   state: State,
@@ -91,7 +111,8 @@ spec fn are_candidates(
     and every name, first in steps.contents(original) {
       if steps.contents(reproduction).get(name) is some(second)
           and first != second
-          and declared_for(name, question, original, reproduction) is not none {
+          and (question.tables.has(name)
+            or declared_for(name, question, original, reproduction) is not none) {
         any candidate in candidates { candidate.name == name }
       }
     }
@@ -135,14 +156,8 @@ fn find_candidates(
   }
 
   (first_files, second_files) = (steps.contents(original), steps.contents(reproduction))
-  for name, _ in question.file_tolerances {
-    if not first_files.has(name) and not second_files.has(name) {
-      fail error.with_field(
-        error.bad_request("isn't a file of either run", code: "unknown_file"),
-        "file_tolerances.{name}",
-      )
-    }
-  }
+  check_names("file_tolerances", question.file_tolerances.keys(), first_files, second_files)
+  check_names("tables", question.tables.keys(), first_files, second_files)
 
   (first_writers, second_writers) = (steps.writers(original), steps.writers(reproduction))
   candidates = first_files.filter_map((name, first) => {
@@ -150,7 +165,7 @@ fn find_candidates(
     if first == second { return none }
     is_output = first_writers.has(name) or second_writers.has(name)
     job = Job {
-      declared: try question.tolerance_for(name, is_output),
+      method: try question.method_for(name, is_output),
       original: Wanted { digest: first, file: access.file_of_run(state, member, first) },
       reproduction: Wanted { digest: second, file: access.file_of_run(state, member, second) },
     }
@@ -165,29 +180,45 @@ fn find_candidates(
   candidates
 }
 
-fn check_numbers(job: Job, edit checker: Checker) -> NumericCheck {
+fn check_names(field: Str, names: [FileName], original: Files, reproduction: Files) {
+  for name in names {
+    if not original.has(name) and not reproduction.has(name) {
+      fail error.with_field(
+        error.bad_request("isn't a file of either run", code: "unknown_file"),
+        "{field}.{name}",
+      )
+    }
+  }
+}
+
+fn run_job(job: Job, edit checker: Checker) -> Check {
   var (first, second) = checker.open_both(job.original, job.reproduction)
   var first_at: Size = 0, second_at: Size = 0
-  first_mismatch = numeric_text.first_mismatch(
-    job.declared.parsed(),
-    () => first.next_at(edit first_at),
-    () => second.next_at(edit second_at),
-  )
-
-  NumericCheck { tolerance: job.declared, first_mismatch }
+  apply(job.method, () => first.next_at(edit first_at), () => second.next_at(edit second_at))
 }
 
-spec fn is_answer_to(job: Job, answer: NumericCheck) -> Bool {
-  any check_numbers(done, _) returned found { done == job and identical(found, answer) }
+fn apply(method: Method, original: Source, reproduction: Source) -> Check {
+  match method {
+    :as_text(declared) => :as_text(NumericCheck {
+      tolerance: declared,
+      first_mismatch: numeric_text.first_mismatch(declared.parsed(), original, reproduction),
+    })
+    :as_table(description, declared) =>
+      :as_table(tables.compare(description, declared, original, reproduction))
+  }
 }
 
-fn check_all(member: Str, candidates: [Candidate]) -> Map<FileName, NumericCheck> {
+spec fn is_answer_to(job: Job, answer: Check) -> Bool {
+  any run_job(done, _) returned found { done == job and identical(found, answer) }
+}
+
+fn check_all(member: Str, candidates: [Candidate]) -> Map<FileName, Check> {
   // Many steps may write the same contents, and reading those again for each could take hours.
-  claim before check_numbers(next, _) {
-    every check_numbers(done, _) returned _ { done != next }
+  claim before run_job(next, _) {
+    every run_job(done, _) returned _ { done != next }
   }
 
-  // Yet each file gets an answer, and it's the one for its own contents and tolerance.
+  // Yet each file gets an answer, and it's the one for its own contents and method.
   claim if succeeds {
     every candidate in candidates { result.has(candidate.name) }
   }
@@ -200,14 +231,19 @@ fn check_all(member: Str, candidates: [Candidate]) -> Map<FileName, NumericCheck
     }
   }
 
-  var checks = Map<FileName, NumericCheck>(), answers = Map<Job, NumericCheck>()
+  var checks = Map<FileName, Check>(), answers = Map<Job, Check>()
   var checker = Checker(member)
   for candidate in candidates {
-    invariant every check_numbers(done, _) returned _ { answers.has(done) }
+    invariant every run_job(done, _) returned _ { answers.has(done) }
     invariant every job, answer in answers { is_answer_to(job, answer) }
 
     if not answers.has(candidate.job) {
-      answers[candidate.job] = check_numbers(candidate.job, edit checker)
+      answers[candidate.job] = run_job(candidate.job, edit checker) catch UnknownColumn(unknown) {
+        fail error.with_field(
+          error.bad_request("isn't a column of either table", code: "unknown_column"),
+          "tables.{candidate.name}.{unknown.field}",
+        )
+      }
     }
 
     checks[candidate.name] = answers[candidate.job]

@@ -197,6 +197,7 @@ pub fn Runs.report(self, ids: (Str, Str), numeric_checks: Str) -> Text? {
       .put("results", results)
       .raw_list("steps", rows.map(row => @step_json(row, names, ids)))
       .raw("numeric_checks", numeric_checks)
+      .raw("table_checks", "\{\}")
       .finish()
   )
 }

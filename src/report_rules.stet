@@ -75,6 +75,31 @@ spec fn is_side(shown: Side?, placed: Placed, run_id: Str, is_suspect: Bool) -> 
     }
 }
 
+// Whether each file's check is listed under its own kind, and nothing else is listed.
+spec fn lists_checks(
+  numeric_checks: Map<FileName, NumericCheck>,
+  table_checks: Map<FileName, TableCheck>,
+  checks: Map<FileName, Check>,
+) -> Bool {
+  opaque
+  every name: FileName {
+    match checks.get(name) {
+      some(:as_text(found)) =>
+        identical(numeric_checks.get(name), some(found)) and not table_checks.has(name)
+      some(:as_table(found)) =>
+        identical(table_checks.get(name), some(found)) and not numeric_checks.has(name)
+      none => not numeric_checks.has(name) and not table_checks.has(name)
+    }
+  }
+}
+
+spec fn Check.shows_closeness(self) -> Bool {
+  match self {
+    :as_text(checked) => checked.first_mismatch is none
+    :as_table(checked) => checked.is_close()
+  }
+}
+
 spec fn has_twins(run: [Step], other_run: [Step]) -> Bool {
   every step in run {
     any twin in other_run { are_twins(step, twin) }

@@ -9,6 +9,7 @@ import ./numeric_text { Mismatch }
 import ./pairing { Pair, Placed }
 import ./runs
 import ./steps { FileName, Files, Step }
+import ./tables { TableCheck }
 import ./tolerance { Declared }
 
 pub data Report is Json {
@@ -17,6 +18,7 @@ pub data Report is Json {
   results: Map<FileName, Match>,
   steps: List<StepReport>,
   numeric_checks: Map<FileName, NumericCheck>,
+  table_checks: Map<FileName, TableCheck>,
 }
 
 pub type Outcome = identical | within_tolerance | diverged
@@ -44,15 +46,20 @@ pub data FileChange { name: Text, status: Match, original: Text?, reproduction: 
 // How a file that differs fared under its tolerance. It's close if there's no mismatch.
 pub data NumericCheck { tolerance: Declared, first_mismatch: Mismatch? }
 
+pub type Check = as_text(NumericCheck) | as_table(TableCheck)
+
+fn Check.is_close(self) -> Bool {
+  match self {
+    :as_text(checked) => checked.first_mismatch is none
+    :as_table(checked) => checked.is_close()
+  }
+}
+
 pub data Compared { id: Text, steps: Frozen<List<Step>> }
 
-pub fn report(
-  original: Compared,
-  reproduction: Compared,
-  numeric_checks: Map<FileName, NumericCheck>,
-) -> Report {
+pub fn report(original: Compared, reproduction: Compared, checks: Map<FileName, Check>) -> Report {
   spec pairs = pairing.pair_steps(original.steps, reproduction.steps)
-  spec near = close_files(numeric_checks)
+  spec near = close_files(checks)
   spec context = findings.context_for(pairs, near)
 
   // Each pair of steps is reported, with its verdict, all of its differences and any kits.
@@ -73,7 +80,7 @@ pub fn report(
   claim (result.outcome is :diverged)
     == any step in result.steps { step.verdict is not (:identical | :within_tolerance) }
   claim divergence.lists_results(result.results, original.steps, reproduction.steps, near)
-  claim identical(result.numeric_checks, numeric_checks)
+  claim lists_checks(result.numeric_checks, result.table_checks, checks)
 
   // Nobody is told that they reproduced a run exactly, if any step of either has no twin.
   claim if result.outcome is :identical {
@@ -90,8 +97,9 @@ pub fn report(
     unrepeatable_step(step, pairs[i], context)
   }
 
-  close = close_files(numeric_checks)
+  close = close_files(checks)
   found = divergence.find(original.steps, reproduction.steps, close)
+  (numeric_checks, table_checks) = by_kind(checks)
   Report {
     outcome: outcome(found.findings),
     earliest: found.findings.filter_map(it => if it.is_earliest {
@@ -104,18 +112,34 @@ pub fn report(
       finding => step_report(finding, found.findings, close, (original.id, reproduction.id))
     ),
     numeric_checks,
+    table_checks,
   }
 }
 
-fn close_files(numeric_checks: Map<FileName, NumericCheck>) -> Set<Text> {
+fn by_kind(
+  checks: Map<FileName, Check>,
+) -> (Map<FileName, NumericCheck>, Map<FileName, TableCheck>) {
+  claim lists_checks(result.0, result.1, checks)
+
+  var numeric_checks = Map<FileName, NumericCheck>(), table_checks = Map<FileName, TableCheck>()
+  for name, checked in checks {
+    match checked {
+      :as_text(found) => numeric_checks[name] = found
+      :as_table(found) => table_checks[name] = found
+    }
+  }
+
+  (numeric_checks, table_checks)
+}
+
+fn close_files(checks: Map<FileName, Check>) -> Set<Text> {
   claim every name: Text {
-    result.has(name)
-      == (numeric_checks.get(name) is some(checked) and checked.first_mismatch is none)
+    result.has(name) == (checks.get(name) is some(checked) and checked.shows_closeness())
   }
 
   var close = Set<Text>()
-  for name, checked in numeric_checks {
-    if checked.first_mismatch is none { close.add(name) }
+  for name, checked in checks {
+    if checked.is_close() { close.add(name) }
   }
 
   close

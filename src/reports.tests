@@ -4,13 +4,13 @@ import ./samples { digest_of, run }
 // Files named in `close` were within their tolerance, and those in `far` were checked and weren't.
 fn report_on(original: [Step], reproduction: [Step], close: [Text], far: [Text] = []) -> Report {
   mismatch = Mismatch { line: 1, reason: :number, original: "1", reproduction: "4" }
-  var checks = Map<FileName, NumericCheck>()
+  var checks = Map<FileName, Check>()
   for name in far {
-    checks[name] = NumericCheck { tolerance: Declared {}, first_mismatch: mismatch }
+    checks[name] = :as_text(NumericCheck { tolerance: Declared {}, first_mismatch: mismatch })
   }
 
   for name in close {
-    checks[name] = NumericCheck { tolerance: Declared {}, first_mismatch: none }
+    checks[name] = :as_text(NumericCheck { tolerance: Declared {}, first_mismatch: none })
   }
 
   report(

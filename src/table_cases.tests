@@ -1,0 +1,160 @@
+// Members compare runs whose files they describe as tables.
+import json
+import server/scenarios { Reply, TestClient, write_file }
+import ./clients { ask, path_on_disk, record, record_with, sign_up, with_server }
+
+with scenarios
+
+// Two runs of one step that differ only in the output `t`.
+data Runs { member: TestClient, original: Text, reproduction: Text }
+
+fn runs_writing(member: TestClient, original: Str, reproduction: Str) -> Runs {
+  Runs {
+    member,
+    original: record_with(member, "a: -> t=*", original),
+    reproduction: record_with(member, "a: -> t=*", reproduction),
+  }
+}
+
+fn Runs.ask(self, more: Str) -> Reply { ask(@member, @original, @reproduction, more) }
+
+fn Runs.described(self, description: Str, tolerance: Str = "null") -> Reply {
+  @ask(",\"tolerance\":{tolerance},\"tables\":\{\"t\":{description}\}")
+}
+
+fn verdict(report: Reply) -> Text { report.text_at("steps.0.verdict") }
+
+// Returns how many of a column's cells changed and failed, and then its two gaps.
+fn tally(report: Reply, column: Str) -> Text {
+  ["changed", "failed", "gap.absolute", "gap.relative"]
+    .map(field => report.json_at("table_checks.t.columns.{column}.{field}"))
+    .join(" ")
+}
+
+fn check_is_refused(reply: Reply, code: Str, field: Str) {
+  expect reply.status() == 400
+    and reply.text_at("error") == code
+    and reply.text_at("field") == field
+}
+
+const hundredth = `{"absolute":0.01}`
+const p_values = "id,x,p\n1,0.000,1e-20\n2,5.000,2e-20\n"
+const grown_p_values = "id,x,p\n1,0.001,1e-14\n2,5.004,2e-20\n"
+
+test "a column's own tolerance catches what the general one lets through" {
+  with_server(() => {
+    runs = runs_writing(sign_up("ann"), p_values, grown_p_values)
+    expect verdict(runs.described("\{\}", hundredth)) == "within_tolerance"
+
+    report = runs.described(`{"columns":{"p":{"relative":1e-6}}}`, hundredth)
+    expect verdict(report) == "unrepeatable" and report.json_at("numeric_checks") == "\{\}"
+    expect report.json_at("table_checks.t.table") == `{"columns":{"p":{"relative":1e-6}}}`
+    expect tally(report, "p") == "1 1 1e-14 1e6" and tally(report, "x") == "2 0 0.004 null"
+    expect report.json_at("table_checks.t.columns.p.first_failure")
+      == `{"line":2,"original":"1e-20","reproduction":"1e-14"}`
+
+    // A gap can be declared just as it was reported.
+    gap = report.json_at("table_checks.t.columns.x.gap")
+    expect tally(runs.described("\{\"columns\":\{\"x\":{gap}\}\}"), "x") == "2 0 0.004 null"
+  })
+}
+
+test "a gap is exact, and then rounded up" {
+  with_server(() => {
+    ann = sign_up("ann")
+    runs = runs_writing(ann, "x\n3\n7\n", "x\n4\n7.1\n")
+    expect tally(runs.described("\{\}"), "x") == "2 2 1 0.334"
+    expect runs.described(`{"columns":{"x":{"relative":0.334}}}`).text_at("results.t") == "close"
+    expect tally(runs.described(`{"columns":{"x":{"relative":0.333}}}`), "x") == "2 1 1 0.334"
+
+    ignored = runs.described(`{"columns":{"x":"ignore"}}`)
+    expect ignored.text_at("results.t") == "close" and tally(ignored, "x") == "2 0 1 0.334"
+    expect tally(runs_writing(ann, "x\n0.3\n", "x\n0.4\n").described("\{\}"), "x")
+      == "1 1 0.1 0.334"
+  })
+}
+
+test "a cell's quotes don't count, and what they hold does" {
+  with_server(() => {
+    runs = runs_writing(
+      sign_up("ann"),
+      "\"\";note;v\n1;\"a;\n# \"\"b\"\"\";1\n2;c;NA\n",
+      ";note;v\n1;\"a;\n# \"\"b\"\"\"; 1.0D+00\n2;c;0\n",
+    )
+    report = runs.described(`{"separator":";","comment":"#"}`, hundredth)
+    expect report.json_at("table_checks.t.rows")
+      == `{"paired":2,"only_in_original":0,"only_in_reproduction":0}`
+    columns = json.parse(report.json_at("table_checks.t.columns"))
+    expect columns.root().entries().map(column => copy column.name) == ["", "note", "v"]
+    expect not report.contains(`"only_in":`)
+    expect tally(report, "note") == "0 0 0 0" and tally(report, "v") == "2 1 0 0"
+    expect report.json_at("table_checks.t.columns.v.first_failure")
+      == `{"line":4,"original":"NA","reproduction":"0"}`
+  })
+}
+
+test "a bad description is refused" {
+  with_server(() => {
+    runs = runs_writing(sign_up("ann"), p_values, grown_p_values)
+    check_is_refused(runs.ask(`,"tables":{"u":{}}`), "unknown_file", "tables.u")
+    check_is_refused(
+      runs.described(`{"columns":{"q":null}}`),
+      "unknown_column",
+      "tables.t.columns.q",
+    )
+    for description in [`{"separator":"|"}`, `{"comment":""}`, `{"header":true}`, "null"] {
+      expect runs.described(description).status() == 400
+    }
+  })
+}
+
+test "a damaged table is refused" {
+  with_server(() => {
+    runs = runs_writing(sign_up("ann"), p_values, grown_p_values)
+    damaged = each(p_values, grown_p_values)
+    write_file(path_on_disk(damaged), damaged.replace("5.", "6."))
+    reply = runs.described("\{\}")
+    expect reply.status() == 409 and reply.text_at("error") == "damaged_file"
+  })
+}
+
+test "a table is read only if both runs have it, and it differs" {
+  with_server(() => {
+    ann = sign_up("ann")
+    same = runs_writing(ann, p_values, p_values)
+    write_file(path_on_disk(p_values), "")
+    description = each("\{\}", `{"columns":{"q":null}}`)
+    report = same.described(description)
+    expect verdict(report) == "identical" and report.json_at("table_checks") == "\{\}"
+
+    lone = Runs { ..same, reproduction: record(ann, "a: ->") }.described(description)
+    expect lone.text_at("results.t") == "only_in_original"
+      and lone.json_at("table_checks") == "\{\}"
+  })
+}
+
+test "files with the same contents are each compared in their own way" {
+  with_server(() => {
+    ann = sign_up("ann")
+    step = "a: -> plain=* loose=* strict=* exact=* twin=*"
+    report = ask(
+      ann,
+      record_with(ann, step, "x\n1\n"),
+      record_with(ann, step, "x\n2\n"),
+      `,"tolerance":{"absolute":1},"file_tolerances":{"exact":null},`
+        + `"tables":{"loose":{},"strict":{"columns":{"x":{}}},"exact":{},"twin":{}}`,
+    )
+    expect json.sort_keys(report.json_at("results"))
+      == `{"exact":"different","loose":"close","plain":"close","strict":"different","twin":"close"}`
+    expect report.json_at("numeric_checks") == `{"plain":{"tolerance":{"absolute":1,"relative":0}}}`
+    expect report.json_at("table_checks.twin") == report.json_at("table_checks.loose")
+  })
+}
+
+test "whatever fails during a comparison, a table is never judged on part of its rows" {
+  with_server(() => {
+    runs = runs_writing(sign_up("ann"), "x\n1\n5\n", "x\n1\n9\n")
+    report = simulate(() => runs.described("\{\}"))
+    if report.end is :status(200) { expect tally(report, "x") == "1 1 4 0.8" }
+  })
+}
