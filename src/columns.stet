@@ -23,6 +23,13 @@ pub data Failure { line: Int, original: Text, reproduction: Text }
 // Where a column is in each table's rows.
 pub type Place = both(Size, Size) | only(Side, Size)
 
+pub fn Place.position_in(self, side: Side) -> Size? {
+  match self {
+    :both(first, second) => if side is :original { first } else { second }
+    :only(own, index) => if own == side { index } else { none }
+  }
+}
+
 // Returns the original's columns and then the rest, under the names that the report shows.
 pub fn pair(original: [List<u8>], reproduction: [List<u8>]) -> Map<Text, Place> {
   var places = Map<List<u8>, Place>()

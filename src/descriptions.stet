@@ -5,8 +5,9 @@ import ./tolerance { Declared, Tolerance }
 pub data Description {
   separator: Separator? = none,
   comment: Comment? = none,
+  key: KeyNames? = none,
   columns: Entries? = none,
-}
+} where are_apart(key, columns), "can't have a column in both key and columns"
 
 pub Description is Json
 
@@ -16,6 +17,15 @@ type Separator = Text
 type Comment = Text
   where not it.is_empty() and it.find_in(ascii_set("\r\n\0")) is none,
     "can't be empty, or have a line ending or a zero byte"
+
+type KeyNames = List<Text>
+  where 0 < it.size == Set.of(it).size, "can't be empty, or name a column twice"
+
+fn are_apart(key: KeyNames?, columns: Entries?) -> Bool {
+  (some(names), some(entries)) = (key, columns) else return true
+  in_key = Set.of(names)
+  not entries.all.any(((name, _)) => in_key.has(name))
+}
 
 // It's a list so that a description can be part of a Map's key.
 type Entries { all: List<(Text, Entry?)> }

@@ -1,7 +1,7 @@
 test "a description is repeated as it was written" {
   text = each(
     "\{\}",
-    `{"separator":"\t","comment":"//"}`,
+    `{"separator":"\t","comment":"//","key":["b","a"]}`,
     `{"columns":{"p":{"relative":1e-6},"n":null,"secs":"ignore","":{}}}`,
     `{"columns":{"x":{"absolute":0.004,"relative":null}}}`,
   )
@@ -19,6 +19,11 @@ test "a bad description is refused" {
     `{"comment":""}`,
     `{"comment":"#\n"}`,
     `{"comment":1}`,
+    `{"key":"a"}`,
+    `{"key":[]}`,
+    `{"key":["a","a"]}`,
+    `{"key":["a","b"],"columns":{"b":null}}`,
+    `{"key":["a"],"columns":{"a":"ignore"}}`,
     `{"columns":["a"]}`,
     `{"columns":{"a":"skip"}}`,
     `{"columns":{"a":1}}`,

@@ -93,6 +93,85 @@ test "a cell's quotes don't count, and what they hold does" {
   })
 }
 
+test "comments, quotes, ignored columns and the order of rows don't make a step unrepeatable" {
+  with_server(() => {
+    runs = runs_writing(
+      sign_up("ann"),
+      "# 2026-03-01\nid,v,secs\na,1.0,12\nb,2.0,15\n",
+      "# 2027-01-09\r\n\"v\",\"id\"\r\n2.00,\"b\"\r\n\r\n1.0,a",
+    )
+    report = runs.described(`{"comment":"#","key":["id"],"columns":{"v":{},"secs":"ignore"}}`)
+    expect verdict(report) == "within_tolerance"
+    expect report.text_at("steps.0.outputs.0.name") == "t"
+      and report.text_at("steps.0.outputs.0.status") == "close"
+    expect report.int_at("table_checks.t.rows.paired") == 2 and tally(report, "v") == "1 0 0 0"
+    expect report.json_at("table_checks.t.columns.secs") == `{"only_in":"original"}`
+
+    for description in [
+      `{"comment":"#","key":["id"],"columns":{"v":{}}}`,
+      `{"comment":"#","key":["id"],"columns":{"v":null,"secs":"ignore"}}`,
+      `{"comment":"#","columns":{"v":{},"secs":"ignore"}}`,
+    ] {
+      expect verdict(runs.described(description)) == "unrepeatable"
+    }
+  })
+}
+
+test "rows pair by the exact text of each key cell" {
+  with_server(() => {
+    ann = sign_up("ann")
+    report = runs_writing(ann, "id,v\n100001,1\n7,2\n", "id,v\n7,2\n100002,1\n8,3\n")
+      .described(`{"key":["id"]}`, `{"relative":1e-4}`)
+    expect verdict(report) == "unrepeatable"
+    expect report.json_at("table_checks.t.rows")
+      == `{"paired":1,"only_in_original":1,"only_in_reproduction":2,`
+        + `"first_unpaired":{"side":"original","line":2}}`
+
+    shifted = runs_writing(ann, "a,b\n\"x,y\",z\n", "a,b\nx,\"y,z\"\n")
+    expect shifted.described(`{"key":["a","b"]}`).int_at("table_checks.t.rows.paired") == 0
+  })
+}
+
+test "a bad table is different, and the report says where it's bad" {
+  with_server(() => {
+    ann = sign_up("ann")
+    for (reproduction, line, reason) in [
+      ("id,v\na,1\na,1\n", 3, "repeated_key"),
+      ("id,v\na\n", 2, "wrong_length"),
+      ("id,v\na,\"1\n", 2, "broken_quoting"),
+      ("id,v\na,\"1\"2\n", 2, "broken_quoting"),
+      ("id,v\na,1\0\n", 2, "zero_byte"),
+      ("id,v,v\na,1,1\n", 1, "repeated_column"),
+      ("v\n1\n", 1, "missing_key_column"),
+      ("", 1, "no_header"),
+    ] {
+      report = runs_writing(ann, "id,v\na,1\n", reproduction).described(`{"key":["id"]}`)
+      expect report.status() == 200 and verdict(report) == "unrepeatable"
+      expect report.json_at("table_checks.t")
+        == `{"table":{"key":["id"]},"problem":{"side":"reproduction",`
+          + "\"line\":{line},\"reason\":\"{reason}\"\}\}"
+    }
+  })
+}
+
+test "a supplied table can be described, but gets a tolerance only by name" {
+  with_server(() => {
+    ann = sign_up("ann")
+    for output in ["1", "2"] { _ = clients.upload(ann, output) }
+    original = record_with(ann, "fit: raw=* -> end=1", "id,v\na,1\nb,2\n")
+    reordered = record_with(ann, "fit: raw=* -> end=2", "id,v\nb,2\na,1\n")
+    nudged = record_with(ann, "fit: raw=* -> end=2", "id,v\nb,2\na,1.001\n")
+    keyed = `,"tables":{"raw":{"key":["id"]}}`
+    expect verdict(ask(ann, original, reordered, keyed)) == "amplified"
+    expect verdict(ask(ann, original, reordered)) == "changed_inputs"
+    expect verdict(ask(ann, original, nudged, "{keyed},\"tolerance\":{hundredth}"))
+      == "changed_inputs"
+    expect verdict(
+      ask(ann, original, nudged, "{keyed},\"file_tolerances\":\{\"raw\":{hundredth}\}")
+    ) == "amplified"
+  })
+}
+
 test "a bad description is refused" {
   with_server(() => {
     runs = runs_writing(sign_up("ann"), p_values, grown_p_values)
@@ -102,7 +181,13 @@ test "a bad description is refused" {
       "unknown_column",
       "tables.t.columns.q",
     )
-    for description in [`{"separator":"|"}`, `{"comment":""}`, `{"header":true}`, "null"] {
+    for description in [
+      `{"key":["id"],"columns":{"id":{}}}`,
+      `{"separator":"|"}`,
+      `{"comment":""}`,
+      `{"header":true}`,
+      "null",
+    ] {
       expect runs.described(description).status() == 400
     }
   })

@@ -5,7 +5,14 @@
 import streams
 import ./numeric_text { Source }
 
-pub type Reason = no_header | zero_byte | broken_quoting | wrong_length | repeated_column
+pub type Reason =
+  | no_header
+  | zero_byte
+  | broken_quoting
+  | wrong_length
+  | repeated_column
+  | missing_key_column
+  | repeated_key
 
 // What makes a table bad, and where.
 pub data Flaw { line: Int, reason: Reason }
@@ -13,8 +20,34 @@ pub data Flaw { line: Int, reason: Reason }
 // Each cell is followed by a zero byte, which no cell can hold.
 pub type Row { pub readonly line: Int = 0, bytes: List<u8> = [], ends: List<Size> = [] }
 
+pub fn Row.new() -> Row { Row {} }
+
 pub fn Row.cell(self, index: Size) -> [u8] {
   @bytes[(if index == 0 { 0 } else { @ends[index - 1] + 1 })..@ends[index]]
+}
+
+// Returns bytes that two rows share only if those cells are all the same.
+pub fn Row.key(self, positions: [Size]) -> List<u8> {
+  var key = List<u8>()
+  for index in positions {
+    key.extend(@cell(index))
+    key.push(0)
+  }
+
+  key
+}
+
+// A row that's being kept, in no more memory than it took in its file.
+pub type Packed { pub readonly line: Int, bytes: List<u8> }
+
+pub fn Row.packed(self) -> Packed { Packed { line: @line, bytes: @bytes } }
+
+pub fn Row.unpack(edit self, packed: Packed) {
+  @restart(packed.line)
+  for cell in packed.bytes[..packed.bytes.size - 1].split(0) {
+    @add(cell)
+    @end_cell()
+  }
 }
 
 fn Row.restart(edit self, line: Int) {
@@ -55,7 +88,7 @@ pub fn Reader.open(separator: u8, comment: Text?, source: Source) -> Reader {
 
   names = List.filled_by(reader.row.ends.size, index => copy reader.row.cell(index))
   if Set.of(names).size < names.size {
-    reader.flaw = Flaw { line: reader.row.line, reason: :repeated_column }
+    reader.reject(:repeated_column)
   } else {
     reader.names = names
   }
@@ -67,8 +100,25 @@ pub fn Reader.open(separator: u8, comment: Text?, source: Source) -> Reader {
 pub fn Reader.next(edit self, source: Source) -> Bool {
   if @flaw is not none { return false }
   @read_row(source) catch Reason(reason) {
-    @flaw = Flaw { line: @row.line, reason }
+    @reject(reason)
     false
+  }
+}
+
+// Notes a flaw in the latest row, unless there's an earlier one.
+pub fn Reader.reject(edit self, reason: Reason) {
+  if @flaw is none { @flaw = Flaw { line: @row.line, reason } }
+}
+
+// Reads the rest of the file, and returns whether it's sound apart from its key.
+pub fn Reader.is_readable(edit self, source: Source) -> Bool {
+  if @flaw?.reason is some(reason) and reason is not (:missing_key_column | :repeated_key) {
+    return false
+  }
+
+  loop {
+    has_row = @read_row(source) catch Reason(_) { return false }
+    if not has_row { return true }
   }
 }
 

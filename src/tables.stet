@@ -5,7 +5,7 @@ import tasks
 import ./columns { ColumnCheck, Place, Tally }
 import ./descriptions { Description, Rule }
 import ./numeric_text { Side, Source, take_turns }
-import ./table_text { Reader, Reason, Row }
+import ./table_text { Packed, Reader, Reason, Row }
 import ./tolerance { Declared }
 
 // It has either a problem, or rows and columns.
@@ -51,27 +51,47 @@ pub fn compare(
   var first = Reader.open(description.separator_byte(), description.comment, original)
   var second = Reader.open(description.separator_byte(), description.comment, reproduction)
   places = columns.pair(first.names, second.names)
-  rules = description.rules()
-  var matching = Matching(places, rules, declared)
-  while first.next(original) {
-    if second.next(reproduction) {
-      matching.add_pair(first.row, second.row)
-    } else {
-      matching.add_unpaired(:original, first.row.line)
-    }
+  var matching = Matching(places, description, declared)
+  if description.key is some(key) {
+    positions = (
+      find_key(key, places, :original, edit first),
+      find_key(key, places, :reproduction, edit second),
+    )
+    matching.pair_by_key(positions, edit first, original, edit second, reproduction)
+  } else {
+    matching.pair_by_position(edit first, original, edit second, reproduction)
   }
 
-  while second.next(reproduction) { matching.add_unpaired(:reproduction, second.row.line) }
+  if unknown_column(description, places) is some(unknown)
+      and first.is_readable(original)
+      and second.is_readable(reproduction) {
+    fail unknown
+  }
 
   if (problem_in(first, :original) else problem_in(second, :reproduction)) is some(problem) {
     return TableCheck { description, problem }
   }
 
-  for name, _ in rules {
-    if not places.has(name) { fail UnknownColumn { field: "columns.{name}" } }
+  TableCheck { description, rows: matching.rows, columns: matching.column_checks(places) }
+}
+
+// Returns where the key's cells are in one table's rows, and rejects the table if it lacks any.
+fn find_key(key: [Text], places: Map<Text, Place>, side: Side, edit reader: Reader) -> List<Size> {
+  positions = key.filter_map(name => places.get(name)?.position_in(side))
+  if positions.size < key.size { reader.reject(:missing_key_column) }
+  positions
+}
+
+fn unknown_column(description: Description, places: Map<Text, Place>) -> UnknownColumn? {
+  if description.key?.first_where(name => not places.has(name)) is some(name) {
+    return UnknownColumn { field: "key.{name}" }
   }
 
-  TableCheck { description, rows: matching.rows, columns: matching.column_checks(places) }
+  for name, _ in description.rules() {
+    if not places.has(name) { return UnknownColumn { field: "columns.{name}" } }
+  }
+
+  none
 }
 
 fn problem_in(reader: Reader, side: Side) -> Problem? {
@@ -85,11 +105,15 @@ type Matching { tallies: Map<Text, Tally>, rows: Rows = Rows {}, cells: Int = 0 
 
 fn Matching.new(
   places: Map<Text, Place>,
-  rules: Map<Text, Rule?>,
+  description: Description,
   declared: Declared?,
 ) -> Matching {
+  var rules = description.rules(), tallies = Map<Text, Tally>()
+  if description.key is some(key) {
+    for name in key { rules[name] = none }
+  }
+
   usual = declared.map(it => Rule.within(it))
-  var tallies = Map<Text, Tally>()
   for name, place in places {
     :both(first, second) = place else continue
     tallies[name] = Tally((first, second), if rules.get(name) is some(own) { own } else { usual })
@@ -97,6 +121,56 @@ fn Matching.new(
   }
 
   Matching { tallies }
+}
+
+fn Matching.pair_by_position(
+  edit self,
+  edit first: Reader,
+  original: Source,
+  edit second: Reader,
+  reproduction: Source,
+) {
+  while first.next(original) {
+    if second.next(reproduction) {
+      @add_pair(first.row, second.row)
+    } else {
+      @add_unpaired(:original, first.row.line)
+    }
+  }
+
+  while second.next(reproduction) { @add_unpaired(:reproduction, second.row.line) }
+}
+
+// Holds the reproduction's rows, so that the original's can be taken in their own order.
+fn Matching.pair_by_key(
+  edit self,
+  positions: (List<Size>, List<Size>),
+  edit first: Reader,
+  original: Source,
+  edit second: Reader,
+  reproduction: Source,
+) {
+  // A key's row becomes none once the original has had that key.
+  var waiting = Map<List<u8>, Packed?>(), partner = Row()
+  while second.next(reproduction) {
+    earlier = waiting.put(second.row.key(positions.1), second.row.packed())
+    if earlier is not none { second.reject(:repeated_key) }
+  }
+
+  while first.next(original) {
+    match waiting.put(first.row.key(positions.0), none) {
+      none => @add_unpaired(:original, first.row.line)
+      some(none) => first.reject(:repeated_key)
+      some(some(packed)) => {
+        partner.unpack(packed)
+        @add_pair(first.row, partner)
+      }
+    }
+  }
+
+  for _, left_over in waiting {
+    if left_over is some(packed) { @add_unpaired(:reproduction, packed.line) }
+  }
 }
 
 fn Matching.add_pair(edit self, original: Row, reproduction: Row) {

@@ -99,3 +99,36 @@ test "a comparison of tables that runs out of time fails" {
   rows = "1\n".repeat(1_000)
   expect tasks.limit_waits(0s, () => check(rows, rows)) fails error.Error { status: 504, .. }
 }
+
+const by_id = `{"key":["id"]}`
+
+test "with a key, failures and unpaired rows come in the original's order" {
+  found = check("id,v\na,1\nb,1\nc,1\nd,1\n", "v,id\n1,e\n3,b\n2,a\n", by_id)
+  expect found.columns?.get("v")?.first_failure
+    == columns.Failure { line: 2, original: "1", reproduction: "2" }
+  expect found.rows?.first_unpaired == Unpaired { side: :original, line: 4 }
+  expect check("id\nb\n", "id\nb\nz\na\n", by_id).rows?.first_unpaired
+    == Unpaired { side: :reproduction, line: 3 }
+}
+
+test "no tolerance applies to a key" {
+  found = check("id\n1\n2\n", each("id\n1.0\n2\n", "id\n 1\n2\n"), by_id, `{"absolute":9}`)
+  expect found.rows?.paired == 1 and not found.is_close()
+  expect found.column("id")
+    == `{"tolerance":null,"changed":0,"failed":0,"gap":{"absolute":0,"relative":0}}`
+}
+
+test "a repeated key is found whether or not it has a partner, and before a later flaw" {
+  expect check("id\na\nb\n\"a\"\n,\n", each("id\n", "id\na\n", "id\na\na\n", ""), by_id).problem
+    == Problem { side: :original, line: 4, reason: :repeated_key }
+}
+
+test "a name is unknown if both tables can be read, whatever their keys" {
+  expect check("x\n1\n", "x\n2\n", by_id) fails UnknownColumn { field: "key.id" }
+  expect check("id\n1\n1\n", "x\n", `{"key":["id"],"columns":{"q":null}}`) fails UnknownColumn {
+    field: "columns.q",
+  }
+
+  expect check("\nx\n1\n", each("", "id\n", "x\n2,3\n"), by_id).problem
+    == Problem { side: :original, line: 2, reason: :missing_key_column }
+}
