@@ -3,6 +3,7 @@ import json { Json }
 import ./descriptions { Rule }
 import ./gaps { Gap, Gauge }
 import ./numeric_text { Side }
+import ./table_limits { TooLarge, max_report_bytes }
 import ./table_text { Row }
 import ./tolerance { Tolerance, is_number }
 
@@ -72,8 +73,8 @@ pub fn Tally.new(positions: (Size, Size), rule: Rule?) -> Tally {
   Tally { positions, rule, allowed }
 }
 
-// Rows have to be added in the original's order.
-pub fn Tally.add(edit self, original: Row, reproduction: Row) {
+// Rows have to be added in the original's order. `quoted_bytes` counts the text of first failures.
+pub fn Tally.add(edit self, original: Row, reproduction: Row, edit quoted_bytes: Size) {
   (first, second) = (original.cell(@positions.0), reproduction.cell(@positions.1))
   if first == second { return }
   @changed += 1
@@ -87,6 +88,8 @@ pub fn Tally.add(edit self, original: Row, reproduction: Row) {
   if @rule is some(:ignored(_)) { return }
   @failed += 1
   if @first_failure is none {
+    quoted_bytes += first.size + second.size
+    if quoted_bytes > max_report_bytes { fail TooLarge.report }
     @first_failure = Failure {
       line: original.line,
       original: first.utf8_lossy(),

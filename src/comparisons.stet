@@ -11,7 +11,8 @@ import ./numeric_text { Source }
 import ./reports { Check, Compared, NumericCheck, Report }
 import ./state { database, State }
 import ./steps { FileName, Files, Step }
-import ./tables { UnknownColumn }
+import ./table_limits { TooLarge }
+import ./tables { Listed, UnknownColumn }
 import ./tolerance { Declared }
 
 pub fn add_routes(edit router: http.Router<Text>) {
@@ -232,17 +233,26 @@ fn check_all(member: Str, candidates: [Candidate]) -> Map<FileName, Check> {
   }
 
   var checks = Map<FileName, Check>(), answers = Map<Job, Check>()
-  var checker = Checker(member)
+  var checker = Checker(member), listed = Listed()
   for candidate in candidates {
     invariant every run_job(done, _) returned _ { answers.has(done) }
     invariant every job, answer in answers { is_answer_to(job, answer) }
 
-    if not answers.has(candidate.job) {
-      answers[candidate.job] = run_job(candidate.job, edit checker) catch UnknownColumn(unknown) {
-        fail error.with_field(
+    {
+      if not answers.has(candidate.job) {
+        answers[candidate.job] = run_job(candidate.job, edit checker)
+      }
+
+      if answers[candidate.job] is :as_table(checked) { listed.add(checked) }
+    } catch e {
+      field = "tables.{candidate.name}"
+      fail match e {
+        UnknownColumn(unknown) => error.with_field(
           error.bad_request("isn't a column of either table", code: "unknown_column"),
-          "tables.{candidate.name}.{unknown.field}",
+          "{field}.{unknown.field}",
         )
+        TooLarge(excess) => error.with_field(excess.error(), field)
+        error.Error(other) => other
       }
     }
 

@@ -4,6 +4,7 @@
 // are one character long.
 import streams
 import ./numeric_text { Source }
+import ./table_limits { TooLarge, max_columns, max_row_bytes }
 
 pub type Reason =
   | no_header
@@ -17,8 +18,15 @@ pub type Reason =
 // What makes a table bad, and where.
 pub data Flaw { line: Int, reason: Reason }
 
-// Each cell is followed by a zero byte, which no cell can hold.
-pub type Row { pub readonly line: Int = 0, bytes: List<u8> = [], ends: List<Size> = [] }
+// Each cell is followed by a zero byte, which no cell can hold. Past a limit, bytes and cells are
+// only counted, since the row may yet turn out to be a flaw such as a quote that's never closed.
+pub type Row {
+  pub readonly line: Int = 0,
+  pub readonly size: Size = 0,
+  cell_count: Size = 0,
+  bytes: List<u8> = [],
+  ends: List<Size> = [],
+}
 
 pub fn Row.new() -> Row { Row {} }
 
@@ -51,16 +59,20 @@ pub fn Row.unpack(edit self, packed: Packed) {
 }
 
 fn Row.restart(edit self, line: Int) {
-  @line = line
+  (@line, @size, @cell_count) = (line, 0, 0)
   @bytes.clear()
   @ends.clear()
 }
 
-fn Row.add(edit self, text: [u8]) { @bytes.extend(text) }
+fn Row.add(edit self, text: [u8]) {
+  @size += text.size
+  if @size <= max_row_bytes { @bytes.extend(text) }
+}
 
 fn Row.end_cell(edit self) {
-  @ends.push(@bytes.size)
-  @bytes.push(0)
+  @cell_count += 1
+  if @cell_count <= max_columns { @ends.push(@size) }
+  @add([0])
 }
 
 const plain_stops = ascii_set(",;\t\r\n\0")
@@ -86,7 +98,7 @@ pub fn Reader.open(separator: u8, comment: Text?, source: Source) -> Reader {
     return reader
   }
 
-  names = List.filled_by(reader.row.ends.size, index => copy reader.row.cell(index))
+  names = List.filled_by(reader.row.cell_count, index => copy reader.row.cell(index))
   if Set.of(names).size < names.size {
     reader.reject(:repeated_column)
   } else {
@@ -134,7 +146,9 @@ fn Reader.read_row(edit self, source: Source) -> Bool {
     fail if byte == 0 { Reason.zero_byte } else { Reason.broken_quoting }
   }
 
-  if not @names.is_empty() and @row.ends.size != @names.size { fail Reason.wrong_length }
+  if not @names.is_empty() and @row.cell_count != @names.size { fail Reason.wrong_length }
+  if @row.size > max_row_bytes { fail TooLarge.row }
+  if @row.cell_count > max_columns { fail TooLarge.columns }
   true
 }
 

@@ -5,6 +5,7 @@ import tasks
 import ./columns { ColumnCheck, Place, Tally }
 import ./descriptions { Description, Rule }
 import ./numeric_text { Side, Source, take_turns }
+import ./table_limits { TooLarge, max_columns, max_keyed_bytes, max_keyed_rows, max_report_bytes }
 import ./table_text { Packed, Reader, Reason, Row }
 import ./tolerance { Declared }
 
@@ -39,6 +40,22 @@ pub fn TableCheck.is_close(self) -> Bool {
     and checks.all(
       (name, column) => column.failed == 0 or rules.get(name) is some(some(:ignored(_)))
     )
+}
+
+// How much room a report's tables have taken.
+pub type Listed { columns: Size = 0, bytes: Size = 0 }
+
+pub fn Listed.new() -> Listed { Listed {} }
+
+pub fn Listed.add(edit self, checked: TableCheck) {
+  checks = checked.columns else return
+  @columns += checks.size
+  if @columns > max_columns { fail TooLarge.columns }
+  for name, column in checks {
+    @bytes += json.quote(name).size + json.encode(column).size
+    if @bytes > max_report_bytes { fail TooLarge.report }
+    take_turns()
+  }
 }
 
 // `declared` is the file's tolerance, for the columns that have no entry.
@@ -101,7 +118,12 @@ fn problem_in(reader: Reader, side: Side) -> Problem? {
 const cells_per_turn = 256
 
 // What's been found of the rows so far. All of the original's have to be added first, in order.
-type Matching { tallies: Map<Text, Tally>, rows: Rows = Rows {}, cells: Int = 0 }
+type Matching {
+  tallies: Map<Text, Tally>,
+  rows: Rows = Rows {},
+  cells: Size = 0,
+  quoted_bytes: Size = 0,
+}
 
 fn Matching.new(
   places: Map<Text, Place>,
@@ -152,12 +174,15 @@ fn Matching.pair_by_key(
 ) {
   // A key's row becomes none once the original has had that key.
   var waiting = Map<List<u8>, Packed?>(), partner = Row()
+  var first_held = Held {}, second_held = Held {}
   while second.next(reproduction) {
+    second_held.add(second.row)
     earlier = waiting.put(second.row.key(positions.1), second.row.packed())
     if earlier is not none { second.reject(:repeated_key) }
   }
 
   while first.next(original) {
+    first_held.add(first.row)
     match waiting.put(first.row.key(positions.0), none) {
       none => @add_unpaired(:original, first.row.line)
       some(none) => first.reject(:repeated_key)
@@ -173,10 +198,19 @@ fn Matching.pair_by_key(
   }
 }
 
+// How much of a table has been read by key.
+type Held { rows: Size = 0, bytes: Size = 0 }
+
+fn Held.add(edit self, row: Row) {
+  @rows += 1
+  @bytes += row.size
+  if @rows > max_keyed_rows or @bytes > max_keyed_bytes { fail TooLarge.keyed_table }
+}
+
 fn Matching.add_pair(edit self, original: Row, reproduction: Row) {
   @rows.paired += 1
   for _, edit tally in @tallies {
-    tally.add(original, reproduction)
+    tally.add(original, reproduction, edit @quoted_bytes)
     @cells += 1
     if @cells % cells_per_turn == 0 { take_turns() }
   }
