@@ -3,9 +3,10 @@ import json { Json }
 import ./descriptions { Rule }
 import ./gaps { Gap, Gauge }
 import ./numeric_text { Side }
+import ./short_numbers { Difference, Short }
 import ./table_limits { TooLarge, max_report_bytes }
 import ./table_text { Row }
-import ./tolerance { Tolerance, is_number }
+import ./tolerance { Declared, Tolerance, is_number }
 
 // A column is in just one of the tables, or else has all the other fields.
 pub data ColumnCheck {
@@ -57,11 +58,26 @@ pub fn pair(original: [List<u8>], reproduction: [List<u8>]) -> Map<Text, Place> 
   shown
 }
 
+// A tolerance, with its two parts in the quicker form too if they fit.
+type Allowed { tolerance: Tolerance, absolute: Short?, relative: Short? }
+
+fn Allowed.new(declared: Declared) -> Allowed {
+  Allowed {
+    tolerance: declared.parsed(),
+    absolute: Short.of(declared.absolute.source),
+    relative: Short.of(declared.relative.source),
+  }
+}
+
+fn Allowed.quick_answer(self, difference: Difference?) -> Bool? {
+  (try difference).is_within(try @absolute, try @relative)
+}
+
 // A column that both tables have.
 pub type Tally {
   positions: (Size, Size),
   rule: Rule?,
-  allowed: Tolerance?,
+  allowed: Allowed?,
   changed: Size = 0,
   failed: Size = 0,
   first_failure: Failure? = none,
@@ -69,7 +85,7 @@ pub type Tally {
 }
 
 pub fn Tally.new(positions: (Size, Size), rule: Rule?) -> Tally {
-  allowed = if rule is some(:within(declared)) { declared.parsed() } else { none }
+  allowed = if rule is some(:within(declared)) { Allowed(declared) } else { none }
   Tally { positions, rule, allowed }
 }
 
@@ -80,11 +96,7 @@ pub fn Tally.add(edit self, original: Row, reproduction: Row, edit quoted_bytes:
   @changed += 1
 
   (one, other) = (first.trim_chars(" "), second.trim_chars(" "))
-  if is_number(one) and is_number(other) {
-    @gauge.measure(one, other)
-    if @allowed is some(allowed) and allowed.allows(one, other) { return }
-  }
-
+  if is_number(one) and is_number(other) and @add_numbers(one, other) { return }
   if @rule is some(:ignored(_)) { return }
   @failed += 1
   if @first_failure is none {
@@ -96,6 +108,17 @@ pub fn Tally.add(edit self, original: Row, reproduction: Row, edit quoted_bytes:
       reproduction: second.utf8_lossy(),
     }
   }
+}
+
+// Returns whether they're within the column's tolerance.
+fn Tally.add_numbers(edit self, original: [u8], reproduction: [u8]) -> Bool {
+  difference = Difference.between(original, reproduction)
+  if not (difference is some(known) and @gauge.covers(known)) {
+    @gauge.measure(original, reproduction)
+  }
+
+  allowed = @allowed else return false
+  allowed.quick_answer(difference) else allowed.tolerance.allows(original, reproduction)
 }
 
 pub fn Tally.check(self) -> ColumnCheck {

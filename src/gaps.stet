@@ -3,6 +3,7 @@
 // Rounding up keeps numbers in order, so only the rounded gap has to be kept from pair to pair.
 import big { Integer }
 import json { Json }
+import ./short_numbers { Difference, Short, zero }
 import ./tolerance { exact, is_number }
 
 // A gap as it's reported. A part is none if no tolerance could cover it.
@@ -29,6 +30,15 @@ pub fn Gauge.measure(edit self, original: [u8], reproduction: [u8]) {
   if base.is_zero() { @relative = none }
   if edit @relative is some(widest) { widest.raise_to(rounded_up(distance, base.abs(), 0)) }
 }
+
+// Returns true only if measuring this difference would change nothing.
+pub fn Gauge.covers(self, difference: Difference) -> Bool {
+  difference.is_within(@absolute.short(), zero) == true
+    and (@relative is none
+      or (@relative is some(widest) and difference.is_within(zero, widest.short()) == true))
+}
+
+fn Rounded.short(self) -> Short { Short { units: @digits, exponent: @exponent } }
 
 pub fn Gauge.gap(self) -> Gap {
   Gap { absolute: @absolute.spelled(), relative: @relative?.spelled() }

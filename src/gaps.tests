@@ -1,4 +1,5 @@
 import random
+import ./samples
 import ./tolerance { Tolerance }
 
 fn gap_of(pairs: [(Text, Text)]) -> Gap {
@@ -43,26 +44,6 @@ test "the largest and smallest gaps are those that a tolerance can spell" {
   expect gap_between("0", ".{"0".repeat(393)}1e-999") == "0.{"0".repeat(392)}1e-999 null"
 }
 
-fn any_digits(edit rng: random.Rng, count: Int) -> Text {
-  usual = ["0", "9", "{rng.below(10)}"][rng.below(3)]
-  List
-    .filled_by(count, _ => if rng.below(3) == 0 { "{rng.below(10)}" } else { copy usual })
-    .join("")
-}
-
-// The two often begin alike, and have about the same size.
-fn any_pair(edit rng: random.Rng) -> (Text, Text) {
-  length = [2, 10, 20, 100][rng.below(4)]
-  start = "{any_digits(edit rng, rng.below(length))}.{any_digits(edit rng, rng.below(length))}"
-  reach = [1, 3, 25, 400][rng.below(4)]
-  both = List.filled_by(2, _ => {
-    sign = if rng.below(8) == 0 { "-" } else { "" }
-    "{sign}{start}{any_digits(edit rng, 1 + rng.below(3))}e{rng.below(reach) - reach / 2}"
-  })
-
-  (copy both[0], copy both[1])
-}
-
 fn covers(absolute: Str, relative: Str, pairs: [(Text, Text)]) -> Bool {
   allowed = Tolerance.of(absolute, relative) else panic("a gap is a tolerance")
   pairs.all(pair => allowed.allows(pair.0, pair.1))
@@ -81,7 +62,7 @@ fn just_below(number: Str) -> Text {
 test "a gap covers every pair, and no smaller number of three digits does" (seed: u64) {
   var rng = random.new(seed)
   for _ in 0..20 {
-    pairs = List.filled_by(1 + rng.below(4), _ => any_pair(edit rng))
+    pairs = List.filled_by(1 + rng.below(4), _ => samples.any_numbers(edit rng))
     gap = gap_of(pairs)
     absolute = gap.absolute?.source else panic("these are far from the largest numbers")
     expect covers(absolute, "0", pairs)
@@ -94,4 +75,25 @@ test "a gap covers every pair, and no smaller number of three digits does" (seed
       expect not covers("0", "1e999", pairs)
     }
   }
+}
+
+test "a pair is passed over only if measuring it would change nothing" (seed: u64) {
+  var rng = random.new(seed)
+  for _ in 0..20 {
+    var gauge = Gauge()
+    for _ in 0..5 {
+      (original, reproduction) = samples.any_numbers(edit rng)
+      before = gauge
+      gauge.measure(original, reproduction)
+      if Difference.between(original, reproduction) is some(it) and before.covers(it) {
+        expect gauge == before
+      }
+    }
+  }
+}
+
+test "a pair that's exactly on the gap needn't be measured again" {
+  var gauge = Gauge()
+  gauge.measure("1.000", "1.001")
+  expect Difference.between("1", "0.999").map(it => gauge.covers(it)) == true
 }

@@ -110,3 +110,23 @@ fn varied_run(linked: [List<Bool>], edit noise: random.Rng) -> List<Step> {
   expect steps.check_links(found) succeeds
   found
 }
+
+fn any_digits(edit rng: random.Rng, count: Int) -> Text {
+  usual = ["0", "9", "{rng.below(10)}"][rng.below(3)]
+  List
+    .filled_by(count, _ => if rng.below(3) == 0 { "{rng.below(10)}" } else { copy usual })
+    .join("")
+}
+
+// Returns two numbers, which often begin alike, and have about the same size.
+pub fn any_numbers(edit rng: random.Rng) -> (Text, Text) {
+  length = [2, 10, 20, 100][rng.below(4)]
+  start = "{any_digits(edit rng, rng.below(length))}.{any_digits(edit rng, rng.below(length))}"
+  reach = [1, 3, 25, 400][rng.below(4)]
+  both = List.filled_by(2, _ => {
+    sign = if rng.below(8) == 0 { "-" } else { "" }
+    "{sign}{start}{any_digits(edit rng, 1 + rng.below(3))}e{rng.below(reach) - reach / 2}"
+  })
+
+  (copy both[0], copy both[1])
+}

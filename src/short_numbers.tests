@@ -1,0 +1,43 @@
+import random
+import ./samples
+import ./tolerance { Tolerance }
+
+fn quick_answer(absolute: Str, relative: Str, original: Str, reproduction: Str) -> Bool? {
+  (try Difference.between(original, reproduction)).is_within(
+    try Short.of(absolute),
+    try Short.of(relative),
+  )
+}
+
+test quick_answer {
+  "0.001", "0", "5.000", "+5001D-3"                    => true
+  "0.001", "0", "5.", "5.0010000000000000000000000001" => false
+  "1", "0.1", "-10", "-12"                             => true
+  "1", "0.1", "-10", "-7.999"                          => false
+  "0", "1e-18", "1.000000000000000000e+300", "1.000000000000000001e+300" => true
+  "1e-999", "0", "0e999", ".1e-998"                    => true
+  "1e999", "0", "1", "2"                               => true
+  "1e-999", "0", "1", "2"                              => false
+  "1", "0", "1e-40", "1"                               => none
+}
+
+test "numbers at the edge of 128 bits are compared rightly" {
+  expect quick_answer("0", "16", "9".repeat(37), "0") == true
+  expect quick_answer("0", "18", "9".repeat(37), "0") is none
+  (one, nearly_twice) =
+    (Short { units: 1, exponent: 38 }, Short { units: i128.max_value(), exponent: 0 })
+  expect one.is_at_most(nearly_twice) and not nearly_twice.is_at_most(one)
+}
+
+test "a quick answer never contradicts the tolerance's own" (seed: u64) {
+  var rng = random.new(seed), answered = 0
+  for _ in 0..200 {
+    (original, reproduction) = samples.any_numbers(edit rng)
+    parts = List.filled_by(2, _ => "{rng.below(2) * rng.below(1_000)}e{rng.below(30) - 25}")
+    answer = quick_answer(parts[0], parts[1], original, reproduction) else continue
+    expect Tolerance.of(parts[0], parts[1])?.allows(original, reproduction) == answer
+    answered += 1
+  }
+
+  expect answered > 0
+}
