@@ -91,6 +91,19 @@ pub fn Tally.new(positions: (Size, Size), rule: Rule?) -> Tally {
 
 // Rows have to be added in the original's order. `quoted_bytes` counts the text of first failures.
 pub fn Tally.add(edit self, original: Row, reproduction: Row, edit quoted_bytes: Size) {
+  spec before = original.cell(old @positions.0)
+  spec after = reproduction.cell(old @positions.1)
+  claim if succeeds { @changed == old @changed + Int(before != after) }
+  claim if before == after or old @rule is some(:ignored(_)) { @failed == old @failed }
+
+  // Nothing excuses a changed cell but `ignore`, or a tolerance between two numbers.
+  claim if succeeds and before != after and old @rule is not some(:ignored(_)) {
+    @failed == old @failed + 1
+      or (old @allowed is not none
+        and is_number(before.trim_chars(" "))
+        and is_number(after.trim_chars(" ")))
+  }
+
   (first, second) = (original.cell(@positions.0), reproduction.cell(@positions.1))
   if first == second { return }
   @changed += 1

@@ -49,8 +49,17 @@ fn Rounded.raise_to(edit self, other: Rounded) {
   if @digits == 0 or (other.exponent, other.digits) > (@exponent, @digits) { self = other }
 }
 
-// Rounds `dividend` / `divisor` × 10 ^ `exponent`. The first two must be positive.
+// Whether it's at least `dividend` / `divisor` × 10 ^ `exponent`.
+spec fn Rounded.is_at_least(self, dividend: Int, divisor: Int, exponent: Int) -> Bool {
+  @digits * divisor * big.power(10, @exponent - exponent)
+    >= dividend * big.power(10, exponent - @exponent)
+}
+
+// Rounds `dividend` / `divisor` × 10 ^ `exponent`.
 fn rounded_up(dividend: Integer, divisor: Integer, exponent: Int) -> Rounded {
+  require dividend.sign() > 0, divisor.sign() > 0
+  claim result.is_at_least(dividend.value(), divisor.value(), exponent)
+
   // A bit is worth 0.30103 of a digit, so this leaves a quotient of four to six digits.
   bits = dividend.magnitude.bit_length() - divisor.magnitude.bit_length()
   shift = (bits * 30_103).floor_div(100_000) - 4
@@ -61,8 +70,32 @@ fn rounded_up(dividend: Integer, divisor: Integer, exponent: Int) -> Rounded {
     exponent: exponent + shift,
   }
 
-  while found.digits > 999 { found.drop_digit() }
+  while found.digits > 999 {
+    invariant found.is_at_least(dividend.value(), divisor.value(), exponent)
+
+    proof dropping_a_digit(found, dividend.value(), divisor.value(), exponent)
+    found.drop_digit()
+  }
+
   found
+}
+
+proof fn dropping_a_digit(number: Rounded, dividend: Int, divisor: Int, exponent: Int) {
+  require divisor > 0, number.is_at_least(dividend, divisor, exponent)
+
+  spec shift = number.exponent + 1 - exponent
+  claim number.digits.ceil_div(10) * divisor * big.power(10, shift)
+    >= dividend * big.power(10, -shift)
+
+  spec digits = number.digits.ceil_div(10)
+  prove 10 * digits * divisor >= number.digits * divisor
+  if shift > 0 {
+    prove big.power(10, shift) == 10 * big.power(10, shift - 1)
+    prove 10 * digits * divisor * big.power(10, shift - 1)
+      >= number.digits * divisor * big.power(10, shift - 1)
+  } else {
+    prove big.power(10, 1 - shift) == 10 * big.power(10, -shift)
+  }
 }
 
 fn ten_to_the(power: Size) -> Integer { Integer.from_int(10).pow(power) }

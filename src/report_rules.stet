@@ -96,7 +96,7 @@ spec fn lists_checks(
 spec fn Check.shows_closeness(self) -> Bool {
   match self {
     :as_text(checked) => checked.first_mismatch is none
-    :as_table(checked) => checked.is_close()
+    :as_table(checked) => checked.shows_closeness()
   }
 }
 

@@ -32,7 +32,21 @@ pub data Problem { side: Side, line: Int, reason: Reason }
 // The description names a column that neither table has.
 pub data UnknownColumn { field: Text }
 
+// What README.md says a close table's entry shows.
+pub spec fn TableCheck.shows_closeness(self) -> Bool {
+  opaque
+  @rows is some(rows)
+    and rows.only_in_original == 0
+    and rows.only_in_reproduction == 0
+    and @columns is some(checks)
+    and every name, column in checks {
+      column.failed == 0 or @description.rules().get(name) is some(some(:ignored(_)))
+    }
+}
+
 pub fn TableCheck.is_close(self) -> Bool {
+  claim result == @shows_closeness()
+
   (some(rows), some(checks)) = (@rows, @columns) else return false
   rules = @description.rules()
   rows.only_in_original == 0
