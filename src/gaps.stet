@@ -86,16 +86,6 @@ proof fn dropping_a_digit(number: Rounded, dividend: Int, divisor: Int, exponent
   spec shift = number.exponent + 1 - exponent
   claim number.digits.ceil_div(10) * divisor * big.power(10, shift)
     >= dividend * big.power(10, -shift)
-
-  spec digits = number.digits.ceil_div(10)
-  prove 10 * digits * divisor >= number.digits * divisor
-  if shift > 0 {
-    prove big.power(10, shift) == 10 * big.power(10, shift - 1)
-    prove 10 * digits * divisor * big.power(10, shift - 1)
-      >= number.digits * divisor * big.power(10, shift - 1)
-  } else {
-    prove big.power(10, 1 - shift) == 10 * big.power(10, -shift)
-  }
 }
 
 fn ten_to_the(power: Size) -> Integer { Integer.from_int(10).pow(power) }

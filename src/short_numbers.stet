@@ -61,10 +61,6 @@ proof fn in_finer_units(number: Short, exponent: Int, unit: Int) {
   claim if unit <= exponent {
     number.count_of(unit) == number.count_of(exponent) * big.power(10, exponent - unit)
   }
-
-  if unit <= exponent <= number.exponent {
-    big.exponents_add(10, number.exponent - exponent, exponent - unit)
-  }
 }
 
 // A zero's exponent doesn't count, or it would put other numbers out of reach.
