@@ -37,6 +37,7 @@ pub fn Row.cell(self, index: Size) -> [u8] {
 // Returns bytes that two rows share only if those cells are all the same.
 pub fn Row.key(self, positions: [Size]) -> List<u8> {
   var key = List<u8>()
+  key.reserve(positions.sum(index => @cell(index).size + 1))  // Millions may be kept.
   for index in positions {
     key.extend(@cell(index))
     key.push(0)
