@@ -80,11 +80,12 @@ even if a run refers to the file or your quota is full.
 
 ## Comparing
 Steps are paired by name, or failing that by the names of their outputs. Files are compared exactly
-unless you declare a tolerance. `tolerance` covers every file that a step wrote, and
-`file_tolerances` overrides it by name, as in `{"raw.csv": {"relative": 1e-9}, "ids.txt": null}`,
-where null means exact. Two text files are `close` if only their numbers differ, each by at most
-`absolute + relative × |original|`. `numeric_checks` gives the first mismatch in those that aren't,
-and quotes numbers as they were written.
+unless you declare a tolerance, or describe them as [tables](#comparing-tables). `tolerance` covers
+every file that a step wrote, and `file_tolerances` overrides it by name, as in
+`{"raw.csv": {"relative": 1e-9}, "ids.txt": null}`, where null means exact. Two text files are
+`close` if only their numbers differ, each by at most `absolute + relative × |original|`.
+`numeric_checks` gives the first mismatch in those that aren't, and quotes numbers as they were
+written.
 
 Under a tolerance these don't count either, though files that differ in them are never `identical`:
 - Spaces just before or just after a number, however many. They still end a field. Other spaces,
@@ -110,10 +111,61 @@ run. `earliest` names the suspects that no earlier suspect's difference reaches.
 the files that are written and never read, and `outcome` is `identical`, `within_tolerance` or
 `diverged`.
 
+## Comparing tables
+`tables` describes files by name, whether they were supplied or written. Each field is optional.
+
+    {"tables": {"g.csv": {"separator": ",", "comment": "#", "key": ["id"],
+      "columns": {"p": {"relative": 1e-6}, "n": null, "secs": "ignore"}}}}
+
+A described file is read only if both runs have it and it differs. The separator is a comma (the
+default), a tab or a semicolon. A cell that starts with a double quote may hold separators, line
+endings and doubled quotes, and its outer quotes don't count. Rows end at LF, CR LF or the file's
+end. A leading byte order mark is skipped, and so are empty lines and lines that start with
+`comment`, outside cells. The first row names the columns.
+
+Columns pair by name. Rows pair by position, or in any order by the exact text of their `key` cells.
+Two cells pass if their text is the same, or if both are numbers within the column's tolerance,
+padded or not. That's its entry in `columns`, or else the file's. With null or no tolerance, only the
+same text passes. An ignored column never fails, and one file may lack it. The files are `close` if
+all rows and all other columns pair, and no cell fails.
+
+Such a file has an entry in `table_checks`, and none in `numeric_checks`:
+- `table` repeats its description.
+- `rows` counts `paired`, `only_in_original` and `only_in_reproduction`, and gives the `side` and
+  `line` of any `first_unpaired`, preferring the original's. A row's line is where it begins.
+- `columns` has every column by name. An unpaired one has only `only_in`. The rest have the
+  `tolerance` used (which may be null or `"ignore"`), counts of cells whose text `changed` and that
+  `failed`, any `first_failure` in the original's order, and `gap`.
+- `gap` has the largest `absolute` and `relative` differences among the column's pairs of numbers.
+  Each is exact, then rounded up to three significant digits, so declaring either as the column's
+  tolerance makes all those pairs pass. It's null if no tolerance could, as for a relative
+  difference from 0.
+
+A bad table is `different`, and its entry has only `table` and `problem`. That gives the `side`,
+`line` and `reason` of the first, preferring the original's. The reasons are `no_header`,
+`zero_byte`, `broken_quoting`, `wrong_length`, `repeated_column`, `missing_key_column` and
+`repeated_key`.
+
+A bad description gets 400. The code is `unknown_file` for a file that neither run has, and
+`unknown_column` for a name that neither of two readable tables has.
+
+**Limits.** A table may be as large as any file. Beyond these, the comparison is refused with 422
+`table_too_large`, whose `field` names the file:
+
+| What | At most |
+|-|-|
+| A row, counting its cells' text and one more byte for each | 16 MiB |
+| With a key, each file's rows after the header, counted in the same way | 2,000,000 rows and 128 MiB |
+| The columns of all of a report's tables together | 200,000, and 64 MiB of JSON |
+
+A GiB of ordinary numbers takes about 20 s. With a key the rows are held in memory, which takes
+about 230 MB for a million rows in 100 MB, and up to 900 MB at the limit. If several such comparisons
+fill the server's memory, some get 503 or 507, and can be asked for again.
+
 ## What's proved, and what's tested
 The rules are numbered as in NOTES.md. The proofs take the store's library on trust, and take equal
 SHA-256 digests for equal files. Those about a report are about the value that `reports.report`
-returns, given two runs and which of their files are close. Passing it those, and writing its answer
+returns, given two runs and the checks of their files. Passing it those, and writing its answer
 as JSON, are only tested.
 
 | Rule | Proved | Only tested |
@@ -121,12 +173,15 @@ as JSON, are only tested.
 | 1. Unrepeatable | Each verdict is given exactly when the table above says. An unrepeatable step lists no changed input or setting, and lists an output that isn't close | |
 | 2. Every difference | Every step of both runs is in the report, with exactly the settings, inputs and outputs that differ, whatever its verdict. `results`, `passes_to` and `outcome` are as described above. Runs are called `identical` only if each step has a twin in the other | `reaches_results`, and that no step or difference is listed twice |
 | 3. Retained files | No route removes an upload while a run refers to it, or records a run whose file hasn't been uploaded. A file's contents are erased only after the store has marked them for erasing, and not while their upload may have been saved | Saving the contents, erasing them promptly, and surviving crashes and races |
-| 4. Close files | The files chosen for checking are just those that differ and have a tolerance, each with its own tolerance and its two contents. Each gets the answer for those, and files that have all three in common are compared just once. Once two numbers are parsed, their exact comparison is right | Reading the files, splitting them into fields, passing over padding and the other forms, parsing numbers, and the quicker estimate in floats that decides most of them |
+| 4. Close files | The files chosen for checking are just those that differ and have a tolerance or a description, each with its own, and with its two contents. Each gets the answer for those, and files that have all of them in common are compared just once. Once two numbers are parsed, their exact comparison is right | Reading the files, splitting them into fields, passing over padding and the other forms, parsing numbers, and the quicker estimate in floats that decides most of them |
 | 5. Earliest steps and kits | A step is offered a kit from each of its runs exactly when it's a suspect, and the offer names that step and just its inputs | Which steps are `earliest`, that they account for every departure, and what's in the archive |
 | 6. Other members' data | No route edits a run, or deletes another member's run or upload | That the caller is who they say, and that routes turn strangers away |
 | 7. Private uploads | No route records a run that publishes someone else's private upload. The lookup behind downloads, kits and comparisons finds a stored file exactly if it's yours or a run refers to it. A refusal to delete or record it is the same as for a file that nobody has | That each handler makes that lookup for the real caller, and that no other reply, such as a list, depends on the upload |
 | 8. Damaged files | The copies that may stand in for a damaged one are all those of that file if a run refers to it, and otherwise just your own | Trying each of those, and checking its bytes |
 | 9. Mending | No route changes an upload's size or time, or drops its file without marking that for erasing. An arriving file is offered to the store under the digest and size that were worked out as it was saved | Working those out, that the store files it under them, that a copy is replaced just when it isn't sound, and surviving crashes and races |
+| 10. Close tables | A table is close exactly when its entry counts no unpaired row, and each column that isn't ignored is paired and counts no failure. Each changed cell is counted, and fails unless it's ignored, or both are numbers and there's a tolerance. The quick comparison in 128 bits is exact whenever it answers. Close tables are still listed, by rule 2 | Reading the tables, pairing their rows and columns, giving each column its rule, parsing numbers, and that a pair outside its tolerance is counted as failed |
+| 11. Gaps | Rounding a difference to three digits never makes it smaller | Working out the differences, keeping the largest, rounding no further than needed, and spelling it as a tolerance |
+| 12. Without `tables` | Only a described file is chosen to be read as a table, and `table_checks` lists just the checks of tables | That the rest of the reply is as it was |
 
 It's also proved that steps are paired as described above, and that a record which passes its checks
 has the steps that were sent, with one content and at most one writer for each file's name. That
@@ -140,7 +195,7 @@ from the first reading. The limits in package.stet keep a route from reading a f
 
 Reports are tested against a slow model that calls none of the code (src/model.tests), both directly
 and through the server. Close files, lineage and several members' requests at once have models of
-their own, and the tolerance arithmetic is tested against exact fractions. The scripts in test/ run
-the largest files, runs and reports through the built program, delete from a full store, and damage
-a file during its download. slow/full_quota.py, which is run by hand, mends a file with the quota
-full and downloads a kit of 20 GiB.
+their own, as do tables (test/table_model.py), and the tolerance arithmetic is tested against exact
+fractions. The scripts in test/ run the largest files, tables, runs and reports through the built
+program, delete from a full store, and damage a file during its download. slow/full_quota.py, which
+is run by hand, mends a file with the quota full and downloads a kit of 20 GiB.
