@@ -1,7 +1,5 @@
 // Compares two files as tables, column by column.
-import error
 import json { Json }
-import tasks
 import ./columns { ColumnCheck, Place, Tally }
 import ./descriptions { Description, Rule }
 import ./numeric_text { Side, Source, take_turns }

@@ -1,3 +1,4 @@
+import error
 import tasks
 import ./samples { chunk_of }
 
