@@ -1,10 +1,11 @@
 # Notes
 
 ## Open questions
-- What makes two tables "readable", so that a name which neither has is `unknown_column`? I took it
-  that both can be read to their ends, whatever their keys. So a ragged row or broken quoting in
-  either gives a `problem`, while a missing or repeated key doesn't hide the typo.
-- What `tolerance` does a key column report? I give null, since its cells are matched exactly.
+- What is a step called if its inputs match exactly, its outputs differ, and its only other
+  difference is an ignored setting? The ticket for `ignore_settings` would make it `unrepeatable`,
+  but SPEC.md and rule 1 keep that for settings that match exactly, and the host may well be the
+  cause. So it stays `changed_settings`, and lists the setting as ignored. It's a suspect with kits
+  either way. Should rule 1 leave out ignored settings?
 
 ## Rules that must always hold
 1. A step is called unrepeatable only when its inputs and settings match exactly and its outputs
@@ -26,6 +27,8 @@
     passes. They're still listed as differing.
 11. Declaring a reported gap as its column's tolerance makes all that column's pairs of numbers pass.
 12. A comparison without `tables` reads no file as a table, and its `table_checks` is empty.
+13. A step is always a suspect if a setting differs that isn't named in `ignore_settings`.
+14. Ignoring settings changes nothing that's stored, and a kit still has all of its step's settings.
 
 ## Other rules
 - Anyone who can reach the server may join. Quotas are for each member, and nothing limits their sum.
@@ -60,6 +63,11 @@
   gets the same 409 as a file that nobody has uploaded.
 - Settings are any JSON. The order of keys and whitespace don't count, but 1 isn't 1.0, and a null
   isn't the same as no setting.
+- A name in `ignore_settings` means the top-level setting with exactly that name, in every step of
+  both runs. It doesn't count against a step, except as rule 1 demands, but a step where it differs
+  is at best `within_tolerance`, and lists it with `"ignored": true`.
+- `ignore_settings` has to be a list of strings, so null is refused. A name that no step of either
+  run has gets 400 `unknown_setting`, which names the first such. A repeated name counts once.
 - An input under another name is a changed input, even with the same content. A step that writes
   other files from the same inputs and settings is unrepeatable.
 - A differing input is inherited only if the same pair of steps wrote it in both runs.
@@ -75,6 +83,9 @@
 - A tolerance for a file that neither run has is refused, since it's probably a typo.
 - A description is refused if it's null, if its key is empty or names a column twice, or if its
   comment has a CR, an LF or a zero byte. A field of it that's null counts as left out.
+- Two tables are readable if both can be read to their ends, whatever their keys. So a ragged row in
+  either gives a `problem`, while a missing or repeated key doesn't hide an `unknown_column`.
+- A key column reports a null `tolerance`.
 - In a column's tolerance a null counts as 0, so that a gap can be declared just as it was reported.
 - In a table, a lone CR is text, and so is a quote inside a cell that doesn't start with one. A line
   of spaces is a row. Inside quotes, CR LF isn't the same as LF.
