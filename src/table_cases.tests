@@ -193,6 +193,28 @@ test "a bad description is refused" {
   })
 }
 
+test "a repeated key doesn't hide an unknown column, but a ragged row does" {
+  with_server(() => {
+    ann = sign_up("ann")
+    mistyped = `{"key":["id"],"columns":{"q":null}}`
+    repeated = runs_writing(ann, "id,v\na,1\n", "id,v\na,1\na,1\n").described(mistyped)
+    check_is_refused(repeated, "unknown_column", "tables.t.columns.q")
+
+    ragged = runs_writing(ann, "id,v\na,1\n", "id,v\na\n").described(mistyped)
+    expect ragged.status() == 200
+    expect ragged.text_at("table_checks.t.problem.reason") == "wrong_length"
+  })
+}
+
+test "a key column reports a null tolerance" {
+  with_server(() => {
+    report = runs_writing(sign_up("ann"), "id,v\na,1\n", "id,v\na,2\n")
+      .described(`{"key":["id"]}`, `{"absolute":1}`)
+    expect verdict(report) == "within_tolerance"
+    expect report.json_at("table_checks.t.columns.id.tolerance") == "null"
+  })
+}
+
 test "a damaged table is refused" {
   with_server(() => {
     runs = runs_writing(sign_up("ann"), p_values, grown_p_values)
