@@ -78,8 +78,13 @@ pub spec fn passes(
   }
 }
 
-// Both runs must have passed `steps.check_links`.
-pub fn find(original: [Step], reproduction: [Step], close: Set<Text>) -> Divergence {
+// Both runs must have passed `steps.check_links`. `ignored` has the names of settings.
+pub fn find(
+  original: [Step],
+  reproduction: [Step],
+  close: Set<Text>,
+  ignored: Set<Text>,
+) -> Divergence {
   // No step is left out of the findings.
   claim every i in 0..original.size {
     any finding in result.findings { finding.pair.has_original(original, i) }
@@ -94,7 +99,11 @@ pub fn find(original: [Step], reproduction: [Step], close: Set<Text>) -> Diverge
   claim result.findings.size == all_pairs.size
   claim every i, finding in result.findings {
     identical(finding.pair, all_pairs[i])
-      and findings.is_fair(finding.verdict, finding.pair, findings.context_for(all_pairs, close))
+      and findings.is_fair(
+        finding.verdict,
+        finding.pair,
+        findings.context_for(all_pairs, close, ignored),
+      )
   }
 
   claim every from, finding in result.findings {
@@ -107,7 +116,7 @@ pub fn find(original: [Step], reproduction: [Step], close: Set<Text>) -> Diverge
   claim every finding in result.findings { finding.verdict.is_suspect or not finding.is_earliest }
 
   pairs = pairing.pair_steps(original, reproduction)
-  context = findings.context_for(pairs, close)
+  context = findings.context_for(pairs, close, ignored)
   verdicts = pairs.map(pair => findings.judge(pair, context))
 
   (first_files, second_files) = (steps.contents(original), steps.contents(reproduction))

@@ -4,7 +4,7 @@ import ./samples { run }
 // Gives each step's verdict, with "*" if it's earliest, "!" if it reaches the results, and after
 // ">" the steps that it passes a difference to. Files named "near" count as close.
 fn outline(original: Str, reproduction: Str) -> Text {
-  all = find(run(original), run(reproduction), Set.of<Text>(["near"])).findings
+  all = find(run(original), run(reproduction), Set.of<Text>(["near"]), Set()).findings
   all
     .map(finding => {
       marks = (if finding.is_earliest { "*" } else { "" })
@@ -64,22 +64,23 @@ test "steps that ran in opposite orders are both earliest" {
 }
 
 test "a result stays one when the reproduction goes on to read it" {
-  found = find(run("a: -> x=1"), run("a: -> x=2; plot: x=2 -> png=1"), Set())
+  found = find(run("a: -> x=1"), run("a: -> x=2; plot: x=2 -> png=1"), Set(), Set())
   expect found.results.keys() == ["x", "png"]
   expect found.results.values() == [:different, :only_in_reproduction]
 }
 
 fn check_against_model(runs: Runs) {
-  rows = find(runs.original, runs.reproduction, runs.close).findings.map(finding => Row {
-    partners: Partners {
-      original: finding.pair.original()?.position,
-      reproduction: finding.pair.reproduction()?.position,
-    },
-    verdict: finding.verdict,
-    passes_to: finding.passes_to,
-    reaches_results: finding.reaches_results,
-    is_earliest: finding.is_earliest,
-  })
+  rows = find(runs.original, runs.reproduction, runs.close, runs.ignored).findings
+    .map(finding => Row {
+      partners: Partners {
+        original: finding.pair.original()?.position,
+        reproduction: finding.pair.reproduction()?.position,
+      },
+      verdict: finding.verdict,
+      passes_to: finding.passes_to,
+      reaches_results: finding.reaches_results,
+      is_earliest: finding.is_earliest,
+    })
 
   expect rows == runs.rows()
 }
@@ -88,11 +89,13 @@ test "unrelated runs agree with the model" (
   first: samples.Sketch,
   second: samples.Sketch,
   near: samples.Few,
+  ignores: [Bool; 3],
 ) {
   check_against_model(Runs {
     original: samples.drawn(first),
     reproduction: samples.drawn(second),
     close: Set.of<Text>(["f{near}"]),
+    ignored: samples.some_settings(ignores),
   })
 }
 
@@ -104,8 +107,9 @@ fn similar_runs(seed: u64, near: [samples.FileNumber]) -> Runs {
 test "runs of nearly the same pipeline agree with the model" (
   seed: u64,
   near: [samples.FileNumber; 2],
+  ignores: [Bool; 3],
 ) {
-  check_against_model(similar_runs(seed, near))
+  check_against_model(Runs { ..similar_runs(seed, near), ignored: samples.some_settings(ignores) })
 }
 
 test "the generated runs reach every verdict, a renamed step and a cycle" {
@@ -124,4 +128,19 @@ test "the generated runs reach every verdict, a renamed step and a cycle" {
   }
 
   expect verdicts.size == Verdict.all.size and has_renamed and has_cycle
+}
+
+test "the generated runs reach every verdict that a step can get when an ignored setting differs" {
+  var verdicts = Set<Verdict>()
+  for seed in 0..200 {
+    runs = Runs { ..similar_runs(u64(seed), [1, 2]), ignored: Set.of<Text>(["n"]) }
+    check_against_model(runs)
+    for row in runs.rows() {
+      first = row.partners.original.map(i => runs.original[i].settings["n"])
+      second = row.partners.reproduction.map(i => runs.reproduction[i].settings["n"])
+      if first != second { verdicts.add(row.verdict) }
+    }
+  }
+
+  expect Verdict.all.filter(verdict => not verdicts.has(verdict)) == [:identical, :unrepeatable]
 }

@@ -17,10 +17,11 @@ pub table Verdict             | is_suspect: Bool {
   added                       | true
 }
 
-// What has to be known of both whole runs in order to judge a pair. Both sets hold files' names.
+// What has to be known of the whole comparison in order to judge a pair. Each set holds names.
 pub data Context {
-  close: Set<Text>,        // The two contents differ, but only within the tolerance.
-  same_writer: Set<Text>,  // Both runs have it as an output of the same pair.
+  close: Set<Text>,        // The file's two contents differ, but only within the tolerance.
+  same_writer: Set<Text>,  // Both runs have the file as an output of the same pair.
+  ignored: Set<Text>,      // The asker said to ignore the setting.
 }
 
 spec fn has_same_writer(pairs: [Pair], name: Text) -> Bool {
@@ -33,8 +34,9 @@ pub spec fn Context.is_about(self, pairs: [Pair]) -> Bool {
   every name: Text { @same_writer.has(name) == has_same_writer(pairs, name) }
 }
 
-pub fn context_for(pairs: [Pair], take close: Set<Text>) -> Context {
-  claim identical(result.close, close) and result.is_about(pairs)
+pub fn context_for(pairs: [Pair], take close: Set<Text>, take ignored: Set<Text>) -> Context {
+  claim identical(result.close, close) and identical(result.ignored, ignored)
+  claim result.is_about(pairs)
 
   var same_writer = Set<Text>()
   for pair in pairs {
@@ -44,7 +46,7 @@ pub fn context_for(pairs: [Pair], take close: Set<Text>) -> Context {
     }
   }
 
-  Context { close, same_writer }
+  Context { close, same_writer, ignored }
 }
 
 // Returns the names whose values differ, including those that only one side has.
@@ -59,6 +61,18 @@ pub fn changed_names<K: Key + Copy + Owned, V: Equal>(
 // Whether both sides have the file, and it's one of `names`.
 pub fn is_shared_among(names: Set<Text>, name: Str, first: Files, second: Files) -> Bool {
   first.has(name) and second.has(name) and names.has(name)
+}
+
+// Settings are `ignored` if some differ, and all of those are to be ignored.
+type Settings = identical | ignored | changed
+
+fn compare_settings(first: Map<Text, Text>, second: Map<Text, Text>, context: Context) -> Settings {
+  claim (result is :identical) == (first == second)
+  claim (result is :changed) == not match_apart_from(context.ignored, first, second)
+
+  if first == second { return :identical }
+  is_ignored = changed_names(first, second).all(name => context.ignored.has(name))
+  if is_ignored { :ignored } else { :changed }
 }
 
 type Outputs = identical | close | different
@@ -90,16 +104,28 @@ fn compare_inputs(first: Files, second: Files, context: Context) -> Inputs {
   if is_inherited { :inherited } else { :changed }
 }
 
-table decide(same_settings: Bool, inputs: Inputs, outputs: Outputs) -> Verdict {
-  false | :changed   | _          => :changed_inputs_and_settings
-  false | _          | _          => :changed_settings
-  true  | :changed   | _          => :changed_inputs
-  true  | :inherited | :different => :inherited
-  true  | :inherited | _          => :absorbed
-  true  | :close     | :different => :amplified
-  true  | :identical | :different => :unrepeatable
-  true  | :identical | :identical => :identical
-  true  | _          | _          => :within_tolerance
+// A step is unrepeatable only if its settings match exactly (rule 1 in NOTES.md). So an ignored
+// setting still counts where nothing else could explain the outputs.
+table decide(settings: Settings, inputs: Inputs, outputs: Outputs) -> Verdict {
+  :changed   | :changed   | _          => :changed_inputs_and_settings
+  :changed   | _          | _          => :changed_settings
+  _          | :changed   | _          => :changed_inputs
+  _          | :inherited | :different => :inherited
+  _          | :inherited | _          => :absorbed
+  _          | :close     | :different => :amplified
+  :ignored   | :identical | :different => :changed_settings
+  :identical | :identical | :different => :unrepeatable
+  :identical | :identical | :identical => :identical
+  _          | _          | _          => :within_tolerance
+}
+
+// Whether each setting that isn't ignored is on both sides, with the same value.
+spec fn match_apart_from(
+  ignored: Set<Text>,
+  first: Map<Text, Text>,
+  second: Map<Text, Text>,
+) -> Bool {
+  every name: Text { ignored.has(name) or first.get(name) == second.get(name) }
 }
 
 // Whether each file is on both sides, and either matches exactly or is close.
@@ -122,25 +148,28 @@ pub spec fn is_fair(verdict: Verdict, pair: Pair, context: Context) -> Bool {
   :both(first, second) = pair
     else return if pair is :missing(_) { verdict is :missing } else { verdict is :added }
   (original, rerun) = (first.step, second.step)
-  same_settings = original.settings == rerun.settings
-  same_start = same_settings and original.inputs == rerun.inputs
+  settings_agree = match_apart_from(context.ignored, original.settings, rerun.settings)
+  same_inputs = original.inputs == rerun.inputs
+  same_start = original.settings == rerun.settings and same_inputs
   inputs_agree = agree(original.inputs, rerun.inputs, context.close)
   inputs_changed = not is_explained(original.inputs, rerun.inputs, context)
-  only_inherits = same_settings and not inputs_agree and not inputs_changed
+  only_inherits = settings_agree and not inputs_agree and not inputs_changed
   outputs_agree = agree(original.outputs, rerun.outputs, context.close)
   is_identical = same_start and original.outputs == rerun.outputs
-  is_close = same_settings and inputs_agree and outputs_agree
+  is_close = settings_agree and inputs_agree and outputs_agree
+  only_settings_explain = same_inputs and not same_start and not outputs_agree
 
   (verdict is :unrepeatable) == (same_start and not outputs_agree)
     and (verdict is :identical) == is_identical
     and (verdict is :within_tolerance) == (is_close and not is_identical)
     and (verdict is :amplified)
-      == (same_settings and inputs_agree and not same_start and not outputs_agree)
+      == (settings_agree and inputs_agree and not same_inputs and not outputs_agree)
     and (verdict is :inherited) == (only_inherits and not outputs_agree)
     and (verdict is :absorbed) == (only_inherits and outputs_agree)
-    and (verdict is :changed_inputs) == (inputs_changed and same_settings)
-    and (verdict is :changed_settings) == (not inputs_changed and not same_settings)
-    and (verdict is :changed_inputs_and_settings) == (inputs_changed and not same_settings)
+    and (verdict is :changed_inputs) == (inputs_changed and settings_agree)
+    and (verdict is :changed_settings)
+      == ((not inputs_changed and not settings_agree) or only_settings_explain)
+    and (verdict is :changed_inputs_and_settings) == (inputs_changed and not settings_agree)
 }
 
 pub fn judge(pair: Pair, context: Context) -> Verdict {
@@ -150,16 +179,16 @@ pub fn judge(pair: Pair, context: Context) -> Verdict {
   // with the same inputs.
   claim if not result.is_suspect {
     pair is :both(first, second)
-      and first.step.settings == second.step.settings
+      and match_apart_from(context.ignored, first.step.settings, second.step.settings)
       and is_explained(first.step.inputs, second.step.inputs, context)
       and (first.step.inputs != second.step.inputs
         or agree(first.step.outputs, second.step.outputs, context.close))
   }
 
-  // Nor is a step blamed for what it was handed.
+  // Nor is a step blamed for what it was handed, or for ignored settings alone.
   claim if result.is_suspect
       and pair is :both(first, second)
-      and first.step.settings == second.step.settings
+      and match_apart_from(context.ignored, first.step.settings, second.step.settings)
       and is_explained(first.step.inputs, second.step.inputs, context) {
     agree(first.step.inputs, second.step.inputs, context.close)
       and not agree(first.step.outputs, second.step.outputs, context.close)
@@ -169,7 +198,7 @@ pub fn judge(pair: Pair, context: Context) -> Verdict {
     :missing(_) => :missing
     :added(_) => :added
     :both(first, second) => decide(
-      first.step.settings == second.step.settings,
+      compare_settings(first.step.settings, second.step.settings, context),
       compare_inputs(first.step.inputs, second.step.inputs, context),
       compare_outputs(first.step.outputs, second.step.outputs, context),
     )

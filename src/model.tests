@@ -5,8 +5,12 @@ import ./findings { Verdict }
 import ./samples { digest_of }
 import ./steps { Files, Step }
 
-// `close` has the names of the files that are within their tolerance.
-pub data Runs { original: List<Step>, reproduction: List<Step>, close: Set<Text> }
+pub data Runs {
+  original: List<Step>,
+  reproduction: List<Step>,
+  close: Set<Text>,            // The files that are within their tolerance.
+  ignored: Set<Text> = Set(),  // The settings to ignore.
+}
 
 // The positions of a step in each run.
 pub data Partners { original: Int?, reproduction: Int? }
@@ -65,9 +69,24 @@ fn Runs.has_same_writer(self, name: Str) -> Bool {
   @pairs().any(partners => @sides(partners).count(step => step.outputs.has(name)) == 2)
 }
 
+fn Runs.without_ignored(self, take step: Step) -> Step {
+  for name in @ignored { step.settings.swap_remove(name) }
+  step
+}
+
 fn Runs.verdict(self, partners: Partners) -> Verdict {
   first = @original[partners.original else return :added]
   second = @reproduction[partners.reproduction else return :missing]
+  verdict = @plain_verdict(@without_ignored(first), @without_ignored(second))
+  if first.settings == second.settings { return verdict }
+  match verdict {
+    :identical => :within_tolerance
+    :unrepeatable => :changed_settings
+    else => verdict
+  }
+}
+
+fn Runs.plain_verdict(self, first: Step, second: Step) -> Verdict {
   far_inputs = @far_apart(first.inputs, second.inputs)
   outputs_differ = not @far_apart(first.outputs, second.outputs).is_empty()
   was_given_others = far_inputs.any(name => {

@@ -60,7 +60,7 @@ pub data Compared { id: Text, steps: Frozen<List<Step>> }
 pub fn report(original: Compared, reproduction: Compared, checks: Map<FileName, Check>) -> Report {
   spec pairs = pairing.pair_steps(original.steps, reproduction.steps)
   spec near = close_files(checks)
-  spec context = findings.context_for(pairs, near)
+  spec context = findings.context_for(pairs, near, Set())
 
   // Each pair of steps is reported, with its verdict, all of its differences and any kits.
   claim result.steps.size == pairs.size
@@ -98,7 +98,7 @@ pub fn report(original: Compared, reproduction: Compared, checks: Map<FileName, 
   }
 
   close = close_files(checks)
-  found = divergence.find(original.steps, reproduction.steps, close)
+  found = divergence.find(original.steps, reproduction.steps, close, Set())
   (numeric_checks, table_checks) = by_kind(checks)
   Report {
     outcome: outcome(found.findings),

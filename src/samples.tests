@@ -77,6 +77,16 @@ pub fn drawn(sketch: Sketch) -> List<Step> {
   found
 }
 
+// Chooses among the settings that generated runs have.
+pub fn some_settings(are_chosen: [Bool; 3]) -> Set<Text> {
+  var chosen = Set<Text>()
+  for i, name in ["seed", "n", "extra"] {
+    if are_chosen[i] { chosen.add(name) }
+  }
+
+  chosen
+}
+
 pub type FileNumber = Int where 0 <= it <= 7
 
 // Returns two runs of one pipeline, each with a few changes of its own. Every file holds 1, 2 or 4.
