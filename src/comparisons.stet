@@ -265,5 +265,5 @@ fn check_all(member: Str, candidates: [Candidate]) -> Map<FileName, Check> {
 fn compare(caller: SignedIn<Text>, request: Request, question: Question) -> Report {
   plan = database.read(request, state => make_plan(state, caller.id, question))
   checks = check_all(caller.id, plan.candidates)
-  request.compute(() => reports.report(plan.original, plan.reproduction, checks))
+  request.compute(() => reports.report(plan.original, plan.reproduction, checks, Set()))
 }

@@ -231,7 +231,7 @@ fn Runs.step_json(self, row: Row, names: [Text], ids: (Str, Str)) -> Text {
     .put("suspect", is_suspect(row.verdict))
     .put("passes_to", row.passes_to.map(next => names[next]))
     .put("reaches_results", row.reaches_results)
-    .raw_list("settings", settings_json(first.settings, second.settings))
+    .raw_list("settings", @settings_json(first.settings, second.settings))
     .raw_list("inputs", @files_json(first.inputs, second.inputs))
     .raw_list("outputs", @files_json(first.outputs, second.outputs))
   if row.partners.original is some(i) {
@@ -245,12 +245,13 @@ fn Runs.step_json(self, row: Row, names: [Text], ids: (Str, Str)) -> Text {
   out.finish()
 }
 
-fn settings_json(first: Map<Text, Text>, second: Map<Text, Text>) -> List<Text> {
+fn Runs.settings_json(self, first: Map<Text, Text>, second: Map<Text, Text>) -> List<Text> {
   Set.of(first.keys() + second.keys()).filter_map(name => {
     if first.get(name) == second.get(name) { return none }
     var out = json.object().put("name", name)
     if first.get(name) is some(value) { out = out.raw("original", value) }
     if second.get(name) is some(value) { out = out.raw("reproduction", value) }
+    if @ignored.has(name) { out = out.put("ignored", true) }
     out.finish()
   })
 }

@@ -2,16 +2,23 @@
 part of reports
 
 // Whether it lists exactly what differs between the pair's steps. All of a lone step differs.
-spec fn StepReport.lists_differences(self, pair: Pair, close: Set<Text>) -> Bool {
+spec fn StepReport.lists_differences(
+  self,
+  pair: Pair,
+  close: Set<Text>,
+  ignored: Set<Text>,
+) -> Bool {
   opaque
   match pair {
-    :both(first, second) => lists_settings(@settings, first.step.settings, second.step.settings)
+    :both(first, second) => lists_settings(
+      @settings, first.step.settings, second.step.settings, ignored,
+    )
       and lists_files(@inputs, first.step.inputs, second.step.inputs, close)
       and lists_files(@outputs, first.step.outputs, second.step.outputs, close)
-    :missing(only) => lists_settings(@settings, only.step.settings, Map())
+    :missing(only) => lists_settings(@settings, only.step.settings, Map(), ignored)
       and lists_files(@inputs, only.step.inputs, Files(), close)
       and lists_files(@outputs, only.step.outputs, Files(), close)
-    :added(only) => lists_settings(@settings, Map(), only.step.settings)
+    :added(only) => lists_settings(@settings, Map(), only.step.settings, ignored)
       and lists_files(@inputs, Files(), only.step.inputs, close)
       and lists_files(@outputs, Files(), only.step.outputs, close)
   }
@@ -21,6 +28,7 @@ spec fn lists_settings(
   changes: [SettingChange],
   first: Map<Text, Text>,
   second: Map<Text, Text>,
+  ignored: Set<Text>,
 ) -> Bool {
   (every name: Text {
     (first.get(name) != second.get(name)) == any change in changes { change.name == name }
@@ -28,6 +36,7 @@ spec fn lists_settings(
     and every change in changes {
       is_value(change.original, first.get(change.name))
         and is_value(change.reproduction, second.get(change.name))
+        and if ignored.has(change.name) { change.ignored == true } else { change.ignored is none }
     }
 }
 
@@ -141,11 +150,11 @@ proof fn identical_pairs_are_twins(
 proof fn unrepeatable_step(step: StepReport, pair: Pair, context: Context) {
   spec is_unrepeatable = step.verdict is :unrepeatable
     and findings.is_fair(step.verdict, pair, context)
-    and step.lists_differences(pair, context.close)
+    and step.lists_differences(pair, context.close, context.ignored)
   claim if is_unrepeatable { step.differs_only_in_outputs() }
 
   if is_unrepeatable and pair is :both(first, second) {
-    prove lists_settings(step.settings, first.step.settings, second.step.settings)
+    prove lists_settings(step.settings, first.step.settings, second.step.settings, context.ignored)
     prove lists_files(step.inputs, first.step.inputs, second.step.inputs, context.close)
     prove lists_files(step.outputs, first.step.outputs, second.step.outputs, context.close)
     if step.settings.first() is some(change) {

@@ -40,7 +40,9 @@ pub data StepReport {
 // Only a suspect step is offered with a kit.
 pub data Side { name: Text, position: Int, kit: Offer? }
 
-pub data SettingChange { name: Text, original: RawJson?, reproduction: RawJson? }
+// `ignored` is never false, since the JSON of any other setting has to leave it out.
+pub data SettingChange { name: Text, original: RawJson?, reproduction: RawJson?, ignored: Bool? }
+
 pub data FileChange { name: Text, status: Match, original: Text?, reproduction: Text? }
 
 // How a file that differs fared under its tolerance. It's close if there's no mismatch.
@@ -57,15 +59,21 @@ fn Check.is_close(self) -> Bool {
 
 pub data Compared { id: Text, steps: Frozen<List<Step>> }
 
-pub fn report(original: Compared, reproduction: Compared, checks: Map<FileName, Check>) -> Report {
+// `ignored` has the names of the settings to ignore.
+pub fn report(
+  original: Compared,
+  reproduction: Compared,
+  checks: Map<FileName, Check>,
+  ignored: Set<Text>,
+) -> Report {
   spec pairs = pairing.pair_steps(original.steps, reproduction.steps)
   spec near = close_files(checks)
-  spec context = findings.context_for(pairs, near, Set())
+  spec context = findings.context_for(pairs, near, ignored)
 
   // Each pair of steps is reported, with its verdict, all of its differences and any kits.
   claim result.steps.size == pairs.size
   claim every i, step in result.steps { findings.is_fair(step.verdict, pairs[i], context) }
-  claim every i, step in result.steps { step.lists_differences(pairs[i], near) }
+  claim every i, step in result.steps { step.lists_differences(pairs[i], near, ignored) }
   claim every i, step in result.steps { step.shows_sides(pairs[i], (original.id, reproduction.id)) }
 
   claim every from, step in result.steps {
@@ -98,7 +106,7 @@ pub fn report(original: Compared, reproduction: Compared, checks: Map<FileName, 
   }
 
   close = close_files(checks)
-  found = divergence.find(original.steps, reproduction.steps, close, Set())
+  found = divergence.find(original.steps, reproduction.steps, close, ignored)
   (numeric_checks, table_checks) = by_kind(checks)
   Report {
     outcome: outcome(found.findings),
@@ -109,7 +117,13 @@ pub fn report(original: Compared, reproduction: Compared, checks: Map<FileName, 
     }),
     results: found.results,
     steps: found.findings.map(
-      finding => step_report(finding, found.findings, close, (original.id, reproduction.id))
+      finding => step_report(
+        finding,
+        found.findings,
+        close,
+        ignored,
+        (original.id, reproduction.id),
+      )
     ),
     numeric_checks,
     table_checks,
@@ -159,6 +173,7 @@ fn step_report(
   finding: Finding,
   all: [Finding],
   close: Set<Text>,
+  ignored: Set<Text>,
   run_ids: (Str, Str),
 ) -> StepReport {
   claim result.verdict == finding.verdict and result.name == finding.pair.name()
@@ -167,7 +182,7 @@ fn step_report(
       == any to in finding.passes_to { 0 <= to < all.size and all[to].pair.name() == name }
   }
 
-  claim result.lists_differences(finding.pair, close)
+  claim result.lists_differences(finding.pair, close, ignored)
   claim result.shows_sides(finding.pair, run_ids)
 
   (original, reproduction) = (finding.pair.original(), finding.pair.reproduction())
@@ -178,7 +193,7 @@ fn step_report(
     suspect: finding.verdict.is_suspect,
     passes_to: finding.passes_to.map(next => copy all[next].pair.name()),
     reaches_results: finding.reaches_results,
-    settings: setting_changes(first.settings, second.settings),
+    settings: setting_changes(first.settings, second.settings, ignored),
     inputs: file_changes(first.inputs, second.inputs, close),
     outputs: file_changes(first.outputs, second.outputs, close),
     original: original.map(placed => side(run_ids.0, placed, finding.verdict)),
@@ -191,13 +206,18 @@ fn side(run_id: Str, placed: Placed, verdict: Verdict) -> Side {
   Side { name: placed.step.name, position: placed.position, kit }
 }
 
-fn setting_changes(first: Map<Text, Text>, second: Map<Text, Text>) -> List<SettingChange> {
-  claim lists_settings(result, first, second)
+fn setting_changes(
+  first: Map<Text, Text>,
+  second: Map<Text, Text>,
+  ignored: Set<Text>,
+) -> List<SettingChange> {
+  claim lists_settings(result, first, second, ignored)
 
   findings.changed_names(first, second).map(name => SettingChange {
     name,
     original: first.get(name).map(value => runs.setting_json(value)),
     reproduction: second.get(name).map(value => runs.setting_json(value)),
+    ignored: if ignored.has(name) { true } else { none },
   })
 }
 
