@@ -29,6 +29,7 @@ data Question is Json {
   tolerance: Declared? = none,
   file_tolerances: Map<FileName, Declared?> = Map(),  // A null asks for an exact match.
   tables: Map<FileName, Description> = Map(),
+  ignore_settings: List<Text> = [],
 }
 
 // The general tolerance leaves out supplied files, or it would excuse an edit to a script or to raw
@@ -55,7 +56,12 @@ data Job { method: Method, original: Wanted, reproduction: Wanted }
 data Candidate { name: FileName, job: Job }
 
 // All that a comparison needs of the store, as it was at one moment.
-data Plan { original: Compared, reproduction: Compared, candidates: List<Candidate> }
+data Plan {
+  original: Compared,
+  reproduction: Compared,
+  candidates: List<Candidate>,
+  ignored: Set<Text>,
+}
 
 // The tolerance that README.md says the asker has declared for a file.
 spec fn declared_for(
@@ -135,6 +141,12 @@ fn make_plan(state: State, member: Str, question: Question) -> Plan {
     )
   }
 
+  claim if succeeds {
+    every name: Text {
+      result.ignored.has(name) == question.ignore_settings.has(name)
+    }
+  }
+
   original = error.found(state.runs.get(question.original)).steps
   reproduction = error.found(state.runs.get(question.reproduction)).steps
   candidates = find_candidates(state, member, question, original, reproduction)
@@ -142,6 +154,7 @@ fn make_plan(state: State, member: Str, question: Question) -> Plan {
     original: Compared { id: question.original, steps: original },
     reproduction: Compared { id: question.reproduction, steps: reproduction },
     candidates,
+    ignored: checked_settings(question.ignore_settings, original, reproduction),
   }
 }
 
@@ -190,6 +203,44 @@ fn check_names(field: Str, names: [FileName], original: Files, reproduction: Fil
       )
     }
   }
+}
+
+spec fn has_setting(run: [Step], name: Text) -> Bool {
+  any step in run { step.settings.has(name) }
+}
+
+fn checked_settings(names: [Text], original: [Step], reproduction: [Step]) -> Set<Text> {
+  claim succeeds == every name in names {
+    has_setting(original, name) or has_setting(reproduction, name)
+  }
+
+  wanted = Set.of(names)
+  (first, second) = (settings_among(wanted, original), settings_among(wanted, reproduction))
+  for name in names {
+    if not first.has(name) and not second.has(name) {
+      fail error.with_field(
+        error.bad_request("isn't a setting of either run", code: "unknown_setting"),
+        "ignore_settings.{name}",
+      )
+    }
+  }
+
+  wanted
+}
+
+fn settings_among(wanted: Set<Text>, run: [Step]) -> Set<Text> {
+  claim every name: Text {
+    result.has(name) == (wanted.has(name) and has_setting(run, name))
+  }
+
+  var found = Set<Text>()
+  for step in run {
+    for name, _ in step.settings {
+      if wanted.has(name) { found.add(name) }
+    }
+  }
+
+  found
 }
 
 fn run_job(job: Job, edit checker: Checker) -> Check {
@@ -265,5 +316,5 @@ fn check_all(member: Str, candidates: [Candidate]) -> Map<FileName, Check> {
 fn compare(caller: SignedIn<Text>, request: Request, question: Question) -> Report {
   plan = database.read(request, state => make_plan(state, caller.id, question))
   checks = check_all(caller.id, plan.candidates)
-  request.compute(() => reports.report(plan.original, plan.reproduction, checks, Set()))
+  request.compute(() => reports.report(plan.original, plan.reproduction, checks, plan.ignored))
 }

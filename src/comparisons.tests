@@ -218,10 +218,11 @@ test "the general tolerance covers a file that a step wrote in just one of the r
 
 type Allowance = Int where 0 <= it <= 3
 
-test "the server's report is the model's, whatever tolerances are declared" (
+test "the server's report is the model's, whatever is tolerated or ignored" (
   seed: u64,
   general: Allowance?,
   named: [(FileNumber, Allowance?); 2],
+  ignores: [Bool; 3],
 ) {
   (original, reproduction) = samples.similar_runs(seed)
   var tolerances = Tolerances { general, by_name: Map() }
@@ -232,8 +233,12 @@ test "the server's report is the model's, whatever tolerances are declared" (
     }
   }
 
+  var ignored = samples.some_settings(ignores)
+  ignored.retain(name => (original + reproduction).any(step => step.settings.has(name)))
+
   by_name = tolerances.by_name.map((name, allowed) => "\"{name}\":{tolerance_json(allowed)}")
   more = ",\"tolerance\":{tolerance_json(general)},\"file_tolerances\":\{{by_name.join(",")}\}"
+    + ",\"ignore_settings\":{json.encode(ignored.keys())}"
   with_server(() => {
     (ann, bo) = (sign_up("ann"), sign_up("bo"))
     for member in [ann, bo] {
@@ -243,7 +248,7 @@ test "the server's report is the model's, whatever tolerances are declared" (
     first = ann.post("/runs", clients.steps_json(original)).text_at("id")
     second = bo.post("/runs", clients.steps_json(reproduction)).text_at("id")
     expect json.sort_keys(ask(bo, first, second, more).body)
-      == model.report_under(tolerances, original, reproduction, (first, second))
+      == model.report_under(tolerances, ignored, original, reproduction, (first, second))
   })
 }
 

@@ -285,6 +285,7 @@ fn number_in(run: [Step], name: Str) -> Int? {
 // Like `Runs.report`, but it applies the tolerances itself. Every file has to hold 1, 2 or 4.
 pub fn report_under(
   tolerances: Tolerances,
+  ignored: Set<Text>,
   original: [Step],
   reproduction: [Step],
   ids: (Str, Str),
@@ -314,5 +315,5 @@ pub fn report_under(
     checks = checks.object(name, check)
   }
 
-  Runs { original, reproduction, close }.report(ids, checks.finish())
+  Runs { original, reproduction, close, ignored }.report(ids, checks.finish())
 }
