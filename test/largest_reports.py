@@ -1,6 +1,7 @@
 #!/usr/bin/env python3
 """Checks that two runs which were accepted can be compared, however much they differ. Each run
-takes as many bytes as it may, spent on what costs a report the most."""
+takes as many bytes as it may, spent on what costs a report the most. Runs with settings are
+compared again, ignoring as many of those as a request can name."""
 import itertools
 import json
 import string
@@ -11,6 +12,7 @@ from shapes import MAX_RECORD_BYTES, MAX_STEPS
 # The shortest names that JSON doesn't escape.
 LETTERS = [letter for letter in string.printable[:95] if letter not in '"\\']
 NAMES = ["".join(name) for size in (1, 2, 3) for name in itertools.product(LETTERS, repeat=size)]
+MAX_QUESTION_BYTES = 1 << 20
 
 
 def size_of(value):
@@ -45,6 +47,21 @@ def most_links(digests, letter):
     return [run(side, digest) for side, digest in zip("ab", digests)], "passes_to", 4 * writers * readers
 
 
+def most_ignored(settings):
+    used = itertools.accumulate(len(name) + len('"",') for name in settings)
+    return [name for name, size in zip(settings, used) if size <= MAX_QUESTION_BYTES - 200]
+
+
+def check_ignoring(member, original, rerun, settings, expected):
+    names = most_ignored(settings)
+    steps = member.compare(original, rerun, ignore_settings=names)["steps"]
+    assert sum(len(step["settings"]) for step in steps) == expected
+    for step in steps:
+        assert [change["name"] for change in step["settings"] if "ignored" in change] == names
+        is_paired = "original" in step and "reproduction" in step
+        assert step["suspect"] == (not is_paired or len(names) < len(settings))
+
+
 def cases(digests):
     for step_count, is_paired in itertools.product((1, 100, 6_000, MAX_STEPS), (True, False)):
         yield f"{step_count} steps, paired={is_paired}", most_settings(step_count, is_paired)
@@ -63,6 +80,9 @@ with Server(STET_MEMORY="2G"):
             assert sum(len(step[field]) for step in json.load(reply)["steps"]) == expected, case
         else:
             refused[case] = reply.status
+
+        if field == "settings":
+            check_ignoring(member, original, rerun, runs[0][0]["settings"], expected)
 
         for run in (original, rerun):
             member.call("DELETE", f"/runs/{run}", status=204)
