@@ -71,6 +71,7 @@ pub spec fn passes(
   original: [Step],
   reproduction: [Step],
 ) -> Bool {
+  opaque
   0 <= from < pairs.size and 0 <= to < pairs.size and from != to and any name: FileName {
     steps.contents(original).get(name) != steps.contents(reproduction).get(name)
       and writes(pairs[from], name)
@@ -131,6 +132,8 @@ pub fn find(
     every to: Int {
       targets.has(to) == passes(pairs, from, to, original, reproduction)
     }
+  } by {
+    passes_a_changed_file(pairs, from, changed, original, reproduction)
   }
 
   flow = Graph.of_lists(passes_to)
@@ -149,6 +152,28 @@ pub fn find(
       is_earliest: is_earliest[i],
     }),
     results,
+  }
+}
+
+// Proving this apart from `find` saves a long search.
+proof fn passes_a_changed_file(
+  pairs: [Pair],
+  from: Int,
+  changed: Set<FileName>,
+  original: [Step],
+  reproduction: [Step],
+) {
+  require 0 <= from < pairs.size
+  require every name: FileName {
+    changed.has(name)
+      == (steps.contents(original).get(name) != steps.contents(reproduction).get(name))
+  }
+
+  claim every to: Int {
+    passes(pairs, from, to, original, reproduction)
+      == (0 <= to < pairs.size
+        and to != from
+        and any name in changed { writes(pairs[from], name) and reads(pairs[to], name) })
   }
 }
 

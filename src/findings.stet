@@ -145,6 +145,7 @@ spec fn is_explained(first: Files, second: Files, context: Context) -> Bool {
 
 // What each verdict has to mean, as in README.md's table.
 pub spec fn is_fair(verdict: Verdict, pair: Pair, context: Context) -> Bool {
+  opaque
   :both(first, second) = pair
     else return if pair is :missing(_) { verdict is :missing } else { verdict is :added }
   (original, rerun) = (first.step, second.step)

@@ -119,6 +119,13 @@ spec fn are_twins(step: Step, twin: Step) -> Bool {
   step.settings == twin.settings and step.inputs == twin.inputs and step.outputs == twin.outputs
 }
 
+// Whether both runs have the step, and each setting that differs is one of `names`.
+spec fn changes_only(names: Set<Text>, pair: Pair) -> Bool {
+  pair is :both(first, second) and every name: Text {
+    if first.step.settings.get(name) != second.step.settings.get(name) { names.has(name) }
+  }
+}
+
 spec fn StepReport.differs_only_in_outputs(self) -> Bool {
   @settings.is_empty()
     and @inputs.is_empty()
@@ -144,6 +151,42 @@ proof fn identical_pairs_are_twins(
 
   claim if every pair in pairs { findings.is_fair(:identical, pair, context) } {
     has_twins(original, reproduction) and has_twins(reproduction, original)
+  }
+}
+
+spec fn StepReport.names_readers(self, finding: Finding, all: [Finding]) -> Bool {
+  opaque
+  every name: Text {
+    @passes_to.has(name)
+      == any to in finding.passes_to { 0 <= to < all.size and all[to].pair.name() == name }
+  }
+}
+
+// Proving this apart from `report` saves a long search.
+proof fn readers_are_named(
+  reported: [StepReport],
+  all: [Finding],
+  pairs: [Pair],
+  original: [Step],
+  reproduction: [Step],
+) {
+  require reported.size == all.size and all.size == pairs.size
+  require every i, step in reported {
+    step.name == all[i].pair.name() and step.names_readers(all[i], all)
+  }
+
+  require every from, finding in all {
+    every to: Int {
+      finding.passes_to.has(to) == divergence.passes(pairs, from, to, original, reproduction)
+    }
+  }
+
+  claim every from, step in reported {
+    every name: Text {
+      step.passes_to.has(name) == any to, next in reported {
+        next.name == name and divergence.passes(pairs, from, to, original, reproduction)
+      }
+    }
   }
 }
 

@@ -105,8 +105,18 @@ pub fn report(
     unrepeatable_step(step, pairs[i], context)
   }
 
+  // Nor is a step let off for a setting that the asker didn't name.
+  claim every i, step in result.steps { step.suspect or changes_only(ignored, pairs[i]) }
+
   close = close_files(checks)
   found = divergence.find(original.steps, reproduction.steps, close, ignored)
+  run_ids: (Str, Str) = (original.id, reproduction.id)
+  reported =
+    found.findings.map(finding => step_report(finding, found.findings, close, ignored, run_ids))
+  prove every i, step in reported { step.name == found.findings[i].pair.name() }
+  prove every i, step in reported { step.names_readers(found.findings[i], found.findings) }
+  proof readers_are_named(reported, found.findings, pairs, original.steps, reproduction.steps)
+
   (numeric_checks, table_checks) = by_kind(checks)
   Report {
     outcome: outcome(found.findings),
@@ -116,15 +126,7 @@ pub fn report(
       none
     }),
     results: found.results,
-    steps: found.findings.map(
-      finding => step_report(
-        finding,
-        found.findings,
-        close,
-        ignored,
-        (original.id, reproduction.id),
-      )
-    ),
+    steps: reported,
     numeric_checks,
     table_checks,
   }
@@ -177,11 +179,7 @@ fn step_report(
   run_ids: (Str, Str),
 ) -> StepReport {
   claim result.verdict == finding.verdict and result.name == finding.pair.name()
-  claim every name: Text {
-    result.passes_to.has(name)
-      == any to in finding.passes_to { 0 <= to < all.size and all[to].pair.name() == name }
-  }
-
+  claim result.names_readers(finding, all)
   claim result.lists_differences(finding.pair, close, ignored)
   claim result.shows_sides(finding.pair, run_ids)
 
