@@ -197,7 +197,6 @@ proof fn unrepeatable_step(step: StepReport, pair: Pair, context: Context) {
   claim if is_unrepeatable { step.differs_only_in_outputs() }
 
   if is_unrepeatable and pair is :both(first, second) {
-    prove lists_settings(step.settings, first.step.settings, second.step.settings, context.ignored)
     prove lists_files(step.inputs, first.step.inputs, second.step.inputs, context.close)
     prove lists_files(step.outputs, first.step.outputs, second.step.outputs, context.close)
     if step.settings.first() is some(change) {

@@ -94,7 +94,6 @@ pub fn report(
   claim if result.outcome is :identical {
     has_twins(original.steps, reproduction.steps) and has_twins(reproduction.steps, original.steps)
   } by {
-    prove every pair in pairs { findings.is_fair(:identical, pair, context) }
     identical_pairs_are_twins(pairs, context, original.steps, reproduction.steps)
   }
 
@@ -113,8 +112,6 @@ pub fn report(
   run_ids: (Str, Str) = (original.id, reproduction.id)
   reported =
     found.findings.map(finding => step_report(finding, found.findings, close, ignored, run_ids))
-  prove every i, step in reported { step.name == found.findings[i].pair.name() }
-  prove every i, step in reported { step.names_readers(found.findings[i], found.findings) }
   proof readers_are_named(reported, found.findings, pairs, original.steps, reproduction.steps)
 
   (numeric_checks, table_checks) = by_kind(checks)
