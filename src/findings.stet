@@ -71,7 +71,8 @@ fn compare_settings(first: Map<Text, Text>, second: Map<Text, Text>, context: Co
   claim (result is :changed) == not match_apart_from(context.ignored, first, second)
 
   if first == second { return :identical }
-  is_ignored = changed_names(first, second).all(name => context.ignored.has(name))
+  is_ignored = first.all((name, value) => context.ignored.has(name) or second.get(name) == value)
+    and second.all((name, _) => context.ignored.has(name) or first.has(name))
   if is_ignored { :ignored } else { :changed }
 }
 
