@@ -63,11 +63,8 @@
   gets the same 409 as a file that nobody has uploaded.
 - Settings are any JSON. The order of keys and whitespace don't count, but 1 isn't 1.0, and a null
   isn't the same as no setting.
-- A name in `ignore_settings` means the top-level setting with exactly that name, in every step of
-  both runs. It doesn't count against a step, except as rule 1 demands, but a step where it differs
-  is at best `within_tolerance`, and lists it with `"ignored": true`.
-- `ignore_settings` has to be a list of strings, so null is refused. A name that no step of either
-  run has gets 400 `unknown_setting`, which names the first such. A repeated name counts once.
+- A null `ignore_settings` is refused. If several of its names are unknown, the refusal gives the
+  first.
 - An input under another name is a changed input, even with the same content. A step that writes
   other files from the same inputs and settings is unrepeatable.
 - A differing input is inherited only if the same pair of steps wrote it in both runs.

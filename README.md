@@ -97,9 +97,9 @@ Under a tolerance these don't count either, though files that differ in them are
 | Verdict | Meaning | Suspect |
 |-|-|-|
 | `identical` | Inputs, settings and outputs all match exactly | |
-| `within_tolerance` | The settings match, and the files that don't are close | |
+| `within_tolerance` | The settings match or are [ignored](#ignoring-settings), and the files that don't match are close | |
 | `unrepeatable` | Inputs and settings match exactly, and outputs differ | yes |
-| `amplified` | Settings match and inputs are close, but outputs differ | yes |
+| `amplified` | Settings match or are ignored, and inputs are close, but outputs differ | yes |
 | `changed_inputs`, `changed_settings`, `changed_inputs_and_settings` | The step was given something else, whatever it then wrote | yes |
 | `missing`, `added` | It's only in the original, or only in the reproduction | yes |
 | `inherited` | It read a difference from upstream, and its outputs differ | |
@@ -110,6 +110,24 @@ Each step lists the `settings`, `inputs` and `outputs` that aren't identical, th
 run. `earliest` names the suspects that no earlier suspect's difference reaches. `results` covers
 the files that are written and never read, and `outcome` is `identical`, `within_tolerance` or
 `diverged`.
+
+## Ignoring settings
+`ignore_settings` lists settings that shouldn't count against a step, such as where it ran.
+
+    {"ignore_settings": ["host", "threads"]}
+
+A name means the top-level setting with exactly that name, in every step of both runs, even if only
+one step of a pair has it. Each step gets the verdict that its files and its other settings call for,
+with two exceptions if an ignored setting differs:
+- A step that would be `identical` is `within_tolerance`.
+- A step that would be `unrepeatable` stays `changed_settings`, since its settings don't match
+  exactly, and that may be why its outputs differ.
+
+An ignored setting that differs is still in the step's `settings`, with `"ignored": true`. Other
+entries have no such field. Stored runs and kits keep all of their settings.
+
+A name that no step of either run has gets 400 `unknown_setting`, and anything but a list of strings
+gets 400. A repeated name counts once, and an empty list ignores nothing.
 
 ## Comparing tables
 `tables` describes files by name, whether they were supplied or written. Each field is optional.
@@ -165,12 +183,12 @@ fill the server's memory, some get 503 or 507, and can be asked for again.
 ## What's proved, and what's tested
 The rules are numbered as in NOTES.md. The proofs take the store's library on trust, and take equal
 SHA-256 digests for equal files. Those about a report are about the value that `reports.report`
-returns, given two runs and the checks of their files. Passing it those, and writing its answer
-as JSON, are only tested.
+returns, given two runs, the checks of their files and the settings to ignore. Passing it those, and
+writing its answer as JSON, are only tested.
 
 | Rule | Proved | Only tested |
 |-|-|-|
-| 1. Unrepeatable | Each verdict is given exactly when the table above says. An unrepeatable step lists no changed input or setting, and lists an output that isn't close | |
+| 1. Unrepeatable | Each verdict is given exactly when the table above and the rules for ignoring settings say. An unrepeatable step lists no changed input or setting, and lists an output that isn't close | |
 | 2. Every difference | Every step of both runs is in the report, with exactly the settings, inputs and outputs that differ, whatever its verdict. `results`, `passes_to` and `outcome` are as described above. Runs are called `identical` only if each step has a twin in the other | `reaches_results`, and that no step or difference is listed twice |
 | 3. Retained files | No route removes an upload while a run refers to it, or records a run whose file hasn't been uploaded. A file's contents are erased only after the store has marked them for erasing, and not while their upload may have been saved | Saving the contents, erasing them promptly, and surviving crashes and races |
 | 4. Close files | The files chosen for checking are just those that differ and have a tolerance or a description, each with its own, and with its two contents. Each gets the answer for those, and files that have all of them in common are compared just once. Once two numbers are parsed, their exact comparison is right | Reading the files, splitting them into fields, passing over padding and the other forms, parsing numbers, and the quicker estimate in floats that decides most of them |
@@ -182,6 +200,8 @@ as JSON, are only tested.
 | 10. Close tables | A table is close exactly when its entry counts no unpaired row, and each column that isn't ignored is paired and counts no failure. Each changed cell is counted, and fails unless it's ignored, or both are numbers and there's a tolerance. The quick comparison in 128 bits is exact whenever it answers. Close tables are still listed, by rule 2 | Reading the tables, pairing their rows and columns, giving each column its rule, parsing numbers, and that a pair outside its tolerance is counted as failed |
 | 11. Gaps | Rounding a difference to three digits never makes it smaller | Working out the differences, keeping the largest, rounding no further than needed, and spelling it as a tolerance |
 | 12. Without `tables` | Only a described file is chosen to be read as a table, and `table_checks` lists just the checks of tables | That the rest of the reply is as it was |
+| 13. Other settings | A step is a suspect if a setting differs that isn't ignored. The settings chosen to be ignored are just those that were named, and only they are marked. The check of the names passes exactly when some step has each | Refusing what isn't a list of strings, and the refusal's code and message |
+| 14. Ignoring changes nothing | | That the stored runs are as they were, and that a kit has all of its step's settings. The compiler checks that a comparison saves nothing |
 
 It's also proved that steps are paired as described above, and that a record which passes its checks
 has the steps that were sent, with one content and at most one writer for each file's name. That
