@@ -105,11 +105,12 @@ Under a tolerance these don't count either, though files that differ in them are
 | `inherited` | It read a difference from upstream, and its outputs differ | |
 | `absorbed` | It read a difference from upstream, but its outputs match or are close | |
 
-Each step lists the `settings`, `inputs` and `outputs` that aren't identical, the steps that it
-`passes_to`, and whether such a path `reaches_results` that differ. A suspect has a `kit` for each
-run. `earliest` names the suspects that no earlier suspect's difference reaches. `results` covers
-the files that are written and never read, and `outcome` is `identical`, `within_tolerance` or
-`diverged`.
+Each step lists the `settings`, `inputs` and `outputs` that aren't identical. It `passes_to` the steps
+that read such an output, and `reaches_results` says whether that path leads to results that differ.
+A suspect has a `kit` for each run. `earliest` names the suspects that no earlier suspect's
+difference reaches. `results` covers the files that either run writes and never reads.
+`outcome` is `identical` if every step is, `within_tolerance` if every step is that or `identical`,
+and otherwise `diverged`, even if the results match.
 
 ## Ignoring settings
 `ignore_settings` lists settings that shouldn't count against a step, such as where it ran.
@@ -181,37 +182,40 @@ about 230 MB for a million rows in 100 MB, and up to 900 MB at the limit. If sev
 fill the server's memory, some get 503 or 507, and can be asked for again.
 
 ## What's proved, and what's tested
-The rules are numbered as in NOTES.md. The proofs take the store's library on trust, and take equal
-SHA-256 digests for equal files. Those about a report are about the value that `reports.report`
-returns, given two runs, the checks of their files and the settings to ignore. Passing it those, and
-writing its answer as JSON, are only tested.
+The rules are numbered as in NOTES.md. Most are proved in part, and these limits apply to them all:
+- The proofs trust the store's library, and assume that files with the same SHA-256 are the same.
+- They say what's true of an answer. That a valid request gets one, and in good time, is only tested.
+- **Whether two files are close is only tested,** apart from the pieces under rules 4 and 10. The
+  proofs about a report start from the two runs, the answer for each file and the settings to
+  ignore. Handing those over, and writing the report as JSON, are only tested too.
+- That callers are who they say, that strangers are turned away, and that the data survives crashes
+  and simultaneous requests are only tested.
 
 | Rule | Proved | Only tested |
 |-|-|-|
-| 1. Unrepeatable | Each verdict is given exactly when the table above and the rules for ignoring settings say. An unrepeatable step lists no changed input or setting, and lists an output that isn't close | |
-| 2. Every difference | Every step of both runs is in the report, with exactly the settings, inputs and outputs that differ, whatever its verdict. `results`, `passes_to` and `outcome` are as described above. Runs are called `identical` only if each step has a twin in the other | `reaches_results`, and that no step or difference is listed twice |
-| 3. Retained files | No route removes an upload while a run refers to it, or records a run whose file hasn't been uploaded. A file's contents are erased only after the store has marked them for erasing, and not while their upload may have been saved | Saving the contents, erasing them promptly, and surviving crashes and races |
-| 4. Close files | The files chosen for checking are just those that differ and have a tolerance or a description, each with its own, and with its two contents. Each gets the answer for those, and files that have all of them in common are compared just once. Once two numbers are parsed, their exact comparison is right | Reading the files, splitting them into fields, passing over padding and the other forms, parsing numbers, and the quicker estimate in floats that decides most of them |
-| 5. Earliest steps and kits | A step is offered a kit from each of its runs exactly when it's a suspect, and the offer names that step and just its inputs | Which steps are `earliest`, that they account for every departure, and what's in the archive |
-| 6. Other members' data | No route edits a run, or deletes another member's run or upload | That the caller is who they say, and that routes turn strangers away |
-| 7. Private uploads | No route records a run that publishes someone else's private upload. The lookup behind downloads, kits and comparisons finds a stored file exactly if it's yours or a run refers to it. A refusal to delete or record it is the same as for a file that nobody has | That each handler makes that lookup for the real caller, and that no other reply, such as a list, depends on the upload |
-| 8. Damaged files | The copies that may stand in for a damaged one are all those of that file if a run refers to it, and otherwise just your own | Trying each of those, and checking its bytes |
-| 9. Mending | No route changes an upload's size or time, or drops its file without marking that for erasing. An arriving file is offered to the store under the digest and size that were worked out as it was saved | Working those out, that the store files it under them, that a copy is replaced just when it isn't sound, and surviving crashes and races |
-| 10. Close tables | A table is close exactly when its entry counts no unpaired row, and each column that isn't ignored is paired and counts no failure. Each changed cell is counted, and fails unless it's ignored, or both are numbers and there's a tolerance. The quick comparison in 128 bits is exact whenever it answers. Close tables are still listed, by rule 2 | Reading the tables, pairing their rows and columns, giving each column its rule, parsing numbers, and that a pair outside its tolerance is counted as failed |
-| 11. Gaps | Rounding a difference to three digits never makes it smaller | Working out the differences, keeping the largest, rounding no further than needed, and spelling it as a tolerance |
-| 12. Without `tables` | Only a described file is chosen to be read as a table, and `table_checks` lists just the checks of tables | That the rest of the reply is as it was |
-| 13. Other settings | A step is a suspect if a setting differs that isn't ignored. The settings chosen to be ignored are just those that were named, and only they are marked. The check of the names passes exactly when some step has each | Refusing what isn't a list of strings, and the refusal's code and message |
-| 14. Ignoring changes nothing | | That the stored runs are as they were, and that a kit has all of its step's settings. The compiler checks that a comparison saves nothing |
+| 1. A step is unrepeatable only if just its outputs differ | Each verdict is given exactly when the table of verdicts and the rules for ignoring settings say. An unrepeatable step lists no changed input or setting, and lists an output that isn't close | |
+| 2. Every difference is reported | Every step of both runs is in the report, with exactly the settings, inputs and outputs that differ. `results`, `passes_to` and `outcome` are as described under [Comparing](#comparing). Runs are `identical` only if each step has an exact match in the other | `reaches_results`, and that nothing is listed twice |
+| 3. A run's files are kept | No route removes an upload while a run refers to it, or records a run whose file hasn't been uploaded. The server erases a stored file only after checking that it's marked for erasing | That check itself, saving a file's bytes, and erasing them promptly. That a file in use is never marked is checked at run time |
+| 4. Text files are close only within their tolerance | The files chosen for comparing are just those that differ and have a tolerance or a description. Each is chosen with its own, and gets the answer that was found for it. The exact arithmetic on two numbers is right | Reading the files, finding and parsing their numbers, passing over padding and the like, and the quicker estimate in floats that decides most pairs |
+| 5. The earliest steps are named, and suspects get kits | A step is offered a kit from each of its runs exactly when it's a suspect. The offer names that step and just its inputs | Which steps are `earliest`, that they account for every departure, and what's in the archive |
+| 6. Nobody alters a run, or deletes what isn't theirs | No route edits a run, or deletes another member's run or upload | |
+| 7. An upload is private until a run refers to it | No route lets someone else publish it in a run. The lookup behind downloads, kits and comparisons finds a file exactly if it's yours or a run refers to it. The checks on deleting a file and recording a run refuse a private file just as they do one that nobody has | That each route uses that lookup and those checks for its caller, and that no other reply, such as a list, reveals the upload |
+| 8. Nobody is given damaged bytes | Only which copies may stand in for a damaged one: all of them if a run refers to the file, and otherwise just your own | Trying each of those. Its bytes are checked at run time |
+| 9. Mending only puts back the right bytes | No route changes an upload's recorded size or time, or drops its old copy without marking that for erasing. A new copy is offered to the store with the digest and size that were worked out as it arrived | Working those out, storing the copy under them, and replacing a copy just when it isn't sound |
+| 10. Tables are close only if every row pairs and every cell passes | Closeness follows from the table's entry in the report: no unpaired row, and no unpaired or failed column that isn't ignored. When two cells are compared and differ, they're counted, and fail unless they're ignored or are numbers with a tolerance. The quick arithmetic on two numbers is exact whenever it answers. Close tables are still listed, by rule 2 | Reading the tables, pairing rows and columns, giving each column its rule, and parsing numbers. That every pair of cells is compared, that numbers outside their tolerance fail, and that the entry shows the counts that were made |
+| 11. A reported gap works as a tolerance | Only that rounding a difference to three digits never makes it smaller | Working out the differences, keeping the largest, rounding no further than needed, and spelling it as a tolerance |
+| 12. Only described files are read as tables | Only a described file is chosen to be read as a table, and `table_checks` lists just the checks of tables | That it's then read in the way that was chosen |
+| 13. A setting that you didn't name always counts | A step is a suspect if a setting differs that isn't ignored. Just the settings that you named are chosen to be ignored, and only they are marked `ignored`. The check for unknown names passes exactly when some step has each | That a comparison makes that check, and how it refuses a bad list |
+| 14. Ignoring settings changes nothing that's stored | | That stored runs and kits keep all of their settings. The compiler checks that a comparison saves nothing |
 
-It's also proved that steps are paired as described above, and that a record which passes its checks
-has the steps that were sent, with one content and at most one writer for each file's name. That
-only such a record is saved, and that a valid one is accepted, are tested. So are lineage and the
-quotas.
+It's also proved that steps are paired as described under Comparing. And a run that passes its
+checks has the steps that were sent, with one content and at most one writer for each file's name.
+That only such a run is saved is only tested, as are lineage and the quotas.
 
-**Checked at run time,** on every change: all that the table says no route does, and that no
-upload's contents are marked for erasing. That last one isn't proved. On every read, a file is
-checked against its digest, and each block is then checked again as it's used, by a 64-bit checksum
-from the first reading. The limits in package.stet keep a route from reading a file any other way.
+**Checked at run time.** The store refuses any change that would mark an upload's current copy for
+erasing, or do what the table says no route does. A file is checked against its digest before it's
+used, and each block again as it's read, by a 64-bit checksum from that first reading. The limits in
+package.stet keep a route from reading a file in any other way.
 
 Reports are tested against a slow model that calls none of the code (src/model.tests), both directly
 and through the server. Close files, lineage and several members' requests at once have models of
