@@ -1,11 +1,7 @@
 # Notes
 
 ## Open questions
-- What is a step called if its inputs match exactly, its outputs differ, and its only other
-  difference is an ignored setting? The ticket for `ignore_settings` would make it `unrepeatable`,
-  but SPEC.md and rule 1 keep that for settings that match exactly, and the host may well be the
-  cause. So it stays `changed_settings`, and lists the setting as ignored. It's a suspect with kits
-  either way. Should rule 1 leave out ignored settings?
+None.
 
 ## Rules that must always hold
 1. A step is called unrepeatable only when its inputs and settings match exactly and its outputs
