@@ -172,6 +172,47 @@ test "a number may take 400 bytes, wherever it falls among the chunks" {
   expect mismatch("{before}2", "{before}{zeros}01", chunk_size)?.reason == :text
 }
 
+test "a number with a decimal comma may take 400 bytes too" {
+  before = " ".repeat(each(0, 1, 400, 401))
+  (zeros, chunk_size) = ("0".repeat(397), each(1, 400, 401, 1_000))
+  expect mismatch("{before}-{zeros},9", "{before}0,9", chunk_size)
+    == Mismatch { line: 1, reason: :number, original: "-{zeros},9", reproduction: "0,9" }
+  expect mismatch("{before}-{zeros},9,", "{before}0,9,", chunk_size) is none
+  expect mismatch("{before}-{zeros}0,9", "{before}0,9", chunk_size) is none
+}
+
+// Returns two numbers with decimal commas, whose parts are alike but often differ in their zeros.
+fn comma_numbers(edit rng: random.Rng) -> List<Text> {
+  (whole, fraction) = (rng.below(3), [0, 5, 9, 99][rng.below(4)])
+  (sign, exponent) = (["", "-", "+"][rng.below(3)], ["", "", "e-03", "E1", "D+00"][rng.below(5)])
+  List.filled_by(2, _ => {
+    zeros = "0".repeat([0, 0, 0, 1, 2, 380][rng.below(6)])
+    "{if rng.below(8) == 0 { "-" } else { sign }}{whole + Int(rng.below(4) == 0)},"
+      + "{zeros}{fraction + Int(rng.below(4) == 0)}{exponent}"
+  })
+}
+
+test "decimal commas are close just if they're close both as points and as separators" (
+  seed: u64,
+  chunk_size: ChunkSize,
+) {
+  var rng = random.new(seed)
+  between = ` ;:=()[]{}<>|%"'`.chars.map(it => "{it}") + [copy "\t", copy "\r", copy "\r\n"]
+  for _ in 0..50 {
+    var texts = List.filled_by(2, _ => "\u{feff}".repeat(rng.below(2)))
+    for i in 0..=rng.below(3) {
+      (separator, numbers) = (between[rng.below(between.size)], comma_numbers(edit rng))
+      for side, number in numbers {
+        texts[side].add(separator.repeat(min(i, 1)) + " ".repeat(rng.below(3)) + number)
+      }
+    }
+
+    expect (mismatch(texts[0], texts[1], chunk_size) is none) == [".", ";"].all(
+      mark => mismatch(texts[0].replace(",", mark), texts[1].replace(",", mark)) is none
+    )
+  }
+}
+
 // What follows is a slow reading of the rule, for texts that are made of these pieces.
 const pieces: List<Text> = [
   "",
@@ -194,18 +235,34 @@ const pieces: List<Text> = [
 
 fn ten_to_the(power: Int) -> big.Integer { big.Integer.from_int(10).pow(power) }
 
-// Returns the number times 10 ^ 999, which is whole whatever its exponent.
+// Returns the number times 10 ^ 1400, which is whole whatever its exponent and its fraction.
 fn number_in(field: Str) -> big.Integer? {
   if field.size > 400 { return none }
   lowered = field.lower_ascii()
   (mantissa, marked) = lowered.cut('d')
   exponent = marked else "+0"
   if exponent.size > 4 or exponent.get(0) is not some('+' | '-') { return none }
-  digits = mantissa.strip_prefix("-") else mantissa
-  magnitude = (try big.Nat.parse_decimal(digits)).to_integer()
-  (if digits == mantissa { magnitude } else { magnitude.neg() }).mul(
-    ten_to_the(999 + try exponent.to_int())
+  (whole, after_point) = mantissa.trim_prefix("-").cut('.')
+  fraction = after_point else ""
+  magnitude = (try big.Nat.parse_decimal(whole + fraction)).to_integer()
+  (if mantissa.starts_with("-") { magnitude.neg() } else { magnitude }).mul(
+    ten_to_the(1_400 - fraction.size + try exponent.to_int())
   )
+}
+
+fn are_far_apart(one: big.Integer, other: big.Integer) -> Bool {
+  one.sub(other).abs().compare(ten_to_the(1_400)) > 0
+}
+
+// Returns, for each of the text's commas, any number that it could be the decimal comma of.
+fn comma_readings(text: Str) -> List<big.Integer?> {
+  text.trim_prefix("\u{feff}").words().list().flat_map(stretch => {
+    sides = stretch.split(',').list()
+    is_decimal = sides.size == 2
+      and sides[0].bytes.last() is some('0'..='9')
+      and sides[1].bytes.first() is some('0'..='9')
+    List.filled(sides.size - 1, if is_decimal { number_in(sides.join(".")) } else { none })
+  })
 }
 
 // Returns the text's fields and separators, apart from those that don't count.
@@ -236,7 +293,14 @@ fn is_close_by_model(original: Str, reproduction: Str) -> Bool {
     if field == second[i] { continue }
     one = number_in(field) else return false
     other = number_in(second[i]) else return false
-    if one.sub(other).abs().compare(ten_to_the(999)) > 0 { return false }
+    if are_far_apart(one, other) { return false }
+  }
+
+  others = comma_readings(reproduction)
+  for i, reading in comma_readings(original) {
+    if (reading, others[i]) is (some(one), some(other)) and are_far_apart(one, other) {
+      return false
+    }
   }
 
   true
@@ -269,5 +333,23 @@ test "so are longer texts with many spaces, and a few edits" (seed: u64, chunk_s
 
     (first, second) = (original.join(""), edited.join(""))
     expect (mismatch(first, second, chunk_size) is none) == is_close_by_model(first, second)
+  }
+}
+
+test "so are texts whose commas may or may not be decimal, however they're padded" {
+  set_time_limit(2m)
+  edges = ["", " ", "\n", ",", ", ", " ,", "7,", "7, ", ",7", "x", "d+1", "x".repeat(401)]
+  for before in edges {
+    for after in edges {
+      for comma in [",", " ,", ", ", ",-", ",,"] {
+        for padding in [["", ""], [" ", ""], ["", " "]] {
+          one = "{before}{padding[0]}-0{comma}9{padding[1]}{after}"
+          for other in ["{before}0,9{after}", "{before}0{comma}9{after}", "{before}0,09{after}"] {
+            expect (mismatch(one, other, 7) is none) == is_close_by_model(one, other)
+            expect (mismatch(other, one, 7) is none) == is_close_by_model(other, one)
+          }
+        }
+      }
+    }
   }
 }
