@@ -25,6 +25,8 @@ None.
 12. A comparison without `tables` reads no file as a table, and its `table_checks` is empty.
 13. A step is always a suspect if a setting differs that isn't named in `ignore_settings`.
 14. Ignoring settings changes nothing that's stored, and a kit still has all of its step's settings.
+15. Outside tables, two numbers with decimal commas, each standing alone between other separators,
+    are close only if they're within the tolerance.
 
 ## Other rules
 - Anyone who can reach the server may join. Quotas are for each member, and nothing limits their sum.
@@ -36,8 +38,8 @@ None.
 - Whoever asks for a comparison declares its tolerance, and the report repeats it beside each file
   that it was used on.
 - Unless a file is described as a table, a tolerance covers every number in it. So ids 100001 and
-  100002 are close under a relative 1e-4, and version 3.10 is close to 3.1. A comma always separates,
-  so `1,000` and `2,000` are close under an absolute 1.
+  100002 are close under a relative 1e-4, and version 3.10 is close to 3.1. A comma never groups
+  thousands, so `1,000` and `2,000` are close under an absolute 1.
 - A renamed output is a different output, so a step that puts the date in its file's name is
   unrepeatable even if the bytes match.
 - A file takes at most 1 GiB, and a member's uploads 20 GiB or 100,000 files. Uploading the same
@@ -71,6 +73,8 @@ None.
   exactly, and the spaces beside them count. A file with a zero byte is never close.
 - Where one file has a number and the other has text, `first_mismatch` quotes those two, and not the
   spaces before them. It quotes a CR LF whole.
+- `first_mismatch` is the earliest in the file, so a pair that fails only as decimal commas comes
+  before any later mismatch.
 - The general tolerance covers a file that a step wrote in either run, even if the other run was
   supplied with it.
 - A tolerance for a file that neither run has is refused, since it's probably a typo.

@@ -94,6 +94,19 @@ Under a tolerance these don't count either, though files that differ in them are
 - A UTF-8 byte order mark at the very start of a file.
 - `D` or `d` in place of an exponent's `e`, if a sign follows it, as in `1.0D+00`.
 
+**Decimal commas.** The text can't settle whether `0,5` is one number or two, so it has to pass both
+ways. A comma always separates, and the numbers on its two sides are compared. Then take the stretch
+of text around it, between separators other than the comma, which are whitespace and
+`;:=()[]{}<>|%"'`. If in both files that has just one comma, with a digit on each side, and would be
+a number with a point in its place, those two numbers have to be within the tolerance too. Where only
+this fails, the mismatch quotes both stretches whole, as for `0,005` against `0,5`. The limits are:
+- Numbers that are close as decimals may fail as parts, as `0,5` does against `0,50`, and `0,999`
+  against `1,000`.
+- Two whole numbers may fail as a decimal. The row `1,999` isn't within 1% of `1,1000`, since 1.999
+  is far from 1.1000. Describe such a file as a table, where a comma is never a decimal point.
+- Any other stretch is compared only by its parts: one with another comma, even at its end, with a
+  point or a unit, or of over 400 bytes. So `1,05,7` is close to `1,5,7`, and `1.000,05` to `1.000,5`.
+
 | Verdict | Meaning | Suspect |
 |-|-|-|
 | `identical` | Inputs, settings and outputs all match exactly | |
@@ -207,6 +220,7 @@ The rules are numbered as in NOTES.md. Most are proved in part, and these limits
 | 12. Only described files are read as tables | Only a described file is chosen to be read as a table, and `table_checks` lists just the checks of tables | That it's then read in the way that was chosen |
 | 13. A setting that you didn't name always counts | A step is a suspect if a setting differs that isn't ignored. Just the settings that you named are chosen to be ignored, and only they are marked `ignored`. The check for unknown names passes exactly when some step has each | That a comparison makes that check, and how it refuses a bad list |
 | 14. Ignoring settings changes nothing that's stored | | That stored runs and kits keep all of their settings. The compiler checks that a comparison saves nothing |
+| 15. Numbers with decimal commas are close only within their tolerance | Only the arithmetic, as under rule 4 | Finding them, and comparing them both ways |
 
 It's also proved that steps are paired as described under Comparing. And a run that passes its
 checks has the steps that were sent, with one content and at most one writer for each file's name.

@@ -102,7 +102,8 @@ fn Layout.print(self, rows: [List<Int>]) -> Text {
       @number(value).pad_start(@width)
     })
 
-    "{cells[0]} {cells[1]},{cells[2]}{if @has_crlf { "\r\n" } else { "\n" }}"
+    // The empty cell keeps a comma from being read as a decimal comma.
+    "{cells[0]} {cells[1]},,{cells[2]}{if @has_crlf { "\r\n" } else { "\n" }}"
   })
 
   (if @has_bom { "\u{feff}" } else { "" }) + lines.join("")

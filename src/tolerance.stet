@@ -15,12 +15,12 @@ const exponent_marks = ascii_set("eEdD")
 const fortran_marks = ascii_set("dD")
 
 // Accepts such forms as 12, -0.5, +.5, 3., 6.02E+23 and 1.0D+00.
-pub fn is_number(text: [u8]) -> Bool {
+pub fn is_number(text: [u8], point: u8 = '.') -> Bool {
   if text.size > max_number_bytes { return false }
   start = after_sign(text, 0)
-  point = text.skip(start, digits)
-  has_point = text.get(point) == '.'
-  end = if has_point { text.skip(point + 1, digits) } else { point }
+  whole_end = text.skip(start, digits)
+  has_point = text.get(whole_end) == point
+  end = if has_point { text.skip(whole_end + 1, digits) } else { whole_end }
   if end - start == (if has_point { 1 } else { 0 }) { return false }
   mark = text.get(end) else return true
   exponent_start = after_sign(text, end + 1)
