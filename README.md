@@ -10,7 +10,7 @@ repeat each suspect step.
     tmp/main
 
 It listens on 127.0.0.1:8080 and keeps its data in data/. Set HOST, PORT or DATA to change those.
-The contents of uploads are in data/files, outside the store, so back up the whole folder.
+The contents of uploads are in data/files, outside the store, so [back up](#backing-up) the whole folder.
 Runs are kept in memory. Give the server at least 2 GiB, which it needs to compare the largest runs,
 and to delete them once that memory is full.
 
@@ -77,6 +77,15 @@ that, the answer is 409 `damaged_file`, with the digest as `field`, and the log 
 
 To mend your copy, upload the same bytes again. That answers 200, keeps `uploaded_at`, and works
 even if a run refers to the file or your quota is full.
+
+## Backing up
+```sh
+tar -cf backup.tar -C "${DATA:-data}" .
+```
+To restore it:
+```sh
+mkdir restored && tar -xf backup.tar -C restored
+```
 
 ## Comparing
 Steps are paired by name, or failing that by the names of their outputs. Files are compared exactly

@@ -1,0 +1,74 @@
+#!/usr/bin/env python3
+"""Runs README.md's own commands to back up a busy server and to restore it, and checks that nothing is lost."""
+import hashlib
+import http.client
+import os
+import pathlib
+import re
+import subprocess
+import threading
+import time
+from concurrent.futures import ThreadPoolExecutor
+
+from harness import Member, Server
+
+README = (pathlib.Path(__file__).parent.parent / "README.md").read_text()
+BACK_UP, RESTORE = re.findall(r"```sh\n(.*?)```", README.split("## Backing up\n")[1].split("\n## ")[0], re.S)
+
+
+def upload(member, contents):
+    return member.call("POST", "/files", contents, 201)["sha256"]
+
+
+def record_a_run(member, kept):
+    digest = upload(member, os.urandom(20_000))
+    kept.append(f"/files/{digest}")
+    kept.append("/runs/" + member.record([{"name": "a", "outputs": {"x": digest}}]))
+
+
+def repeat(work, member, kept, is_over):
+    while not is_over.is_set():
+        try:
+            work(member, kept)
+        except (OSError, http.client.HTTPException):
+            return  # The server has stopped.
+
+
+def list_all(member, kind):
+    found, start = [], ""
+    while start is not None:
+        page = member.call("GET", f"/{kind}?from={start}")
+        found += page[kind]
+        start = page["next"]
+    return found
+
+
+def check_backup(works):
+    is_over, kept = threading.Event(), []
+    with Server() as server, ThreadPoolExecutor(len(works)) as pool:
+        # The commands see that the server has exited only once its parent has waited for it.
+        threading.Thread(target=server.process.wait, daemon=True).start()
+        member = Member("ann")
+        workers = [pool.submit(repeat, work, member, kept, is_over) for work in works]
+        try:
+            while len(kept) < 200 and not any(worker.done() for worker in workers):
+                time.sleep(0.05)
+            acknowledged = list(kept)
+            backup = subprocess.run(BACK_UP, shell=True, env=server.settings | {"pid": str(server.process.pid)})
+        finally:
+            is_over.set()
+        for worker in workers:
+            worker.result()
+        assert len(acknowledged) >= 200
+
+    subprocess.run(RESTORE, shell=True, check=True)
+    with Server(DATA="restored"):
+        files = [f"/files/{file['sha256']}" for file in list_all(member, "files")]
+        runs = [f"/runs/{run['id']}" for run in list_all(member, "runs")]
+        assert set(acknowledged) <= set(files + runs), "something that was acknowledged is missing"
+        for path in files:
+            assert path.endswith(hashlib.file_digest(member.open("GET", path), "sha256").hexdigest()), f"{path} is lost"
+    backup.check_returncode()
+
+
+check_backup([record_a_run] * 6)
