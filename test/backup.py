@@ -2,10 +2,13 @@
 """Runs README.md's own commands to back up a busy server and to restore it, and checks that nothing is lost."""
 import hashlib
 import http.client
+import itertools
 import os
 import pathlib
 import re
+import shutil
 import subprocess
+import tempfile
 import threading
 import time
 from concurrent.futures import ThreadPoolExecutor
@@ -26,6 +29,20 @@ def record_a_run(member, kept):
     kept.append("/runs/" + member.record([{"name": "a", "outputs": {"x": digest}}]))
 
 
+def upload_and_delete(member, _):
+    member.call("DELETE", "/files/" + upload(member, os.urandom(20_000)), status=204)
+
+
+def upload_slowly(member, kept):
+    """Keeps the server at work for a while after it's been told to stop."""
+    def chunks():
+        for _ in range(20):
+            time.sleep(0.1)
+            yield os.urandom(20_000)
+
+    kept.append("/files/" + upload(member, chunks()))
+
+
 def repeat(work, member, kept, is_over):
     while not is_over.is_set():
         try:
@@ -43,9 +60,16 @@ def list_all(member, kind):
     return found
 
 
-def check_backup(works):
+def check_backup(works, is_linked):
+    os.makedirs("live/data")
+    settings = {"DATA": "live/data"}
+    if is_linked:
+        settings["MORE_DATA"] = os.path.abspath("live/disk")
+        os.mkdir("live/disk")
+        os.symlink(settings["MORE_DATA"], "live/data/files")
+
     is_over, kept = threading.Event(), []
-    with Server() as server, ThreadPoolExecutor(len(works)) as pool:
+    with Server(**settings) as server, ThreadPoolExecutor(len(works)) as pool:
         # The commands see that the server has exited only once its parent has waited for it.
         threading.Thread(target=server.process.wait, daemon=True).start()
         member = Member("ann")
@@ -61,6 +85,7 @@ def check_backup(works):
             worker.result()
         assert len(acknowledged) >= 200
 
+    shutil.rmtree("live")
     subprocess.run(RESTORE, shell=True, check=True)
     with Server(DATA="restored"):
         files = [f"/files/{file['sha256']}" for file in list_all(member, "files")]
@@ -71,4 +96,7 @@ def check_backup(works):
     backup.check_returncode()
 
 
-check_backup([record_a_run] * 6)
+top = os.getcwd()
+for is_linked, others in itertools.product((True, False), ([], [upload_and_delete, upload_slowly])):
+    os.chdir(tempfile.mkdtemp(dir=top))
+    check_backup([record_a_run] * 6 + others, is_linked)
