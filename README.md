@@ -10,7 +10,8 @@ repeat each suspect step.
     tmp/main
 
 It listens on 127.0.0.1:8080 and keeps its data in data/. Set HOST, PORT or DATA to change those.
-The contents of uploads are in data/files, outside the store, so [back up](#backing-up) the whole folder.
+The contents of uploads are in data/files, outside the store, so follow the steps for
+[backing up](#backing-up).
 Runs are kept in memory. Give the server at least 2 GiB, which it needs to compare the largest runs,
 and to delete them once that memory is full.
 
@@ -79,13 +80,25 @@ To mend your copy, upload the same bytes again. That answers 200, keeps `uploade
 even if a run refers to the file or your quota is full.
 
 ## Backing up
+**A plain copy of a running server may lack files,** and yet start without complaint, since it gets
+the store and the files at different moments. So stop the server, wait until it has exited, and only
+then copy the whole folder. With `pid` set to the server's process id:
 ```sh
-tar -cf backup.tar -C "${DATA:-data}" .
+kill "$pid"
+while kill -0 "$pid" 2>/dev/null; do sleep 1; done
+(umask 077 && tar -chf backup.new -C "${DATA:-data}" . && sync backup.new && mv backup.new backup.tar)
 ```
-To restore it:
+Then start the server again. If a service manager runs it, stop and start it through that. Requests
+get about 8 s to finish, so a long upload may have to be sent again. `-h` copies the files even if
+data/files is a link, and an earlier backup.tar is replaced only if `tar` succeeds. Keep it on another
+machine, and keep it private, since it has the members' accounts and unpublished uploads.
+
+To restore it, unpack it into a new folder, and never over other data:
 ```sh
-mkdir restored && tar -xf backup.tar -C restored
+mkdir -m 700 restored && tar -xf backup.tar -C restored
 ```
+Then start the server with `DATA=restored tmp/main`. It has every run and upload that was there when
+the server stopped.
 
 ## Comparing
 Steps are paired by name, or failing that by the names of their outputs. Files are compared exactly
@@ -244,5 +257,6 @@ Reports are tested against a slow model that calls none of the code (src/model.t
 and through the server. Close files, lineage and several members' requests at once have models of
 their own, as do tables (test/table_model.py), and the tolerance arithmetic is tested against exact
 fractions. The scripts in test/ run the largest files, tables, runs and reports through the built
-program, delete from a full store, and damage a file during its download. slow/full_quota.py, which
-is run by hand, mends a file with the quota full and downloads a kit of 20 GiB.
+program, delete from a full store, damage a file during its download, and run this page's commands
+to back up a busy server and restore it. slow/full_quota.py, which is run by hand, mends a file with
+the quota full and downloads a kit of 20 GiB.

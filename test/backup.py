@@ -43,12 +43,14 @@ def upload_slowly(member, kept):
     kept.append("/files/" + upload(member, chunks()))
 
 
-def repeat(work, member, kept, is_over):
+def repeat(work, member, kept, has_begun, is_over):
     while not is_over.is_set():
         try:
             work(member, kept)
-        except (OSError, http.client.HTTPException):
-            return  # The server has stopped.
+        except (OSError, http.client.HTTPException, AssertionError):
+            if has_begun.is_set():
+                return  # A server that's stopping refuses new requests, and cuts off slow ones.
+            raise
 
 
 def list_all(member, kind):
@@ -68,22 +70,22 @@ def check_backup(works, is_linked):
         os.mkdir("live/disk")
         os.symlink(settings["MORE_DATA"], "live/data/files")
 
-    is_over, kept = threading.Event(), []
+    has_begun, is_over, kept = threading.Event(), threading.Event(), []
     with Server(**settings) as server, ThreadPoolExecutor(len(works)) as pool:
         # The commands see that the server has exited only once its parent has waited for it.
         threading.Thread(target=server.process.wait, daemon=True).start()
         member = Member("ann")
-        workers = [pool.submit(repeat, work, member, kept, is_over) for work in works]
+        workers = [pool.submit(repeat, work, member, kept, has_begun, is_over) for work in works]
         try:
             while len(kept) < 200 and not any(worker.done() for worker in workers):
                 time.sleep(0.05)
             acknowledged = list(kept)
+            has_begun.set()
             backup = subprocess.run(BACK_UP, shell=True, env=server.settings | {"pid": str(server.process.pid)})
         finally:
             is_over.set()
         for worker in workers:
             worker.result()
-        assert len(acknowledged) >= 200
 
     shutil.rmtree("live")
     subprocess.run(RESTORE, shell=True, check=True)
