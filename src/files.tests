@@ -1,5 +1,5 @@
 import random
-import server/scenarios { anonymous, kill, start }
+import server/scenarios { Reply, TestClient, anonymous, kill, start }
 import ./clients { sign_up, with_server }
 import ./samples { digest_of }
 
@@ -27,6 +27,28 @@ test "a file comes back byte for byte, even an empty one" (contents: List<u8>) {
     digest = ann.call_with_bytes("POST", "/files", contents).text_at("sha256")
     reply = ann.get("/files/{digest}")
     expect reply.status() == 200 and reply.bytes() == contents
+  })
+}
+
+const form = "--x\r\nContent-Disposition: form-data; name=file\r\n\r\nslope=0.5\n\r\n--x--\r\n"
+
+fn upload_as(client: TestClient, content_type: Str) -> Reply {
+  clients.upload(client.with_header("content-type", content_type), form)
+}
+
+test "a form is refused, since it isn't the file that it holds" {
+  with_server(() => {
+    ann = sign_up("ann")
+    for content_type in ["multipart/form-data; boundary=x", "Multipart/Form-Data"] {
+      refusal = upload_as(ann, content_type)
+      expect refusal.status() == 415 and refusal.text_at("error") == "form_upload"
+      expect refusal.text_at("message").contains("the file itself as the body")
+      expect upload_as(anonymous(), content_type).status() == 401
+    }
+
+    expect ann.get("/files").int_at("files.size") == 0 and clients.paths_on_disk(form).is_empty()
+    stored = upload_as(ann, "application/x-www-form-urlencoded")
+    expect stored.status() == 201 and stored.text_at("sha256") == digest_of(form)
   })
 }
 
