@@ -52,6 +52,52 @@ test "a form is refused, since it isn't the file that it holds" {
   })
 }
 
+// Sends the form under any Content-Type lines, even ones that a TestClient can't, and returns the
+// status.
+fn status_under(client: TestClient, content_types: [List<u8>]) -> Int? {
+  var request = copy "POST /files HTTP/1.1\r\nhost: localhost\r\nconnection: close\r\n".bytes
+  for (name, value) in client.headers { request.extend("{name}: {value}\r\n") }
+  for value in content_types { request.append(concat(["Content-Type:", value, "\r\n"])) }
+  request.extend("content-length: {form.size}\r\n\r\n{form}")
+  scenarios.connect_to("raw", scenarios.port)
+  scenarios.write_bytes("raw", request, 5s).bytes().words().get(1)?.to_int()
+}
+
+test "an upload is refused just if it's a form, however that's spelled, and then leaves nothing" {
+  with_server(() => {
+    ann = sign_up("ann")
+    parameters: List<List<u8>> = [
+      [],
+      concat([";"]),
+      concat([" \t; charset=utf-8; boundary=\"a,b;c\""]),
+      concat(["; type=multipart/form-data"]),
+      concat(["; name=", [0xe9]]),
+    ]
+
+    for media_type in ["multipart/form-data", " MULTIPART/FORM-DATA", "\tmultiPart/form-Data"] {
+      for rest in parameters {
+        expect status_under(ann, [concat([media_type, rest])]) == 415
+      }
+
+      lines = [concat([media_type]), concat(["text/plain"])]
+      expect status_under(ann, lines) == 415 and status_under(ann, lines.reversed()) == 415
+    }
+
+    expect ann.get("/files").int_at("files.size") == 0 and clients.paths_on_disk(form).is_empty()
+    expect scenarios.stored_rows("loose_files").is_empty()
+
+    expect status_under(ann, []) == 201
+    for media_type in ["", "text/csv", "multipart/mixed", "multipart/form-data2", "no type"] {
+      for rest in parameters {
+        line = concat([media_type, rest])
+        expect status_under(ann, [line]) == 200 and status_under(ann, [line, line]) == 200
+      }
+    }
+
+    expect ann.get("/files/{digest_of(form)}").body == form
+  })
+}
+
 test "a range is just those bytes, wherever it falls among the blocks" {
   set_time_limit(2m)
   contents = random.new(1).bytes(600_000)
