@@ -53,7 +53,7 @@ All but `/join`, `/login` and `/healthz` need `Authorization: Bearer TOKEN`.
 | Route | What it does |
 |-|-|
 | `POST /join`, `/login`, `/logout` | The first two take `name` and `password`, and give a `token` |
-| `POST /files` | Stores the body, and gives its `sha256` |
+| `POST /files` | Stores the body, and gives its `sha256`. Send the file itself, as `curl --data-binary @FILE` does. A `multipart/form-data` form, as from `curl -F`, gets 415 `form_upload` |
 | `GET /files` | Lists your uploads |
 | `GET /files/:sha256` | Downloads a file of yours, or of any run |
 | `DELETE /files/:sha256` | Deletes your upload, or gives 409 while any run refers to it |

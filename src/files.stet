@@ -40,6 +40,14 @@ data Outcome { response: Response, replaced: StoredFile? = none }
 // Uploading the same bytes again answers 200 in place of 201, so a retry needs no idempotency key.
 // The member may then discard their own copy, so ours is replaced unless it's been found sound.
 fn upload(caller: SignedIn<Text>, edit out: http.Stream, request: Request) {
+  if is_form(request) {
+    fail error.new(
+      415,
+      "send the file itself as the body, as curl --data-binary @FILE does, and not a form",
+      code: "form_upload",
+    )
+  }
+
   outcome = shelf.receive(
     () => out.next_chunk(request),
     (digest, file) => {
@@ -71,6 +79,19 @@ fn upload(caller: SignedIn<Text>, edit out: http.Stream, request: Request) {
 
   if outcome.replaced is some(file) { shelf.erase_if_loose(file.id) }
   out.send(outcome.response)
+}
+
+// `request.media_type()` would refuse any upload whose header is repeated or isn't UTF-8.
+fn is_form(request: Request) -> Bool {
+  only_line = request.header_bytes("content-type") catch error.Error { status: 400, .. } {
+    return request.headers_to_forward(["content-type"]).any(((_, line)) => names_a_form(line))
+  }
+
+  only_line is some(line) and names_a_form(line)
+}
+
+fn names_a_form(content_type: [u8]) -> Bool {
+  content_type.cut(';').0.trim().equals_no_case_ascii("multipart/form-data")
 }
 
 fn sound_copy(member: Str, digest: Digest) -> StoredFile? {
