@@ -34,6 +34,13 @@ test allowed {
   "1", "0.1", "10", "12"                           => true
   "1", "0.1", "10", "12.001"                       => false
 
+  // The edges are exact, even beside zero or a tiny allowance.
+  "1e-300", "1e-9", "0", "1e-301"                  => true
+  "1e-300", "1e-9", "0", "2e-300"                  => false
+  "0", "1e-9", "0", "1e-400"                       => false
+  "0.01", "0", "1.00", "1.01"                      => true
+  "0.01", "0", "1.00", "1.0100000000000000001"     => false
+
   // These are out of a float's range.
   "0", "0", "1e-999", "2e-999"                     => false
   "0", "1e-3", "1e999", "1.001e999"                => true
