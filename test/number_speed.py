@@ -1,8 +1,10 @@
 #!/usr/bin/env python3
 """Checks that numbers on the edge of a tolerance are compared about as quickly as those well inside it."""
 import ctypes
+import itertools
 import random
 import time
+from decimal import Decimal
 
 from harness import Member, Server
 
@@ -56,6 +58,23 @@ def check_usual_cases(server, member):
     check(server, member, prices, {"absolute": 0.0101}, [{"absolute": 0.01}])
 
 
+def check_every_edge(server, member):
+    """Each kind of edge, in each notation, as text and as a table, and beside a tiny other part of the tolerance."""
+    for (notation, exponent), tables in itertools.product((("f", 0), ("f", -6), (".18e", -120)), ({}, {"t": {}})):
+        unit = Decimal(1).scaleb(exponent)
+        numbers = [n * 1_000 * unit for n in draw(-9_999, 9_999)]
+        roomy = {"absolute": float(2 * unit), "relative": 0.002}
+        for moved, edge in (
+            (lambda n: n, {}),
+            (lambda n: n + unit, {"absolute": float(unit)}),
+            (lambda n: n + n / 1_000, {"relative": 0.001}),
+            (lambda n: n + abs(n) / 1_000 + unit, {"absolute": float(unit), "relative": 0.001}),
+        ):
+            pairs = [(f"{n:{notation}}", f"{moved(n):+{notation}}") for n in numbers]
+            check(server, member, pairs, roomy, [edge, {"absolute": 1e-300, "relative": 1e-300} | edge], tables)
+
+
 with Server() as server:
     member = Member("ann")
     check_usual_cases(server, member)
+    check_every_edge(server, member)
