@@ -231,7 +231,7 @@ The rules are numbered as in NOTES.md. Most are proved in part, and these limits
 | 1. A step is unrepeatable only if just its outputs differ | Each verdict is given exactly when the table of verdicts and the rules for ignoring settings say. An unrepeatable step lists no changed input or setting, and lists an output that isn't close | |
 | 2. Every difference is reported | Every step of both runs is in the report, with exactly the settings, inputs and outputs that differ. `results`, `passes_to` and `outcome` are as described under [Comparing](#comparing). Runs are `identical` only if each step has an exact match in the other | `reaches_results`, and that nothing is listed twice |
 | 3. A run's files are kept | No route removes an upload while a run refers to it, or records a run whose file hasn't been uploaded. The server erases a stored file only after checking that it's marked for erasing | That check itself, saving a file's bytes, and erasing them promptly. That a file in use is never marked is checked at run time |
-| 4. Text files are close only within their tolerance | The files chosen for comparing are just those that differ and have a tolerance or a description. Each is chosen with its own, and gets the answer that was found for it. The exact arithmetic on two numbers is right | Reading the files, finding and parsing their numbers, passing over padding and the like, and the quicker estimate in floats that decides most pairs |
+| 4. Text files are close only within their tolerance | The files chosen for comparing are just those that differ and have a tolerance or a description. Each is chosen with its own, and gets the answer that was found for it. The exact arithmetic on two numbers is right, both the quick kind and the kind for long numbers | Reading the files, finding and parsing their numbers, passing over padding and the like, and the quicker estimate in floats that decides most pairs |
 | 5. The earliest steps are named, and suspects get kits | A step is offered a kit from each of its runs exactly when it's a suspect. The offer names that step and just its inputs | Which steps are `earliest`, that they account for every departure, and what's in the archive |
 | 6. Nobody alters a run, or deletes what isn't theirs | No route edits a run, or deletes another member's run or upload | |
 | 7. An upload is private until a run refers to it | No route lets someone else publish it in a run. The lookup behind downloads, kits and comparisons finds a file exactly if it's yours or a run refers to it. The checks on deleting a file and recording a run refuse a private file just as they do one that nobody has | That each route uses that lookup and those checks for its caller, and that no other reply, such as a list, reveals the upload |

@@ -3,10 +3,10 @@ import json { Json }
 import ./descriptions { Rule }
 import ./gaps { Gap, Gauge }
 import ./numeric_text { Side }
-import ./short_numbers { Difference, Short }
+import ./short_numbers { Difference }
 import ./table_limits { TooLarge, max_report_bytes }
 import ./table_text { Row }
-import ./tolerance { Declared, Tolerance, is_number }
+import ./tolerance { Tolerance, is_number }
 
 // A column is in just one of the tables, or else has all the other fields.
 pub data ColumnCheck {
@@ -58,26 +58,11 @@ pub fn pair(original: [List<u8>], reproduction: [List<u8>]) -> Map<Text, Place> 
   shown
 }
 
-// A tolerance, with its two parts in the quicker form too if they fit.
-type Allowed { tolerance: Tolerance, absolute: Short?, relative: Short? }
-
-fn Allowed.new(declared: Declared) -> Allowed {
-  Allowed {
-    tolerance: declared.parsed(),
-    absolute: Short.of(declared.absolute.source),
-    relative: Short.of(declared.relative.source),
-  }
-}
-
-fn Allowed.quick_answer(self, difference: Difference?) -> Bool? {
-  (try difference).is_within(try @absolute, try @relative)
-}
-
 // A column that both tables have.
 pub type Tally {
   positions: (Size, Size),
   rule: Rule?,
-  allowed: Allowed?,
+  allowed: Tolerance?,
   changed: Size = 0,
   failed: Size = 0,
   first_failure: Failure? = none,
@@ -85,7 +70,7 @@ pub type Tally {
 }
 
 pub fn Tally.new(positions: (Size, Size), rule: Rule?) -> Tally {
-  allowed = if rule is some(:within(declared)) { Allowed(declared) } else { none }
+  allowed = if rule is some(:within(declared)) { declared.parsed() } else { none }
   Tally { positions, rule, allowed }
 }
 
@@ -131,7 +116,7 @@ fn Tally.add_numbers(edit self, original: [u8], reproduction: [u8]) -> Bool {
   }
 
   allowed = @allowed else return false
-  allowed.quick_answer(difference) else allowed.tolerance.allows(original, reproduction)
+  allowed.quick_answer(difference) else allowed.allows(original, reproduction)
 }
 
 pub fn Tally.check(self) -> ColumnCheck {

@@ -1,4 +1,4 @@
-// Exact arithmetic on numbers that fit in 128 bits, as nearly all in a table do. It's many times
+// Exact arithmetic on numbers that fit in 128 bits, as nearly all in a file do. It's many times
 // quicker than big integers, and settles the ties that floats can't. It gives none on an overflow.
 
 import big
@@ -147,7 +147,13 @@ pub fn Difference.is_within(self, absolute: Short, relative: Short) -> Bool? {
     }
   }
 
-  @distance.is_at_most(try absolute.plus(try relative.times(@base)))
+  share = try relative.times(@base)
+  if absolute.plus(share) is some(limit) { return @distance.is_at_most(limit) }
+
+  // The sum overflows if one part is tiny, such as 1e-300, so take the other off the distance.
+  (smaller, larger) = if share.is_at_most(absolute) { (share, absolute) } else { (absolute, share) }
+  if @distance.is_at_most(larger) { return true }
+  (try @distance.plus(Short { ..larger, units: -larger.units })).is_at_most(smaller)
 }
 
 pub const zero = Short { units: 0, exponent: 0 }

@@ -1,7 +1,3 @@
-import random
-import ./samples
-import ./tolerance { Tolerance }
-
 fn quick_answer(absolute: Str, relative: Str, original: Str, reproduction: Str) -> Bool? {
   (try Difference.between(original, reproduction)).is_within(
     try Short.of(absolute),
@@ -18,6 +14,10 @@ test quick_answer {
   "1e-999", "0", "0e999", ".1e-998"                    => true
   "1e999", "0", "1", "2"                               => true
   "1e-999", "0", "1", "2"                              => false
+  "1", "1e-300", "254", "255"                          => true
+  "1", "1e-300", "254", "255.0000000000000000001"      => false
+  "1e-300", "0.001", "1000", "999"                     => true
+  "1e-300", "0.001", "1000", "998.9999999999999999"    => false
   "1", "0", "1e-40", "1"                               => none
 }
 
@@ -27,17 +27,4 @@ test "numbers at the edge of 128 bits are compared rightly" {
   (one, nearly_twice) =
     (Short { units: 1, exponent: 38 }, Short { units: i128.max_value(), exponent: 0 })
   expect one.is_at_most(nearly_twice) and not nearly_twice.is_at_most(one)
-}
-
-test "a quick answer never contradicts the tolerance's own" (seed: u64) {
-  var rng = random.new(seed), answered = 0
-  for _ in 0..200 {
-    (original, reproduction) = samples.any_numbers(edit rng)
-    parts = List.filled_by(2, _ => "{rng.below(2) * rng.below(1_000)}e{rng.below(30) - 25}")
-    answer = quick_answer(parts[0], parts[1], original, reproduction) else continue
-    expect Tolerance.of(parts[0], parts[1])?.allows(original, reproduction) == answer
-    answered += 1
-  }
-
-  expect answered > 0
 }

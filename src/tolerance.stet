@@ -2,6 +2,7 @@
 // Floats alone would put 1.1 more than 0.1 from 1, and couldn't tell 19-digit integers apart.
 import big { Integer }
 import json { Json }
+import ./short_numbers { Difference, Short }
 
 // This limit and the one on exponents leave room for any 64-bit float, and bound the arithmetic.
 pub const max_number_bytes = 400
@@ -78,7 +79,15 @@ fn with_usual_mark(number: [u8]) -> List<u8> {
   number.map(byte => if fortran_marks.has(byte) { 'e' } else { byte })
 }
 
-pub type Tolerance { absolute: Exact, relative: Exact, rough_absolute: F64, rough_relative: F64 }
+// Its two parts are kept in each form that numbers are compared in.
+pub type Tolerance {
+  absolute: Exact,
+  relative: Exact,
+  rough_absolute: F64,
+  rough_relative: F64,
+  short_absolute: Short?,
+  short_relative: Short?,
+}
 
 // Returns none unless both are numbers, and neither is negative.
 pub fn Tolerance.of(absolute: Str, relative: Str) -> Tolerance? {
@@ -88,6 +97,8 @@ pub fn Tolerance.of(absolute: Str, relative: Str) -> Tolerance? {
     relative: exact(relative),
     rough_absolute: rough(absolute),
     rough_relative: rough(relative),
+    short_absolute: Short.of(absolute),
+    short_relative: Short.of(relative),
   }
 
   if found.absolute.units.negative or found.relative.units.negative { none } else { found }
@@ -110,15 +121,23 @@ pub fn Declared.parsed(self) -> Tolerance {
 // `is_number`.
 pub fn Tolerance.allows(self, original: [u8], reproduction: [u8]) -> Bool {
   @estimate(rough(original), rough(reproduction))
+    else @quick_answer(Difference.between(original, reproduction))
     else @allows_exactly(exact(original), exact(reproduction))
 }
 
+// This is exact, and so settles numbers on the very edge. Returns none if they're too long for it.
+pub fn Tolerance.quick_answer(self, difference: Difference?) -> Bool? {
+  (try difference).is_within(try @short_absolute, try @short_relative)
+}
+
 // Returns none if rounding could have changed the answer. The margin is about twenty times the most
-// that rounding can add up to, and its second term covers numbers that are too small for a float.
+// that rounding can add up to, and its last term covers numbers that are too small for a float.
 fn Tolerance.estimate(self, original: F64, reproduction: F64) -> Bool? {
   gap = (reproduction - original).abs()
   limit = @rough_absolute + @rough_relative * original.abs()
-  margin = 1e-14 * (original.abs() + reproduction.abs() + limit) + 1e-300 * (1.0 + @rough_relative)
+
+  // With the last term inside, the product is never subnormal, which would be slow to work out.
+  margin = 1e-14 * (original.abs() + reproduction.abs() + limit + 1e-286 * (1.0 + @rough_relative))
   if gap + margin < limit { true } else if gap - margin > limit { false } else { none }
 }
 

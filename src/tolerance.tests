@@ -1,3 +1,6 @@
+import random
+import ./samples
+
 test "what counts as a number" {
   expect is_number(each("0", "12", "-0.5", "+.5", "3.", "007", "6.02E+23", "1e-005", "1.e3"))
   expect not is_number(each("", "-", ".", "-.", "e5", "1e", "1e+", "1e1000", "1.2.3", "--1", "1x"))
@@ -92,4 +95,22 @@ test "an estimate never contradicts the exact answer" (units: [Int; 4], scales: 
     else panic("these are numbers")
   expect tolerance.allows(texts[2], texts[3])
     == tolerance.allows_exactly(exact(texts[2]), exact(texts[3]))
+}
+
+test "nor does a quick answer" (seed: u64) {
+  var rng = random.new(seed), answered = 0
+  for _ in 0..200 {
+    (original, reproduction) = samples.any_numbers(edit rng)
+    parts = List.filled_by(2, _ => {
+      "{rng.below(2) * rng.below(1_000)}e{if rng.below(8) == 0 { -300 } else { rng.below(30) - 25 }}"
+    })
+
+    tolerance = Tolerance.of(parts[0], parts[1]) else panic("these are numbers")
+    answer = tolerance.quick_answer(Difference.between(original, reproduction)) else continue
+    expect tolerance.allows_exactly(exact(original), exact(reproduction)) == answer
+    expect tolerance.allows(original, reproduction) == answer
+    answered += 1
+  }
+
+  expect answered > 0
 }

@@ -3,6 +3,7 @@
 import ctypes
 import itertools
 import random
+import statistics
 import time
 from decimal import Decimal
 
@@ -31,14 +32,15 @@ def check(server, member, pairs, roomy, edges, tables={}):
     runs = record(member, pairs)
     tolerances = [roomy, *edges]
     times = [[] for _ in tolerances]
-    for _ in range(7):
+    for _ in range(9):
         for tolerance, taken in zip(tolerances, times):
             began = cpu_seconds(server.process)
             assert member.compare(*runs, tolerance=tolerance, tables=tables)["results"]["t"] == "close", (pairs[0], tolerance)
             taken.append(cpu_seconds(server.process) - began)
 
     for tolerance, taken in zip(edges, times[1:]):
-        ratio = min(taken) / min(times[0])
+        # A machine's speed comes and goes, so each time is set against the one taken just before.
+        ratio = statistics.median(edge / usual for edge, usual in zip(taken, times[0]))
         assert ratio <= 2, f"{pairs[0]} and the like took {ratio:.1f} times as long under {tolerance} as under {roomy}"
 
 
