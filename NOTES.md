@@ -27,6 +27,7 @@ None.
 14. Ignoring settings changes nothing that's stored, and a kit still has all of its step's settings.
 15. Outside tables, two numbers with decimal commas, each standing alone between other separators,
     are close only if they're within the tolerance.
+16. An upload that succeeds can be downloaded byte for byte, and a refused one leaves nothing behind.
 
 ## Other rules
 - Anyone who can reach the server may join. Quotas are for each member, and nothing limits their sum.
@@ -46,8 +47,11 @@ None.
   bytes again gives 200, and keeps the first copy unless it's damaged or can't be read. Each member
   who uploads them has their own copy, and none of those can be deleted while a run refers to that
   content. An upload mends only its sender's copy.
-- A deleted file is erased from the disk at once, or at the next start if that fails. A download or
-  a comparison that has already opened it still finishes.
+- A deleted file is erased from the disk at once, or at the next start if that fails or its disk is
+  away. A download or a comparison that has already opened it still finishes.
+- An upload fails if data/files is removed or moved while it's arriving, or if the whole data folder
+  is gone.
+- An upload with several Content-Type lines is a form if any of them says so.
 - If the only sound copy is damaged after a download or a kit has begun to arrive, the reply breaks
   off before the first wrong byte.
 - A copy that the disk refuses to read may yet be sound. It's passed over, but if no other will do,

@@ -79,6 +79,11 @@ that, the answer is 409 `damaged_file`, with the digest as `field`, and the log 
 To mend your copy, upload the same bytes again. That answers 200, keeps `uploaded_at`, and works
 even if a run refers to the file or your quota is full.
 
+If the folder data/files is lost, the next upload makes it again, with no restart. But if it's a link
+whose target is gone, uploads get 500 and the link is left alone, until the target is back. The
+server won't start meanwhile. To keep the files on another disk, make data/files a link to a folder
+there, and name that folder in MORE_DATA.
+
 ## Backing up
 **A plain copy of a running server may lack files,** and yet start without complaint, since it gets
 the store and the files at different moments. So stop the server, wait until it has exited, and only
@@ -243,6 +248,7 @@ The rules are numbered as in NOTES.md. Most are proved in part, and these limits
 | 13. A setting that you didn't name always counts | A step is a suspect if a setting differs that isn't ignored. Just the settings that you named are chosen to be ignored, and only they are marked `ignored`. The check for unknown names passes exactly when some step has each | That a comparison makes that check, and how it refuses a bad list |
 | 14. Ignoring settings changes nothing that's stored | | That stored runs and kits keep all of their settings. The compiler checks that a comparison saves nothing |
 | 15. Numbers with decimal commas are close only within their tolerance | Only the arithmetic, as under rule 4 | Finding them, and comparing them both ways |
+| 16. An upload can be downloaded, or leaves nothing | Only what's under rule 9 | All the rest, including forms, crashes, and a folder that's lost before or during an upload |
 
 It's also proved that steps are paired as described under Comparing. And a run that passes its
 checks has the steps that were sent, with one content and at most one writer for each file's name.
@@ -257,6 +263,6 @@ Reports are tested against a slow model that calls none of the code (src/model.t
 and through the server. Close files, lineage and several members' requests at once have models of
 their own, as do tables (test/table_model.py), and the tolerance arithmetic is tested against exact
 fractions. The scripts in test/ run the largest files, tables, runs and reports through the built
-program, delete from a full store, damage a file during its download, and run this page's commands
-to back up a busy server and restore it. slow/full_quota.py, which is run by hand, mends a file with
-the quota full and downloads a kit of 20 GiB.
+program, delete from a full store, damage a file during its download, time numbers on the edge of a
+tolerance, and run this page's commands to back up a busy server and restore it. slow/full_quota.py,
+which is run by hand, mends a file with the quota full and downloads a kit of 20 GiB.

@@ -4,6 +4,7 @@
 // loose file is ever erased, so a crash at any point leaves nothing lost and nothing forgotten.
 import error
 import file_changes
+import file_details
 import io
 import settings
 import sha256
@@ -15,11 +16,29 @@ pub data Shelf { folder: Path }
 
 fn is_loose(id: Str) -> Bool { database.state().loose_files.has(id) }
 
-fn path_of(id: Str) -> Path { "{settings.Given<Shelf>.get().folder}/{id}" }
+fn folder_path() -> Path { settings.Given<Shelf>.get().folder }
+
+fn path_of(id: Str) -> Path { "{folder_path()}/{id}" }
+
+// Fails if the folder is gone, or is a link whose target is.
+fn find_folder() -> io.Stat {
+  io.stat(folder_path()) else fail io.error(folder_path(), :missing)
+}
+
+// Makes the folder again if it's been lost. It makes nothing in place of a link's target or the
+// store's folder, since their disk may come back.
+fn restore_folder() -> io.Stat {
+  path = folder_path()
+  file_details.make_folder(path, 0o700, durable: false) catch io.Error { reason: :exists, .. } {}
+
+  // Even if it was there, another upload may have made it and not yet synced it.
+  io.sync_parent(path)
+  find_folder()
+}
 
 // Erases what an earlier process left behind. Call it before any upload can begin.
 pub fn prepare() {
-  folder = settings.Given<Shelf>.get().folder
+  folder = folder_path()
   io.make_folders(folder)
   if file_changes.remove_temps(folder) > 0 { io.sync(folder) }
   for id in database.state().loose_files.all().keys() { erase_if_loose(id) }
@@ -38,16 +57,17 @@ pub fn receive<T: Owned>(
 
   // A file is offered only under the digest of the bytes that were saved in it.
   claim before hand_over<T>(_, digest, file) {
-    any save(saved_id, _) returned saved { saved_id == file.id and saved == (digest, file.size) }
+    any save(saved_id, _, _) returned saved { saved_id == file.id and saved == (digest, file.size) }
   }
 
+  folder = restore_folder() catch e { fail e.no_effect_error() }
   id = database.change(rules.no_caller(), (state, tx) => {
     new_id = tx.new_id()
     state.loose_files.insert(new_id, tx.now)
     new_id
   })
 
-  (digest, size) = save(id, source) catch e {
+  (digest, size) = save(id, folder, source) catch e {
     erase_if_loose(id)
     fail e
   }
@@ -71,16 +91,18 @@ fn hand_over<T: Owned>(
   keep(digest, file)
 }
 
-fn save(id: Str, source: fn() -> List<u8>? fails error.Error) -> (Digest, Size) {
+fn save(id: Str, folder: io.Stat, source: fn() -> List<u8>? fails error.Error) -> (Digest, Size) {
   var hash = sha256.Sha256.new(), size: Size = 0
-  io.save_with(
-    path_of(id),
-    add => while source() is some(chunk) {
+  io.save_with(path_of(id), add => {
+    while source() is some(chunk) {
       hash.add(chunk)
       size += chunk.size
       add(chunk)
-    },
-  ) catch io.Error(e) {
+    }
+
+    // If the folder was moved meanwhile, the file would be saved where nobody looks for it.
+    if not find_folder().is_same_file(folder) { fail io.error(folder_path(), :changed) }
+  }) catch io.Error(e) {
     fail e.no_effect_error()
   }
 
@@ -92,6 +114,9 @@ pub fn erase_if_loose(id: Str) {
   if not is_loose(id) { return }
   as_cleanup(() => {
     io.remove(path_of(id))
+
+    // Behind a link whose target is gone, the file only seemed to be missing.
+    if io.exists(folder_path()) { _ = find_folder() }
     database.change(rules.no_caller(), (state, tx) => {
       tx.allow_when_full()
       state.loose_files.remove(id)
