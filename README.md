@@ -89,14 +89,15 @@ there, and name that folder in MORE_DATA.
 the store and the files at different moments. So stop the server, wait until it has exited, and only
 then copy the whole folder. With `pid` set to the server's process id:
 ```sh
-kill "$pid"
-while kill -0 "$pid" 2>/dev/null; do sleep 1; done
-(umask 077 && tar -chf backup.new -C "${DATA:-data}" . && sync backup.new && mv backup.new backup.tar)
+kill "$pid" &&
+  while kill -0 "$pid" 2>/dev/null; do sleep 1; done &&
+  (umask 077 && tar -chf backup.new -C "${DATA:-data}" . && sync backup.new && mv backup.new backup.tar)
 ```
-Then start the server again. If a service manager runs it, stop and start it through that. Requests
-get about 8 s to finish, so a long upload may have to be sent again. `-h` copies the files even if
-data/files is a link, and an earlier backup.tar is replaced only if `tar` succeeds. Keep it on another
-machine, and keep it private, since it has the members' accounts and unpublished uploads.
+Then start the server again. If a service manager runs it, stop and start it through that, and run
+just the last line in between. Requests get about 8 s to finish, so a long upload may have to be sent
+again. `-h` copies the files even if data/files is a link, and an earlier backup.tar is replaced only
+if `tar` succeeds. Keep it on another machine, and keep it private, since it has the members'
+accounts and unpublished uploads.
 
 To restore it, unpack it into a new folder, and never over other data:
 ```sh
