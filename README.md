@@ -133,7 +133,8 @@ this fails, the mismatch quotes both stretches whole, as for `0,005` against `0,
 - Two whole numbers may fail as a decimal. The row `1,999` isn't within 1% of `1,1000`, since 1.999
   is far from 1.1000. Describe such a file as a table, where a comma is never a decimal point.
 - Any other stretch is compared only by its parts: one with another comma, even at its end, with a
-  point or a unit, or of over 400 bytes. So `1,05,7` is close to `1,5,7`, and `1.000,05` to `1.000,5`.
+  point or other text, or of over 400 bytes. So `1,05,7` is close to `1,5,7`, `1.000,05` to
+  `1.000,5`, and `$0,05` to `$0,5`.
 
 | Verdict | Meaning | Suspect |
 |-|-|-|
