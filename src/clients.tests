@@ -61,10 +61,51 @@ pub fn path_on_disk(contents: Str) -> Text {
   paths[0]
 }
 
-// Asks for a comparison. `more` has any other members of the request, each after a comma.
-pub fn ask(client: TestClient, original: Str, reproduction: Str, more: Str = "") -> Reply {
-  client.post(
-    "/compare",
-    "\{\"original\":\"{original}\",\"reproduction\":\"{reproduction}\"{more}\}",
-  )
+// Asks for a comparison. Each option is the JSON for the request's field of that name.
+pub fn ask(
+  client: TestClient,
+  original: Str,
+  reproduction: Str,
+  tolerance: Str? = none,
+  file_tolerances: Str? = none,
+  tables: Str? = none,
+  ignore_settings: Str? = none,
+) -> Reply {
+  var question = json.object().put("original", original).put("reproduction", reproduction)
+  for (field, option) in [
+    ("tolerance", tolerance),
+    ("file_tolerances", file_tolerances),
+    ("tables", tables),
+    ("ignore_settings", ignore_settings),
+  ] {
+    if option is some(value) { question = question.raw(field, value) }
+  }
+
+  client.post("/compare", question.finish())
+}
+
+// The ids of two recorded runs, and the member who compares them.
+pub data RunPair { member: TestClient, original: Text, reproduction: Text }
+
+// Records two runs of one step, which differ only in what it wrote to the file `t`.
+pub fn runs_writing(member: TestClient, original: Str, reproduction: Str) -> RunPair {
+  RunPair {
+    member,
+    original: record_with(member, "a: -> t=*", original),
+    reproduction: record_with(member, "a: -> t=*", reproduction),
+  }
+}
+
+pub fn RunPair.ask(
+  self,
+  tolerance: Str? = none,
+  tables: Str? = none,
+  ignore_settings: Str? = none,
+) -> Reply {
+  ask(@member, @original, @reproduction, tolerance, none, tables, ignore_settings)
+}
+
+// Compares them with `t` described as a table.
+pub fn RunPair.described(self, description: Str, tolerance: Str = "null") -> Reply {
+  @ask(tolerance, tables: json.object().raw("t", description).finish())
 }

@@ -1,6 +1,6 @@
 import tasks
 import server/scenarios { Reply, TestClient, anonymous }
-import ./clients { ask, record, record_with, sign_up, with_server }
+import ./clients { ask, record, runs_writing, sign_up, with_server }
 import ./model { Tolerances }
 import ./samples { digest_of, FileNumber }
 
@@ -104,7 +104,7 @@ test "outputs within the tolerance are reported, but don't make a step unrepeata
     rerun = record(ann, "fit: raw=1 -> loss=loss,1.1 time=time,60")
     expect ask(ann, original, rerun).text_at("steps.0.verdict") == "unrepeatable"
 
-    tight = ask(ann, original, rerun, `,"tolerance":{"absolute":0.1}`)
+    tight = ask(ann, original, rerun, tolerance: `{"absolute":0.1}`)
     expect tight.text_at("steps.0.verdict") == "unrepeatable"
     expect tight.json_at("results") == `{"loss":"close","time":"different"}`
     expect tight.json_at("numeric_checks.loss") == `{"tolerance":{"absolute":0.1,"relative":0}}`
@@ -115,40 +115,32 @@ test "outputs within the tolerance are reported, but don't make a step unrepeata
       ann,
       original,
       rerun,
-      `,"tolerance":{"absolute":0.1},"file_tolerances":{"time":{"relative":0.2}}`,
+      tolerance: `{"absolute":0.1}`,
+      file_tolerances: `{"time":{"relative":0.2}}`,
     )
     expect loose.text_at("outcome") == "within_tolerance" and loose.json_at("earliest") == "[]"
     expect loose.text_at("steps.0.outputs.1.status") == "close"
 
     exact =
-      ask(ann, original, rerun, `,"tolerance":{"absolute":10},"file_tolerances":{"loss":null}`)
+      ask(ann, original, rerun, tolerance: `{"absolute":10}`, file_tolerances: `{"loss":null}`)
     expect exact.json_at("results") == `{"loss":"different","time":"close"}`
   })
 }
 
-// Compares two runs of one step that differ only in what it wrote.
-fn compare_outputs(member: TestClient, original: Str, reproduction: Str, absolute: Str?) -> Reply {
-  ask(
-    member,
-    record_with(member, "a: -> x=*", original),
-    record_with(member, "a: -> x=*", reproduction),
-    ",\"tolerance\":{if absolute is some(number) { "\{\"absolute\":{number}\}" } else { "null" }}",
-  )
-}
+const hundredth = `{"absolute":0.01}`
 
 test "aligned columns don't make a sound step unrepeatable" {
   with_server(() => {
-    ann = sign_up("ann")
-    (original, rerun) = ("  -0.000  10.000\n", "   0.000   9.999\n")
-    loose = compare_outputs(ann, original, rerun, "0.01")
+    runs = runs_writing(sign_up("ann"), "  -0.000  10.000\n", "   0.000   9.999\n")
+    loose = runs.ask(tolerance: hundredth)
     expect loose.text_at("steps.0.verdict") == "within_tolerance"
     expect loose.text_at("steps.0.outputs.0.status") == "close"
 
-    tight = compare_outputs(ann, original, rerun, "0.0001")
+    tight = runs.ask(tolerance: `{"absolute":0.0001}`)
     expect tight.text_at("steps.0.verdict") == "unrepeatable"
-    expect tight.json_at("numeric_checks.x.first_mismatch")
+    expect tight.json_at("numeric_checks.t.first_mismatch")
       == `{"line":1,"reason":"number","original":"10.000","reproduction":"9.999"}`
-    expect compare_outputs(ann, original, rerun, none).text_at("steps.0.verdict") == "unrepeatable"
+    expect runs.ask(tolerance: "null").text_at("steps.0.verdict") == "unrepeatable"
   })
 }
 
@@ -163,10 +155,11 @@ test "padding, CR LF, a byte order mark and D exponents are excused, but only by
       ("\u{feff}1.000,2", "1.001,2"),
       ("{" ".repeat(1_000)}1", "1"),
     ] {
-      report = compare_outputs(ann, original, rerun, "0.01")
+      runs = runs_writing(ann, original, rerun)
+      report = runs.ask(tolerance: hundredth)
       expect report.text_at("outcome") == "within_tolerance"
       expect report.text_at("steps.0.outputs.0.status") == "close"
-      expect compare_outputs(ann, original, rerun, none).text_at("results.x") == "different"
+      expect runs.ask(tolerance: "null").text_at("results.t") == "different"
     }
   })
 }
@@ -183,11 +176,12 @@ test "forms that only look like those still count" {
       ("1\n", "1"),
       ("1d2", "100"),
     ] {
-      expect compare_outputs(ann, original, rerun, "0.01").text_at("results.x") == "different"
+      report = runs_writing(ann, original, rerun).ask(tolerance: hundredth)
+      expect report.text_at("results.t") == "different"
     }
 
-    report = compare_outputs(ann, "1\r\n 2.0d+00\r\n", "1\n30\n", "0.01")
-    expect report.json_at("numeric_checks.x.first_mismatch")
+    report = runs_writing(ann, "1\r\n 2.0d+00\r\n", "1\n30\n").ask(tolerance: hundredth)
+    expect report.json_at("numeric_checks.t.first_mismatch")
       == `{"line":2,"reason":"number","original":"2.0d+00","reproduction":"30"}`
   })
 }
@@ -196,9 +190,9 @@ test "a supplied file gets a tolerance only by name" {
   with_server(() => {
     ann = sign_up("ann")
     (original, rerun) = (record(ann, "a: raw=1.0 -> end=1"), record(ann, "a: raw=1.1 -> end=9"))
-    general = ask(ann, original, rerun, `,"tolerance":{"absolute":0.5}`)
+    general = ask(ann, original, rerun, tolerance: `{"absolute":0.5}`)
     expect general.text_at("steps.0.verdict") == "changed_inputs"
-    named = ask(ann, original, rerun, `,"file_tolerances":{"raw":{"absolute":0.5}}`)
+    named = ask(ann, original, rerun, file_tolerances: `{"raw":{"absolute":0.5}}`)
     expect named.text_at("steps.0.verdict") == "amplified"
   })
 }
@@ -209,7 +203,7 @@ test "the general tolerance covers a file that a step wrote in just one of the r
     written = record(ann, "make: -> x=1.0; fit: x=1.0 -> end=1")
     supplied = record(ann, "fit: x=1.1 -> end=1")
     for (original, rerun, at) in [(written, supplied, 1), (supplied, written, 0)] {
-      report = ask(ann, original, rerun, `,"tolerance":{"absolute":0.5}`)
+      report = ask(ann, original, rerun, tolerance: `{"absolute":0.5}`)
       expect report.text_at("steps.{at}.verdict") == "within_tolerance"
       expect report.text_at("steps.{at}.inputs.0.status") == "close"
     }
@@ -237,8 +231,6 @@ test "the server's report is the model's, whatever is tolerated or ignored" (
   ignored.retain(name => (original + reproduction).any(step => step.settings.has(name)))
 
   by_name = tolerances.by_name.map((name, allowed) => "\"{name}\":{tolerance_json(allowed)}")
-  more = ",\"tolerance\":{tolerance_json(general)},\"file_tolerances\":\{{by_name.join(",")}\}"
-    + ",\"ignore_settings\":{json.encode(ignored.keys())}"
   with_server(() => {
     (ann, bo) = (sign_up("ann"), sign_up("bo"))
     for member in [ann, bo] {
@@ -247,7 +239,15 @@ test "the server's report is the model's, whatever is tolerated or ignored" (
 
     first = ann.post("/runs", clients.steps_json(original)).text_at("id")
     second = bo.post("/runs", clients.steps_json(reproduction)).text_at("id")
-    expect json.sort_keys(ask(bo, first, second, more).body)
+    report = ask(
+      bo,
+      first,
+      second,
+      tolerance: tolerance_json(general),
+      file_tolerances: "\{{by_name.join(",")}\}",
+      ignore_settings: json.encode(ignored.keys()),
+    )
+    expect json.sort_keys(report.body)
       == model.report_under(tolerances, ignored, original, reproduction, (first, second))
   })
 }
@@ -260,15 +260,12 @@ test "a tolerance that makes no sense is refused" {
   with_server(() => {
     ann = sign_up("ann")
     id = record(ann, "a: -> x=1")
-    for more in [
-      `,"tolerance":{"absolute":-1}`,
-      `,"tolerance":{"relative":1e1000}`,
-      `,"tolerance":{"absolute":"1"}`,
-      `,"tolerance":{"percent":1}`,
-      `,"file_tolerances":{"x":{"relative":-1}}`,
-      `,"file_tolerances":{"y":{}}`,
-    ] {
-      expect ask(ann, id, id, more).status() == 400
+    for bad in [`{"absolute":-1}`, `{"relative":1e1000}`, `{"absolute":"1"}`, `{"percent":1}`] {
+      expect ask(ann, id, id, tolerance: bad).status() == 400
+    }
+
+    for bad in [`{"x":{"relative":-1}}`, `{"y":{}}`] {
+      expect ask(ann, id, id, file_tolerances: bad).status() == 400
     }
   })
 }
@@ -278,9 +275,9 @@ test "a mismatch is found past the first chunk of a file" {
     ann = sign_up("ann")
     filler = "{"w".repeat(99)},".repeat(3_000)
     (original, rerun) = (record(ann, "a: -> x=1,{filler}1"), record(ann, "a: -> x=1.5,{filler}3"))
-    report = ask(ann, original, rerun, `,"tolerance":{"absolute":1}`)
+    report = ask(ann, original, rerun, tolerance: `{"absolute":1}`)
     expect report.text_at("numeric_checks.x.first_mismatch.reproduction") == "3"
-    expect ask(ann, original, rerun, `,"tolerance":{"absolute":2}`).text_at("results.x") == "close"
+    expect ask(ann, original, rerun, tolerance: `{"absolute":2}`).text_at("results.x") == "close"
   })
 }
 
@@ -288,7 +285,7 @@ test "whatever fails during a comparison, files that differ are never called clo
   with_server(() => {
     ann = sign_up("ann")
     (original, rerun) = (record(ann, "a: -> x=1,5"), record(ann, "a: -> x=1,9"))
-    report = simulate(() => ask(ann, original, rerun, `,"tolerance":{"absolute":1}`))
+    report = simulate(() => ask(ann, original, rerun, tolerance: `{"absolute":1}`))
     if report.end is :status(200) { expect report.text_at("results.x") == "different" }
   })
 }
@@ -299,7 +296,7 @@ test "a comparison that overlaps the deletion of its run gives the report or 404
     (original, rerun) = (record(ann, "a: -> x=1,5"), record(ann, "a: -> x=1,6"))
     replies = simulate(only: [], () => tasks.map_index(2, i => {
       if i == 0 {
-        return ask(ann, original, rerun, `,"tolerance":{"absolute":1}`)
+        return ask(ann, original, rerun, tolerance: `{"absolute":1}`)
       }
 
       expect ann.delete("/runs/{rerun}").status() == 204

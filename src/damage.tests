@@ -3,12 +3,14 @@ import tasks
 import server/scenarios {
   Reply, TestClient, kill, power_loss, remove_file, set_disk_fault, start, write_file,
 }
-import ./clients { ask, path_on_disk, record, record_with, sign_up, upload, with_server }
+import ./clients {
+  ask, path_on_disk, record, record_with, runs_writing, sign_up, upload, with_server,
+}
 import ./samples { digest_of }
 
 with scenarios
 
-const within_a_hundredth = `,"tolerance":{"absolute":0.01}`
+const hundredth = `{"absolute":0.01}`
 
 fn check_is_refused(reply: Reply, contents: Str) {
   expect reply.status() == 409
@@ -39,7 +41,7 @@ fn Lab.check_is_sound(self) {
   for member in [@ann, @bob, @cyd] {
     expect member.get("/files/{digest_of(slope)}").body == slope
     expect member.get("/runs/{@original}/steps/1/kit").body.contains(slope)
-    report = ask(member, @original, @rerun, within_a_hundredth)
+    report = ask(member, @original, @rerun, tolerance: hundredth)
     expect report.text_at("steps.0.verdict") == "unrepeatable"
     expect report.text_at("steps.1.verdict") == "absorbed"
   }
@@ -53,7 +55,7 @@ test "a damaged file is refused by every route that would read it" {
       check_is_refused(member.get(path), slope)
       check_is_refused(member.with_header("range", "bytes=0-4").get(path), slope)
       check_is_refused(member.get("/runs/{lab.original}/steps/1/kit"), slope)
-      check_is_refused(ask(member, lab.original, lab.rerun, within_a_hundredth), slope)
+      check_is_refused(ask(member, lab.original, lab.rerun, tolerance: hundredth), slope)
       expect ask(member, lab.original, lab.rerun).text_at("outcome") == "diverged"
     }
   })
@@ -100,11 +102,9 @@ test "another member's private copy doesn't stand in for a damaged one" {
 
 test "a damaged file doesn't make a sound step unrepeatable" {
   with_server(() => {
-    ann = sign_up("ann")
-    original = record_with(ann, "a: -> x=*", "1.000\n2\n")
-    rerun = record_with(ann, "a: -> x=*", "1.001\n2\n")
+    runs = runs_writing(sign_up("ann"), "1.000\n2\n", "1.001\n2\n")
     write_file(path_on_disk("1.001\n2\n"), "9.001\n2\n")
-    check_is_refused(ask(ann, original, rerun, within_a_hundredth), "1.001\n2\n")
+    check_is_refused(runs.ask(tolerance: hundredth), "1.001\n2\n")
   })
 }
 
@@ -157,8 +157,8 @@ fn Experiment.read(self, member: TestClient, use: Use) -> Reply {
     :download => member.get("/files/{@digest}")
     :range => member.with_header("range", "bytes=0-4").get("/files/{@digest}")
     :kit => member.get("/runs/{@run}/steps/1/kit")
-    :as_original => ask(member, @run, @other_run, within_a_hundredth)
-    :as_reproduction => ask(member, @other_run, @run, within_a_hundredth)
+    :as_original => ask(member, @run, @other_run, tolerance: hundredth)
+    :as_reproduction => ask(member, @other_run, @run, tolerance: hundredth)
   }
 }
 

@@ -103,6 +103,6 @@ test "a kit or a comparison is refused if a later file has been lost or cut shor
     if each(true, false) { remove_file(path) } else { write_file(path, "1.5") }
 
     expect ann.get("/runs/{original}/steps/0/kit").status() == 409
-    expect ask(ann, original, rerun, `,"file_tolerances":{"second":{"absolute":1}}`).status() == 409
+    expect ask(ann, original, rerun, file_tolerances: `{"second":{"absolute":1}}`).status() == 409
   })
 }

@@ -47,7 +47,7 @@ fn set_up_member(name: Str) -> Customer {
   rerun = record(member, "fit: data={name} -> model={name},2")
   _ = member.get("/runs/{original}/lineage?name=model")
   _ = member.get("/runs/{original}/steps/0/kit")
-  _ = ask(member, original, rerun, `,"tolerance":{"absolute":1}`)
+  _ = ask(member, original, rerun, tolerance: `{"absolute":1}`)
   _ = upload(member, "{name} keeps this private")
   _ = member.delete("/runs/{record(member, "draft: -> notes={name},draft")}")
   _ = member.delete("/files/{digest_of("{name},draft")}")

@@ -1,26 +1,18 @@
 // Members compare runs while ignoring some of their settings.
 import json
 import server/scenarios { Reply, TestClient }
-import ./clients { ask, record, sign_up, with_server }
+import ./clients { RunPair, record, sign_up, with_server }
 
 with scenarios
 
-data Runs { member: TestClient, original: Text, reproduction: Text }
-
 // Each `@` in the steps stands for a host, which is "a" in the original and "b" in the
 // reproduction.
-fn on_two_hosts(member: TestClient, original: Str, reproduction: Str) -> Runs {
-  Runs {
+fn on_two_hosts(member: TestClient, original: Str, reproduction: Str) -> RunPair {
+  RunPair {
     member,
     original: record(member, original.replace("@", `host="a"`)),
     reproduction: record(member, reproduction.replace("@", `host="b"`)),
   }
-}
-
-fn Runs.ask(self, more: Str = "") -> Reply { ask(@member, @original, @reproduction, more) }
-
-fn Runs.ignoring(self, names: Str, more: Str = "") -> Reply {
-  @ask(",\"ignore_settings\":{names}{more}")
 }
 
 fn verdicts(report: Reply) -> Text {
@@ -39,15 +31,15 @@ test "a step that differs only in an ignored setting is within tolerance, and st
     expect plain.json_at("steps.0.settings")
       == `[{"name":"host","original":"a","reproduction":"b"}]`
 
-    report = runs.ignoring(host)
+    report = runs.ask(ignore_settings: host)
     expect verdicts(report) == "within_tolerance"
     expect report.text_at("outcome") == "within_tolerance" and report.json_at("earliest") == "[]"
     expect report.json_at("steps.0.suspect") == "false" and not report.contains(`"kit"`)
     expect report.json_at("steps.0.settings") == "[{ignored_host}]"
-    expect runs.ignoring(`["host","host"]`).body == report.body
-    expect runs.ignoring("[]").body == plain.body and runs.ask().body == plain.body
+    expect runs.ask(ignore_settings: `["host","host"]`).body == report.body
+    expect runs.ask(ignore_settings: "[]").body == plain.body and runs.ask().body == plain.body
 
-    itself = Runs { ..runs, reproduction: runs.original }.ignoring(host)
+    itself = RunPair { ..runs, reproduction: runs.original }.ask(ignore_settings: host)
     expect verdicts(itself) == "identical" and itself.json_at("steps.0.settings") == "[]"
   })
 }
@@ -61,7 +53,7 @@ test "ignoring the host leaves the step with another seed as the only suspect" {
   with_server(() => {
     ann = sign_up("ann")
     runs = on_two_hosts(ann, pipeline(7, 1, 1), pipeline(8, 2, 2))
-    report = runs.ignoring(host)
+    report = runs.ask(ignore_settings: host)
     expect verdicts(report) == "within_tolerance changed_settings inherited"
     expect report.json_at("earliest") == `["fit"]`
     expect report.json_at("steps.1.settings")
@@ -71,7 +63,8 @@ test "ignoring the host leaves the step with another seed as the only suspect" {
     expect runs.ask().json_at("earliest") == `["clean","fit"]`
 
     same_figure = on_two_hosts(ann, pipeline(7, 1, 1), pipeline(8, 2, 1))
-    expect verdicts(same_figure.ignoring(host)) == "within_tolerance changed_settings absorbed"
+    expect verdicts(same_figure.ask(ignore_settings: host))
+      == "within_tolerance changed_settings absorbed"
   })
 }
 
@@ -81,7 +74,7 @@ test "the stored runs and their kits keep an ignored setting" {
     runs = on_two_hosts(ann, pipeline(7, 1, 1), pipeline(8, 2, 2))
     paths = ["/runs/{runs.original}", "/runs/{runs.reproduction}"]
     before = paths.map(path => ann.get(path).body)
-    report = runs.ignoring(host)
+    report = runs.ask(ignore_settings: host)
     expect paths.map(path => ann.get(path).body) == before
     for (side, settings) in [
       ("original", `"settings":{"host":"a","seed":7}`),
@@ -95,14 +88,15 @@ test "the stored runs and their kits keep an ignored setting" {
 test "a changed input is all that's left when the host is ignored" {
   with_server(() => {
     runs = on_two_hosts(sign_up("ann"), one_step, "run: raw=2 -> out=2 | @")
-    expect verdicts(runs.ignoring(host)) == "changed_inputs"
+    expect verdicts(runs.ask(ignore_settings: host)) == "changed_inputs"
     expect verdicts(runs.ask()) == "changed_inputs_and_settings"
   })
 }
 
 test "a step that wrote something else on another host is a suspect, but isn't unrepeatable" {
   with_server(() => {
-    report = on_two_hosts(sign_up("ann"), one_step, "run: raw=1 -> out=2 | @").ignoring(host)
+    report =
+      on_two_hosts(sign_up("ann"), one_step, "run: raw=1 -> out=2 | @").ask(ignore_settings: host)
     expect verdicts(report) == "changed_settings" and report.json_at("earliest") == `["run"]`
     expect report.json_at("steps.0.settings") == "[{ignored_host}]"
     expect report.body.count(`"kit"`) == 2
@@ -112,22 +106,22 @@ test "a step that wrote something else on another host is a suspect, but isn't u
 test "a setting that only one step of a pair has can be ignored" {
   with_server(() => {
     runs = on_two_hosts(sign_up("ann"), "run: -> out=0.500 | @", "run: -> out=0.501 | @ threads=8")
-    tolerance = `,"tolerance":{"absolute":0.01}`
-    report = runs.ignoring(`["host","threads"]`, tolerance)
+    tolerance = `{"absolute":0.01}`
+    report = runs.ask(tolerance, ignore_settings: `["host","threads"]`)
     expect verdicts(report) == "within_tolerance"
     expect report.json_at("steps.0.settings")
       == "[{ignored_host}," + `{"name":"threads","reproduction":8,"ignored":true}]`
-    expect verdicts(runs.ignoring(host, tolerance)) == "changed_settings"
+    expect verdicts(runs.ask(tolerance, ignore_settings: host)) == "changed_settings"
   })
 }
 
 test "a name has to be exactly that of a top-level setting" {
   with_server(() => {
     runs = on_two_hosts(sign_up("ann"), `run: -> | env={"host":"a"}`, `run: -> | env={"host":"b"}`)
-    expect verdicts(runs.ignoring(`["env"]`)) == "within_tolerance"
+    expect verdicts(runs.ask(ignore_settings: `["env"]`)) == "within_tolerance"
     for name in ["host", "env.host", "Env", "env ", ""] {
       for names in [json.encode([name]), json.encode(["env", name, "other"])] {
-        reply = runs.ignoring(names)
+        reply = runs.ask(ignore_settings: names)
         expect reply.status() == 400 and reply.text_at("error") == "unknown_setting"
         expect reply.text_at("message") == "ignore_settings.{name}: isn't a setting of either run"
       }
@@ -140,7 +134,7 @@ test "anything but a list of strings is refused" {
     step = "run: -> | env=1 1=1 null=1"
     runs = on_two_hosts(sign_up("ann"), step, step)
     for names in [`"env"`, "[1]", "null", "[null]", `["env",1]`, `[["env"]]`, `{"env":true}`] {
-      expect runs.ignoring(names).status() == 400
+      expect runs.ask(ignore_settings: names).status() == 400
     }
   })
 }
@@ -148,7 +142,7 @@ test "anything but a list of strings is refused" {
 test "a step without a partner stays a suspect, though its only setting is ignored" {
   with_server(() => {
     runs = on_two_hosts(sign_up("ann"), "{one_step}; archive: -> | queue=1", one_step)
-    report = runs.ignoring(`["host","queue"]`)
+    report = runs.ask(ignore_settings: `["host","queue"]`)
     expect verdicts(report) == "within_tolerance missing"
     expect report.json_at("steps.1.settings") == `[{"name":"queue","original":1,"ignored":true}]`
     expect report.text_at("outcome") == "diverged" and report.json_at("earliest") == `["archive"]`

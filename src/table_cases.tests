@@ -1,26 +1,11 @@
 // Members compare runs whose files they describe as tables.
 import json
-import server/scenarios { Reply, TestClient, write_file }
-import ./clients { ask, path_on_disk, record, record_with, sign_up, with_server }
+import server/scenarios { Reply, write_file }
+import ./clients {
+  RunPair, ask, path_on_disk, record, record_with, runs_writing, sign_up, with_server,
+}
 
 with scenarios
-
-// Two runs of one step that differ only in the output `t`.
-data Runs { member: TestClient, original: Text, reproduction: Text }
-
-fn runs_writing(member: TestClient, original: Str, reproduction: Str) -> Runs {
-  Runs {
-    member,
-    original: record_with(member, "a: -> t=*", original),
-    reproduction: record_with(member, "a: -> t=*", reproduction),
-  }
-}
-
-fn Runs.ask(self, more: Str) -> Reply { ask(@member, @original, @reproduction, more) }
-
-fn Runs.described(self, description: Str, tolerance: Str = "null") -> Reply {
-  @ask(",\"tolerance\":{tolerance},\"tables\":\{\"t\":{description}\}")
-}
 
 fn verdict(report: Reply) -> Text { report.text_at("steps.0.verdict") }
 
@@ -161,13 +146,13 @@ test "a supplied table can be described, but gets a tolerance only by name" {
     original = record_with(ann, "fit: raw=* -> end=1", "id,v\na,1\nb,2\n")
     reordered = record_with(ann, "fit: raw=* -> end=2", "id,v\nb,2\na,1\n")
     nudged = record_with(ann, "fit: raw=* -> end=2", "id,v\nb,2\na,1.001\n")
-    keyed = `,"tables":{"raw":{"key":["id"]}}`
-    expect verdict(ask(ann, original, reordered, keyed)) == "amplified"
+    keyed = `{"raw":{"key":["id"]}}`
+    expect verdict(ask(ann, original, reordered, tables: keyed)) == "amplified"
     expect verdict(ask(ann, original, reordered)) == "changed_inputs"
-    expect verdict(ask(ann, original, nudged, "{keyed},\"tolerance\":{hundredth}"))
+    expect verdict(ask(ann, original, nudged, tolerance: hundredth, tables: keyed))
       == "changed_inputs"
     expect verdict(
-      ask(ann, original, nudged, "{keyed},\"file_tolerances\":\{\"raw\":{hundredth}\}")
+      ask(ann, original, nudged, file_tolerances: `{"raw":{"absolute":0.01}}`, tables: keyed)
     ) == "amplified"
   })
 }
@@ -175,7 +160,7 @@ test "a supplied table can be described, but gets a tolerance only by name" {
 test "a bad description is refused" {
   with_server(() => {
     runs = runs_writing(sign_up("ann"), p_values, grown_p_values)
-    check_is_refused(runs.ask(`,"tables":{"u":{}}`), "unknown_file", "tables.u")
+    check_is_refused(runs.ask(tables: `{"u":{}}`), "unknown_file", "tables.u")
     check_is_refused(
       runs.described(`{"columns":{"q":null}}`),
       "unknown_column",
@@ -234,7 +219,7 @@ test "a table is read only if both runs have it, and it differs" {
     report = same.described(description)
     expect verdict(report) == "identical" and report.json_at("table_checks") == "\{\}"
 
-    lone = Runs { ..same, reproduction: record(ann, "a: ->") }.described(description)
+    lone = RunPair { ..same, reproduction: record(ann, "a: ->") }.described(description)
     expect lone.text_at("results.t") == "only_in_original"
       and lone.json_at("table_checks") == "\{\}"
   })
@@ -248,8 +233,9 @@ test "files with the same contents are each compared in their own way" {
       ann,
       record_with(ann, step, "x\n1\n"),
       record_with(ann, step, "x\n2\n"),
-      `,"tolerance":{"absolute":1},"file_tolerances":{"exact":null},`
-        + `"tables":{"loose":{},"strict":{"columns":{"x":{}}},"exact":{},"twin":{}}`,
+      tolerance: `{"absolute":1}`,
+      file_tolerances: `{"exact":null}`,
+      tables: `{"loose":{},"strict":{"columns":{"x":{}}},"exact":{},"twin":{}}`,
     )
     expect json.sort_keys(report.json_at("results"))
       == `{"exact":"different","loose":"close","plain":"close","strict":"different","twin":"close"}`
