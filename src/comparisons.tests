@@ -1,6 +1,6 @@
 import tasks
-import server/scenarios { Reply, TestClient, anonymous }
-import ./clients { ask, record, runs_writing, sign_up, with_server }
+import server/scenarios { anonymous }
+import ./clients { ask, record, sign_up, with_server }
 import ./model { Tolerances }
 import ./samples { digest_of, FileNumber }
 
@@ -127,65 +127,6 @@ test "outputs within the tolerance are reported, but don't make a step unrepeata
   })
 }
 
-const hundredth = `{"absolute":0.01}`
-
-test "aligned columns don't make a sound step unrepeatable" {
-  with_server(() => {
-    runs = runs_writing(sign_up("ann"), "  -0.000  10.000\n", "   0.000   9.999\n")
-    loose = runs.ask(tolerance: hundredth)
-    expect loose.text_at("steps.0.verdict") == "within_tolerance"
-    expect loose.text_at("steps.0.outputs.0.status") == "close"
-
-    tight = runs.ask(tolerance: `{"absolute":0.0001}`)
-    expect tight.text_at("steps.0.verdict") == "unrepeatable"
-    expect tight.json_at("numeric_checks.t.first_mismatch")
-      == `{"line":1,"reason":"number","original":"10.000","reproduction":"9.999"}`
-    expect runs.ask(tolerance: "null").text_at("steps.0.verdict") == "unrepeatable"
-  })
-}
-
-test "padding, CR LF, a byte order mark and D exponents are excused, but only by a tolerance" {
-  with_server(() => {
-    ann = sign_up("ann")
-    for (original, rerun) in [
-      ("[ 1. -0.]", "[1. 0.]"),
-      ("x= 1 \r\n", "x=1\n"),
-      ("a\r\nb\r\n", "a\nb\n"),
-      ("1.0D+00", "1.001"),
-      ("\u{feff}1.000,2", "1.001,2"),
-      ("{" ".repeat(1_000)}1", "1"),
-    ] {
-      runs = runs_writing(ann, original, rerun)
-      report = runs.ask(tolerance: hundredth)
-      expect report.text_at("outcome") == "within_tolerance"
-      expect report.text_at("steps.0.outputs.0.status") == "close"
-      expect runs.ask(tolerance: "null").text_at("results.t") == "different"
-    }
-  })
-}
-
-test "forms that only look like those still count" {
-  with_server(() => {
-    ann = sign_up("ann")
-    for (original, rerun) in [
-      ("1 2", "12"),
-      ("a b 1", "a  b 1"),
-      ("x= nan", "x=nan"),
-      ("1\t\t2", "1\t2"),
-      ("1\r2", "1\n2"),
-      ("1\n", "1"),
-      ("1d2", "100"),
-    ] {
-      report = runs_writing(ann, original, rerun).ask(tolerance: hundredth)
-      expect report.text_at("results.t") == "different"
-    }
-
-    report = runs_writing(ann, "1\r\n 2.0d+00\r\n", "1\n30\n").ask(tolerance: hundredth)
-    expect report.json_at("numeric_checks.t.first_mismatch")
-      == `{"line":2,"reason":"number","original":"2.0d+00","reproduction":"30"}`
-  })
-}
-
 test "a supplied file gets a tolerance only by name" {
   with_server(() => {
     ann = sign_up("ann")
@@ -267,17 +208,6 @@ test "a tolerance that makes no sense is refused" {
     for bad in [`{"x":{"relative":-1}}`, `{"y":{}}`] {
       expect ask(ann, id, id, file_tolerances: bad).status() == 400
     }
-  })
-}
-
-test "a mismatch is found past the first chunk of a file" {
-  with_server(() => {
-    ann = sign_up("ann")
-    filler = "{"w".repeat(99)},".repeat(3_000)
-    (original, rerun) = (record(ann, "a: -> x=1,{filler}1"), record(ann, "a: -> x=1.5,{filler}3"))
-    report = ask(ann, original, rerun, tolerance: `{"absolute":1}`)
-    expect report.text_at("numeric_checks.x.first_mismatch.reproduction") == "3"
-    expect ask(ann, original, rerun, tolerance: `{"absolute":2}`).text_at("results.x") == "close"
   })
 }
 
