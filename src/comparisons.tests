@@ -51,6 +51,22 @@ test "runs have diverged even when their results are identical" {
   })
 }
 
+test "a file that the last step only reads isn't a result, and yet the runs have diverged" {
+  with_server(() => {
+    ann = sign_up("ann")
+    original = record(ann, "fit: -> m=1; send: m=1 ->")
+    report = ask(ann, original, record(ann, "fit: -> m=2; send: m=2 ->"))
+    expect report.text_at("outcome") == "diverged" and report.json_at("earliest") == `["fit"]`
+    expect report.json_at("results") == "\{\}"
+    expect report.text_at("steps.0.verdict") == "unrepeatable"
+    expect report.json_at("steps.0.passes_to") == `["send"]`
+    expect report.text_at("steps.1.verdict") == "absorbed"
+    for step in 0..2 {
+      expect report.json_at("steps.{step}.reaches_results") == "false"
+    }
+  })
+}
+
 test "settings are compared as written, apart from the order of their keys" {
   with_server(() => {
     ann = sign_up("ann")
@@ -94,6 +110,17 @@ test "a comparison needs a member and two retained runs" {
     id = record(ann, "a: ->")
     expect ask(anonymous(), id, id).status() == 401
     expect ask(ann, id, "unknown").status() == 404 and ask(ann, "unknown", id).status() == 404
+  })
+}
+
+test "a comparison's request may take 1 MiB" {
+  with_server(() => {
+    ann = sign_up("ann")
+    id = record(ann, "a: ->")
+    question = json.object().put("original", id).put("reproduction", id).finish()
+    expect ann.post("/compare", question.pad_end(1_048_576)).status() == 200
+    refusal = ann.post("/compare", question.pad_end(1_048_577))
+    expect refusal.status() == 413 and refusal.text_at("error") == "too_large"
   })
 }
 

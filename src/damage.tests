@@ -108,6 +108,22 @@ test "a damaged file doesn't make a sound step unrepeatable" {
   })
 }
 
+test "a run can be recorded on a lost copy, whose kit is refused until it's mended" {
+  with_server(() => {
+    ann = sign_up("ann")
+    _ = upload(ann, "raw")
+    remove_file(path_on_disk("raw"))
+    recorded = ann.post("/runs", clients.run_json("a: x=raw ->"))
+    expect recorded.status() == 201
+    id = recorded.text_at("id")
+    expect ask(ann, id, id).text_at("outcome") == "identical"
+
+    kit = "/runs/{id}/steps/0/kit"
+    check_is_refused(ann.get(kit), "raw")
+    expect upload(ann, "raw").status() == 200 and ann.get(kit).status() == 200
+  })
+}
+
 // Returns numbered rows, so that no part of a file looks like another.
 fn table_of(first_line: Str, size: Int) -> Text {
   var text = "{first_line}\n"

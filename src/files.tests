@@ -178,6 +178,18 @@ test "uploads are listed in pages" {
   })
 }
 
+test "a page has 50 uploads, unless a limit of 1 to 200 is given" {
+  with_server(() => {
+    ann = sign_up("ann")
+    for i in 0..51 { _ = clients.upload(ann, "{i}") }
+    usual = ann.get("/files")
+    expect usual.int_at("files.size") == 50 and usual.json_at("next") != "null"
+    largest = ann.get("/files?limit=200")
+    expect largest.int_at("files.size") == 51 and largest.json_at("next") == "null"
+    for limit in [0, 201] { expect ann.get("/files?limit={limit}").status() == 400 }
+  })
+}
+
 test "a member's uploads are limited in size and in number" {
   set_time_limit(2m)
   var state = State {}

@@ -54,6 +54,27 @@ test "a bad record is refused, with the field that's at fault" {
   })
 }
 
+fn titled_run(title: Str, step_name: Str) -> Text {
+  step = json.object().put("name", step_name).finish()
+  json.object().put("title", title).raw_list("steps", [step]).finish()
+}
+
+test "the limits on a title and on a step's name count bytes" {
+  with_server(() => {
+    ann = sign_up("ann")
+    (longest_title, longest_name) = ("é".repeat(500), "é".repeat(100))
+    expect ann.post("/runs", titled_run(longest_title, longest_name)).status() == 201
+    for (run, field) in [
+      (titled_run("{longest_title}a", longest_name), "title"),
+      (titled_run("", longest_name), "title"),
+      (titled_run(longest_title, "{longest_name}a"), "steps[0].name"),
+    ] {
+      refusal = ann.post("/runs", run)
+      expect refusal.status() == 400 and refusal.text_at("field") == field
+    }
+  })
+}
+
 test "a file stays until the last run that refers to it is deleted, whoever recorded that" {
   with_server(() => {
     (ann, bo) = (sign_up("ann"), sign_up("bo"))

@@ -117,6 +117,33 @@ test "rows pair by the exact text of each key cell" {
   })
 }
 
+test "a cell with a comma isn't a number, though in text it would be" {
+  with_server(() => {
+    runs = runs_writing(sign_up("ann"), "k;v\na;0,5\n", "k;v\na;0,50\n")
+    hundred = `{"absolute":100}`
+    expect runs.ask(tolerance: hundred).text_at("results.t") == "close"
+    report = runs.described(`{"separator":";"}`, hundred)
+    expect report.text_at("results.t") == "different" and tally(report, "v") == "1 1 0 0"
+  })
+}
+
+test "in a table of one column an empty line is skipped, and an empty cell has to be quoted" {
+  with_server(() => {
+    ann = sign_up("ann")
+    skipped = runs_writing(ann, "v\n1\n\n2\n", "v\n1\n2\n")
+      .described(`{"separator":null,"comment":null,"key":null,"columns":null}`)
+    expect skipped.text_at("results.t") == "close"
+    expect skipped.int_at("table_checks.t.rows.paired") == 2
+    expect skipped.json_at("table_checks.t.table") == "\{\}"
+
+    quoted = runs_writing(ann, "v\n1\n\"\"\n2\n", "v\n1\n2\n").described("\{\}")
+    expect quoted.text_at("results.t") == "different"
+    expect quoted.int_at("table_checks.t.rows.paired") == 2
+    expect quoted.int_at("table_checks.t.columns.v.first_failure.line") == 3
+    expect quoted.json_at("table_checks.t.rows.first_unpaired") == `{"side":"original","line":4}`
+  })
+}
+
 test "a bad table is different, and the report says where it's bad" {
   with_server(() => {
     ann = sign_up("ann")

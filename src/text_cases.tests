@@ -121,3 +121,15 @@ test "two columns of whole numbers have to pass both ways, unless they're descri
     expect status(runs.described("\{\}", `{"relative":0.01}`)) == "close"
   })
 }
+
+test "the earliest mismatch in the file is quoted, whatever its kind" {
+  with_server(() => {
+    ann = sign_up("ann")
+    expect mismatch(runs_writing(ann, "0,005 7\n", "0,5 9\n").ask(tolerance: billionth))
+      == `{"line":1,"reason":"number","original":"0,005","reproduction":"0,5"}`
+    expect mismatch(runs_writing(ann, "7 0,005\n", "9 0,5\n").ask(tolerance: billionth))
+      == `{"line":1,"reason":"number","original":"7","reproduction":"9"}`
+    expect mismatch(runs_writing(ann, "a\r\n", "a;").ask(tolerance: billionth))
+      == `{"line":1,"reason":"text","original":"\r\n","reproduction":";"}`
+  })
+}
