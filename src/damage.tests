@@ -1,11 +1,10 @@
 // The disk loses or changes a stored copy, and members go on using the file.
 import tasks
-import server/scenarios {
-  Reply, TestClient, kill, power_loss, remove_file, set_disk_fault, start, write_file,
-}
+import server/scenarios { Reply, TestClient, kill, power_loss, set_disk_fault, start }
 import ./clients {
   ask, path_on_disk, record, record_with, runs_writing, sign_up, upload, with_server,
 }
+import ./fates { Fate, befall, befall_only_copy }
 import ./samples { digest_of }
 
 with scenarios
@@ -28,12 +27,7 @@ fn damaged_lab() -> Lab {
   original = record_with(ann, "fit: -> m=*; plot: m=* ->", slope)
   rerun = record_with(bob, "fit: -> m=*; plot: m=* ->", "slope=0.50\n")
   expect ann.get("/files/{digest_of(slope)}").body == slope
-  match each(0..3) {
-    0 => write_file(path_on_disk(slope), "slope=0.50\n")
-    1 => write_file(path_on_disk(slope), "slope=0.")
-    else => remove_file(path_on_disk(slope))
-  }
-
+  befall_only_copy(slope, each(Fate.overwritten("slope=0.50\n"), Fate.cut_short(8), Fate.lost))
   Lab { ann, bob, cyd, original, rerun }
 }
 
@@ -92,7 +86,7 @@ test "another member's private copy doesn't stand in for a damaged one" {
     path = "/files/{upload(ann, "secret\n").text_at("sha256")}"
     anns_copy = path_on_disk("secret\n")
     _ = upload(bob, "secret\n")
-    write_file(anns_copy, "secreX\n")
+    _ = befall(anns_copy, "secret\n", :overwritten("secreX\n"))
 
     check_is_refused(ann.get(path), "secret\n")
     expect bob.get(path).body == "secret\n" and cyd.get(path).status() == 404
@@ -103,7 +97,7 @@ test "another member's private copy doesn't stand in for a damaged one" {
 test "a damaged file doesn't make a sound step unrepeatable" {
   with_server(() => {
     runs = runs_writing(sign_up("ann"), "1.000\n2\n", "1.001\n2\n")
-    write_file(path_on_disk("1.001\n2\n"), "9.001\n2\n")
+    befall_only_copy("1.001\n2\n", :overwritten("9.001\n2\n"))
     check_is_refused(runs.ask(tolerance: hundredth), "1.001\n2\n")
   })
 }
@@ -112,7 +106,7 @@ test "a run can be recorded on a lost copy, whose kit is refused until it's mend
   with_server(() => {
     ann = sign_up("ann")
     _ = upload(ann, "raw")
-    remove_file(path_on_disk("raw"))
+    befall_only_copy("raw", :lost)
     recorded = ann.post("/runs", clients.run_json("a: x=raw ->"))
     expect recorded.status() == 201
     id = recorded.text_at("id")
@@ -132,29 +126,6 @@ fn table_of(first_line: Str, size: Int) -> Text {
 }
 
 const sizes = [0, 10, 1 << 18, 600_000]
-
-// Where in a file, in tenths of the way from its first byte to its last.
-type Place = Int where 0 <= it <= 10
-type Fate = intact | lost | changed(Place) | cut_short(Place) | added_to
-
-// Returns whether the copy is still sound.
-fn befall(path: Str, contents: Str, fate: Fate) -> Bool {
-  var bytes = copy contents.bytes
-  last = max(bytes.size - 1, 0)
-  match fate {
-    :intact => {}
-    :lost => {
-      remove_file(path)
-      return false
-    }
-    :changed(place) => if not bytes.is_empty() { bytes[last * place / 10] ^= 1 }
-    :cut_short(place) => bytes.truncate(last * place / 10)
-    :added_to => bytes.push('0')
-  }
-
-  write_file(path, bytes)
-  bytes == contents.bytes
-}
 
 // Returns the path of the new copy.
 fn upload_copy(member: TestClient, contents: Str) -> Text {
@@ -295,7 +266,7 @@ test "whatever fails while a copy is mended, it's as it was or sound, and nothin
     ann = sign_up("ann")
     _ = record_with(ann, "fit: -> m=*", slope)
     listed = ann.get("/files")
-    _ = befall(path_on_disk(slope), slope, each(Fate.lost, Fate.changed(5)))
+    befall_only_copy(slope, each(Fate.lost, Fate.changed(5)))
     damaged = shelved()
     reply = simulate(() => upload(ann, slope))
     power_loss()
@@ -318,7 +289,7 @@ test "several requests may mend and read a copy at once" {
     experiment = publish(ann, slope, "slope=0.50\n")
     use = each(Use.all)
     right = experiment.read(bob, use)
-    _ = befall(path_on_disk(slope), slope, :changed(5))
+    befall_only_copy(slope, :changed(5))
     simulate(only: [], () => _ = tasks.map_index(4, i => {
       is_mending = i < 2
       if is_mending { expect upload(ann, slope).status() == 200 }

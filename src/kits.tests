@@ -1,5 +1,6 @@
-import server/scenarios { anonymous, remove_file, write_file }
+import server/scenarios { anonymous }
 import ./clients { ask, record, sign_up, with_server }
+import ./fates { Fate, befall_only_copy }
 import ./samples { digest_of }
 
 with scenarios
@@ -99,8 +100,7 @@ test "a kit or a comparison is refused if a later file has been lost or cut shor
     ann = sign_up("ann")
     original = record(ann, "a: first={large} second=1.5,999 ->")
     rerun = record(ann, "a: first={large} second=1 ->")
-    path = clients.path_on_disk("1.5,999")
-    if each(true, false) { remove_file(path) } else { write_file(path, "1.5") }
+    befall_only_copy("1.5,999", each(Fate.lost, Fate.cut_short(5)))
 
     expect ann.get("/runs/{original}/steps/0/kit").status() == 409
     expect ask(ann, original, rerun, file_tolerances: `{"second":{"absolute":1}}`).status() == 409

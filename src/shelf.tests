@@ -1,9 +1,9 @@
 import tasks
 import server/scenarios {
-  count_files_containing, kill, power_loss, remove_file, set_disk_fault, start, stored_rows, wait,
-  write_file,
+  count_files_containing, kill, power_loss, set_disk_fault, start, stored_rows, wait,
 }
-import ./clients { path_on_disk, sign_up, upload, with_server }
+import ./clients { sign_up, upload, with_server }
+import ./fates { Fate, befall_only_copy }
 import ./samples { digest_of }
 
 with scenarios
@@ -100,12 +100,10 @@ test "a repeated upload is stored if the first copy has been lost" {
   with_server(() => {
     ann = sign_up("ann")
     _ = upload(ann, contents)
-    remove_file(path_on_disk(contents))
+    befall_only_copy(contents, :lost)
     expect upload(ann, contents).status() == 200 and count_files_containing(contents) == 1
   })
 }
-
-type Damage = intact | lost | emptied | cut_short | added_to
 
 test "an upload is called stored just when it can then be downloaded" {
   with_server(() => {
@@ -116,14 +114,10 @@ test "an upload is called stored just when it can then be downloaded" {
       expect ann.post("/runs", run.replace("DIGEST", digest)).status() == 201
     }
 
-    match each(Damage.all) {
-      :intact => {}
-      :lost => remove_file(path_on_disk(contents))
-      :emptied => write_file(path_on_disk(contents), "")
-      :cut_short => write_file(path_on_disk(contents), contents[..5])
-      :added_to => write_file(path_on_disk(contents), "{contents}!")
-    }
-
+    befall_only_copy(
+      contents,
+      each(Fate.intact, Fate.lost, Fate.cut_short(0), Fate.cut_short(2), Fate.added_to),
+    )
     for member in [ann, bo] {
       is_called_stored = upload(member, contents).status() is 200 | 201
       expect is_called_stored == (member.get("/files/{digest}").body == contents)

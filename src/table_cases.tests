@@ -1,9 +1,8 @@
 // Members compare runs whose files they describe as tables.
 import json
-import server/scenarios { Reply, write_file }
-import ./clients {
-  RunPair, ask, path_on_disk, record, record_with, runs_writing, sign_up, with_server,
-}
+import server/scenarios { Reply }
+import ./clients { RunPair, ask, record, record_with, runs_writing, sign_up, with_server }
+import ./fates { befall_only_copy }
 
 with scenarios
 
@@ -231,7 +230,7 @@ test "a damaged table is refused" {
   with_server(() => {
     runs = runs_writing(sign_up("ann"), p_values, grown_p_values)
     damaged = each(p_values, grown_p_values)
-    write_file(path_on_disk(damaged), damaged.replace("5.", "6."))
+    befall_only_copy(damaged, :overwritten(damaged.replace("5.", "6.")))
     reply = runs.described("\{\}")
     expect reply.status() == 409 and reply.text_at("error") == "damaged_file"
   })
@@ -241,7 +240,7 @@ test "a table is read only if both runs have it, and it differs" {
   with_server(() => {
     ann = sign_up("ann")
     same = runs_writing(ann, p_values, p_values)
-    write_file(path_on_disk(p_values), "")
+    befall_only_copy(p_values, :cut_short(0))
     description = each("\{\}", `{"columns":{"q":null}}`)
     report = same.described(description)
     expect verdict(report) == "identical" and report.json_at("table_checks") == "\{\}"
