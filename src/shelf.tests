@@ -96,16 +96,7 @@ test "a full disk refuses an upload" {
   })
 }
 
-test "a repeated upload is stored if the first copy has been lost" {
-  with_server(() => {
-    ann = sign_up("ann")
-    _ = upload(ann, contents)
-    befall_only_copy(contents, :lost)
-    expect upload(ann, contents).status() == 200 and count_files_containing(contents) == 1
-  })
-}
-
-test "an upload is called stored just when it can then be downloaded" {
+test "whatever befell the first copy, each member who uploads the file gets one sound copy" {
   with_server(() => {
     (ann, bo) = (sign_up("ann"), sign_up("bo"))
     digest = upload(ann, contents).text_at("sha256")
@@ -118,9 +109,10 @@ test "an upload is called stored just when it can then be downloaded" {
       contents,
       each(Fate.intact, Fate.lost, Fate.cut_short(0), Fate.cut_short(2), Fate.added_to),
     )
-    for member in [ann, bo] {
-      is_called_stored = upload(member, contents).status() is 200 | 201
-      expect is_called_stored == (member.get("/files/{digest}").body == contents)
+    for (member, status, copies) in [(ann, 200, 1), (bo, 201, 2)] {
+      expect upload(member, contents).status() == status
+      expect count_files_containing(contents) == copies
+      expect member.get("/files/{digest}").body == contents
     }
   })
 }
