@@ -3,7 +3,7 @@
 server has to check before it sends anything. One is damaged and mended on the way.
 It needs 22 GiB of disk. Run `stet build` first."""
 import hashlib
-import json
+import itertools
 import os
 import pathlib
 import sys
@@ -17,14 +17,13 @@ from harness import Member, Server
 os.environ.update(PROGRAM=str(PROJECT / "tmp/main"), PORT="18080", URL="http://127.0.0.1:18080")
 
 
-def upload_gibibyte(member, byte):
-    chunks = (bytes([byte]) * (1 << 20) for _ in range(1 << 10))
-    return member.open("POST", "/files", chunks, {"Content-Length": str(1 << 30)})
+def upload_gibibyte(member, byte, status):
+    return member.upload(itertools.repeat(bytes([byte]) * (1 << 20), 1 << 10), 1 << 30, [status])
 
 
 with tempfile.TemporaryDirectory() as data, Server(DATA=data):
     ann = Member("ann")
-    inputs = {str(byte): json.load(upload_gibibyte(ann, byte))["sha256"] for byte in range(20)}
+    inputs = {str(byte): upload_gibibyte(ann, byte, 201) for byte in range(20)}
     assert ann.call("POST", "/files", b"1", 403)["error"] == "over_quota"
     kit = f"/runs/{ann.record([{'name': 'use', 'inputs': inputs}])}/steps/0/kit"
 
@@ -32,7 +31,7 @@ with tempfile.TemporaryDirectory() as data, Server(DATA=data):
         last.seek(-1, os.SEEK_END)
         last.write(b"!")
     assert ann.call("GET", kit, status=409)["field"] == inputs["19"]
-    assert upload_gibibyte(ann, 19).status == 200
+    upload_gibibyte(ann, 19, 200)
     assert len(os.listdir(f"{data}/files")) == 20
     ann.call("POST", "/files", b"1", 403)
 

@@ -19,18 +19,14 @@ README = (pathlib.Path(__file__).parent.parent / "README.md").read_text()
 BACK_UP, RESTORE = re.findall(r"```sh\n(.*?)```", README.split("## Backing up\n")[1].split("\n## ")[0], re.S)
 
 
-def upload(member, contents):
-    return member.call("POST", "/files", contents, 201)["sha256"]
-
-
 def record_a_run(member, kept):
-    digest = upload(member, os.urandom(20_000))
+    digest = member.upload(os.urandom(20_000), statuses=[201])
     kept.append(f"/files/{digest}")
     kept.append("/runs/" + member.record([{"name": "a", "outputs": {"x": digest}}]))
 
 
 def upload_and_delete(member, _):
-    member.call("DELETE", "/files/" + upload(member, os.urandom(20_000)), status=204)
+    member.call("DELETE", "/files/" + member.upload(os.urandom(20_000), statuses=[201]), status=204)
 
 
 def upload_slowly(member, kept):
@@ -40,7 +36,7 @@ def upload_slowly(member, kept):
             time.sleep(0.1)
             yield os.urandom(20_000)
 
-    kept.append("/files/" + upload(member, chunks()))
+    kept.append("/files/" + member.upload(chunks(), statuses=[201]))
 
 
 def repeat(work, member, kept, has_begun, is_over):

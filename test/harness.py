@@ -47,16 +47,23 @@ class Member:
             return refusal
 
     def call(self, method, path, body=None, status=200):
-        response = self.open(method, path, body)
-        reply = response.read()
-        assert response.status == status, (method, path, response.status, reply[:300])
-        return json.loads(reply) if reply else None
+        return read_json(self.open(method, path, body), [status])
 
-    def upload(self, contents):
-        return json.load(self.open("POST", "/files", contents))["sha256"]
+    def upload(self, contents, size=None, statuses=(200, 201)):
+        """Returns the digest. To stream a file, give its chunks as `contents`, with its size if that's known."""
+        headers = {} if size is None else {"Content-Length": str(size)}
+        stored = read_json(self.open("POST", "/files", contents, headers), statuses)
+        assert size is None or stored["size"] == size, stored
+        return stored["sha256"]
 
     def record(self, steps):
         return self.call("POST", "/runs", {"title": "a run", "steps": steps}, 201)["id"]
 
-    def compare(self, original, reproduction, **tolerances):
-        return self.call("POST", "/compare", {"original": original, "reproduction": reproduction, **tolerances})
+    def compare(self, original, reproduction, **options):
+        return self.call("POST", "/compare", {"original": original, "reproduction": reproduction, **options})
+
+
+def read_json(response, statuses):
+    reply = response.read()
+    assert response.status in statuses, (response.url, response.status, reply[:300])
+    return json.loads(reply) if reply else None

@@ -2,7 +2,7 @@
 """Uploads, compares and downloads files of the largest size."""
 import hashlib
 import http.client
-import json
+import itertools
 import os
 import shutil
 import sys
@@ -17,10 +17,7 @@ MAX_FILE_BYTES = 1 << 30
 
 def upload_repeated(member, row):
     chunk = row * ((1 << 20) // len(row))
-    chunks = (chunk for _ in range(MAX_FILE_BYTES // len(chunk)))
-    stored = json.load(member.open("POST", "/files", chunks, {"Content-Length": str(MAX_FILE_BYTES)}))
-    assert stored["size"] == MAX_FILE_BYTES
-    return stored["sha256"]
+    return member.upload(itertools.repeat(chunk, MAX_FILE_BYTES // len(chunk)), MAX_FILE_BYTES)
 
 
 def record(member, digest):
@@ -49,8 +46,7 @@ with Server():
 
     # A comparison that has opened a file finishes, even if the run and the file are then deleted.
     with ThreadPoolExecutor() as pool:
-        question = {"original": original, "reproduction": rerun, "tolerance": {"relative": 1e-3}}
-        comparison = pool.submit(member.call, "POST", "/compare", question)
+        comparison = pool.submit(member.compare, original, rerun, tolerance={"relative": 1e-3})
         time.sleep(1)
         member.call("DELETE", f"/runs/{rerun}", status=204)
         member.call("DELETE", f"/files/{digests[1]}", status=204)

@@ -1,6 +1,5 @@
 #!/usr/bin/env python3
 """Compares tables of the largest size, in which every cell is on the edge of its tolerance."""
-import json
 import os
 import shutil
 import sys
@@ -20,8 +19,7 @@ def record(member, row, last_row):
             yield row * min(1 << 15, ROWS - 1 - done)
         yield last_row
 
-    stored = json.load(member.open("POST", "/files", chunks(), {"Content-Length": str(MAX_FILE_BYTES)}))
-    return member.record([{"name": "make", "outputs": {"t": stored["sha256"]}}])
+    return member.record([{"name": "make", "outputs": {"t": member.upload(chunks(), MAX_FILE_BYTES)}}])
 
 
 if shutil.disk_usage(".").free < 6 * MAX_FILE_BYTES:
