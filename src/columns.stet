@@ -2,8 +2,8 @@
 import json { Json }
 import ./descriptions { Rule }
 import ./gaps { Gap, Gauge }
-import ./numeric_text { Side }
 import ./short_numbers { Difference }
+import ./sources { Side }
 import ./table_limits { TooLarge, max_report_bytes }
 import ./table_text { Row }
 import ./tolerance { Tolerance, is_number }

@@ -7,8 +7,9 @@ import server/verbs { Verbs }
 import ./access
 import ./checking { Checker, Wanted }
 import ./descriptions { Description }
-import ./numeric_text { Source }
+import ./numeric_text
 import ./reports { Check, Compared, NumericCheck, Report }
+import ./sources { Source }
 import ./state { database, State }
 import ./steps { FileName, Files, Step }
 import ./table_limits { TooLarge }

@@ -5,9 +5,7 @@
 // Only the spaces beside a number, the CR of a CR LF and a leading byte order mark don't count.
 //
 // The text can't settle whether 0,5 is one number or two, so it has to pass both ways.
-import error
-import streams
-import tasks
+import ./sources { Side, Source, start_reading, take_turns }
 import ./tolerance { Tolerance, is_number, max_number_bytes }
 
 const separators = ascii_set(" \t\r\n\0,;:=()[]\{\}<>|%\"'")
@@ -16,8 +14,6 @@ const separators = ascii_set(" \t\r\n\0,;:=()[]\{\}<>|%\"'")
 const max_piece_bytes = max_number_bytes + 1
 
 const pieces_per_turn = 256
-
-const byte_order_mark = "\u{feff}"
 
 // A file that has a zero byte is binary, and its bytes only look like numbers by chance.
 pub type Reason = number | text | binary
@@ -29,11 +25,7 @@ fn Mismatch.of(line: Int, reason: Reason, first: [u8], second: [u8]) -> Mismatch
   Mismatch { line, reason, original: first.utf8_lossy(), reproduction: second.utf8_lossy() }
 }
 
-pub type Source = fn() -> List<u8>? fails error.Error
-
-pub type Side = original | reproduction
-
-// Returns none if the files are close. A source may be called again after it has returned none.
+// Returns none if the files are close.
 pub fn first_mismatch(allowed: Tolerance, original: Source, reproduction: Source) -> Mismatch? {
   var left = start_reading(original), right = start_reading(reproduction)
   var line = 1, pieces = 0, is_inside_field = false, follows_number = false, follows_comma = false
@@ -93,21 +85,6 @@ pub fn first_mismatch(allowed: Tolerance, original: Source, reproduction: Source
     pieces += 1
     if pieces % pieces_per_turn == 0 { take_turns() }
   }
-}
-
-// Lets other requests run.
-pub fn take_turns() {
-  if not tasks.yield_now() {
-    fail error.new(504, "the comparison was canceled or ran out of time")
-  }
-}
-
-// Passes over a byte order mark.
-pub fn start_reading(source: Source) -> streams.Buffer {
-  var input = streams.Buffer.new()
-  _ = input.fill(byte_order_mark.size, source)
-  if input.buffered().starts_with(byte_order_mark) { input.skip(byte_order_mark.size) }
-  input
 }
 
 // Returns a separator, a CR LF, a field, or as much of a long field as a piece can hold.

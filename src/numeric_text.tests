@@ -1,5 +1,7 @@
 import big
+import error
 import random
+import tasks
 import ./samples { chunk_of }
 
 // Compares the texts to within 1, reading them in chunks of the given size.

@@ -3,7 +3,7 @@
 // The csv library won't do, since it refuses a lone CR and text that isn't UTF-8, and its comments
 // are one character long.
 import streams
-import ./numeric_text { Source }
+import ./sources { Source }
 import ./table_limits { TooLarge, max_columns, max_row_bytes }
 
 pub type Reason =
@@ -93,7 +93,7 @@ pub type Reader {
 
 // Reads as far as the end of the header.
 pub fn Reader.open(separator: u8, comment: Text?, source: Source) -> Reader {
-  var reader = Reader { input: numeric_text.start_reading(source), separator, comment }
+  var reader = Reader { input: sources.start_reading(source), separator, comment }
   if not reader.next(source) {
     if reader.flaw is none { reader.flaw = Flaw { line: 1, reason: :no_header } }
     return reader

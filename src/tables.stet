@@ -2,7 +2,7 @@
 import json { Json }
 import ./columns { ColumnCheck, Place, Tally }
 import ./descriptions { Description, Rule }
-import ./numeric_text { Side, Source, take_turns }
+import ./sources { Side, Source, take_turns }
 import ./table_limits { TooLarge, max_columns, max_keyed_bytes, max_keyed_rows, max_report_bytes }
 import ./table_text { Packed, Reader, Reason, Row }
 import ./tolerance { Declared }
