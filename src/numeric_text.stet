@@ -5,13 +5,16 @@
 // Only the spaces beside a number, the CR of a CR LF and a leading byte order mark don't count.
 //
 // The text can't settle whether 0,5 is one number or two, so it has to pass both ways.
-import ./sources { Side, Source, start_reading, take_turns }
+import ./sources { Source, start_reading, take_turns }
 import ./tolerance { Tolerance, is_number, max_number_bytes }
 
 const separators = ascii_set(" \t\r\n\0,;:=()[]\{\}<>|%\"'")
 
 // One more byte than the longest number, so that a longer field is never taken for one.
 const max_piece_bytes = max_number_bytes + 1
+
+// Enough to see a space and the piece after it.
+const lookahead_bytes = 1 + max_piece_bytes
 
 const pieces_per_turn = 256
 
@@ -21,70 +24,66 @@ pub type Reason = number | text | binary
 // `original` and `reproduction` are the pieces that disagree, and are empty at the end of a file.
 pub data Mismatch { line: Int, reason: Reason, original: Text, reproduction: Text }
 
-fn Mismatch.of(line: Int, reason: Reason, first: [u8], second: [u8]) -> Mismatch {
-  Mismatch { line, reason, original: first.utf8_lossy(), reproduction: second.utf8_lossy() }
-}
+// What the files last agreed on. Nothing else about their past affects how the rest is read.
+type Previous =
+  | number      // Any spaces after it are padding.
+  | comma       // The digits right after it can't begin a number with a decimal comma.
+  | long_piece  // Its field may go on, and the rest of that is never a number.
+  | other
+
+// Either how many bytes to pass over in each file, or the two pieces to quote.
+type Outcome = agree(Size, Size, Previous) | differ(Reason, [u8], [u8])
 
 // Returns none if the files are close.
 pub fn first_mismatch(allowed: Tolerance, original: Source, reproduction: Source) -> Mismatch? {
   var left = start_reading(original), right = start_reading(reproduction)
-  var line = 1, pieces = 0, is_inside_field = false, follows_number = false, follows_comma = false
-  var has_more_spaces: Side? = none
+  var line = 1, pieces = 0, previous = Previous.other
   loop {
     // These calls take time even when there's nothing to read.
-    if left.size() < max_piece_bytes { _ = left.fill(max_piece_bytes, original) }
-    if right.size() < max_piece_bytes { _ = right.fill(max_piece_bytes, reproduction) }
-    (first, second) = (next_piece(left.buffered()), next_piece(right.buffered()))
-    if first == " " and second == " " {
-      (is_inside_field, follows_comma) = (false, false)
-      left.skip(1)
-      right.skip(1)
-    } else if (first == " " or second == " ") and not is_inside_field {
-      // These may be padding, which isn't known until the piece after them.
-      has_more_spaces = if first == " " { :original } else { :reproduction }
-      if first == " " { left.skip(1) } else { right.skip(1) }
-    } else if not (is_inside_field or follows_comma)
-        and comma_number(left.buffered(), first.size) is some(one)
-        and comma_number(right.buffered(), second.size) is some(other) {
-      if one.mismatch(allowed, other, line) is some(found) { return found }
-      (has_more_spaces, follows_number) = (none, true)
-      (first_size, second_size) = (one.text.size, other.text.size)
-      left.skip(first_size)
-      right.skip(second_size)
-    } else {
-      if has_more_spaces is some(side) {
-        if not (follows_number or is_number(first) or is_number(second)) {
-          reason: Reason = if first == "\0" or second == "\0" { :binary } else { :text }
-          return match side {
-            :original => Mismatch.of(line, reason, " ", second)
-            :reproduction => Mismatch.of(line, reason, first, " ")
-          }
-        }
+    if left.size() < lookahead_bytes { _ = left.fill(lookahead_bytes, original) }
+    if right.size() < lookahead_bytes { _ = right.fill(lookahead_bytes, reproduction) }
+    if left.is_empty() and right.is_empty() { return none }
 
-        has_more_spaces = none
+    match compare_next(allowed, previous, left.buffered(), right.buffered()) {
+      :differ(reason, first, second) => return Mismatch {
+        line,
+        reason,
+        original: first.utf8_lossy(),
+        reproduction: second.utf8_lossy(),
       }
-
-      if first.is_empty() and second.is_empty() { return none }
-      if disagreement(allowed, first, second, is_inside_field) is some(reason) {
-        return Mismatch.of(line, reason, first, second)
+      :agree(first_size, second_size, agreed_on) => {
+        if is_line_end(left.read(first_size)) { line += 1 }
+        right.skip(second_size)
+        previous = agreed_on
       }
-
-      if is_line_end(first) { line += 1 }
-
-      // This only matters before a space, so most fields needn't be parsed for it.
-      follows_number = not is_inside_field
-        and (left.buffered().get(first.size) == ' ' or right.buffered().get(second.size) == ' ')
-        and is_number(first)
-      is_inside_field = first.size == max_piece_bytes
-      follows_comma = first == ","
-      (first_size, second_size) = (first.size, second.size)
-      left.skip(first_size)
-      right.skip(second_size)
     }
 
     pieces += 1
     if pieces % pieces_per_turn == 0 { take_turns() }
   }
+}
+
+// `left` and `right` each have at least `lookahead_bytes`, or else all the rest of their file.
+inline fn compare_next(allowed: Tolerance, previous: Previous, left: [u8], right: [u8]) -> Outcome {
+  if previous is :long_piece { return compare_text(next_piece(left), next_piece(right)) }
+  if is_space_at(left, 0) or is_space_at(right, 0) { return compare_spaces(previous, left, right) }
+
+  (first, second) = (next_piece(left), next_piece(right))
+  if previous is not :comma
+      and comma_number(left, first.size) is some(one)
+      and comma_number(right, second.size) is some(other) {
+    return compare_comma_numbers(allowed, one, other)
+  }
+
+  if first == second {
+    // Whether it's a number only matters before a space, so most fields needn't be parsed.
+    is_before_space = is_space_at(left, first.size) or is_space_at(right, second.size)
+    if is_before_space and is_number(first) { return :agree(first.size, second.size, :number) }
+  } else if is_number(first) and is_number(second) {
+    return compare_numbers(allowed, first, second)
+  }
+
+  compare_text(first, second)
 }
 
 // Returns a separator, a CR LF, a field, or as much of a long field as a piece can hold.
@@ -99,11 +98,39 @@ inline fn next_piece(bytes: [u8]) -> [u8] {
 
 fn is_line_end(piece: [u8]) -> Bool { piece == "\n" or piece == "\r\n" }
 
-fn disagreement(allowed: Tolerance, first: [u8], second: [u8], is_inside_field: Bool) -> Reason? {
-  if first == "\0" or second == "\0" { return :binary }
-  if first == second or (is_line_end(first) and is_line_end(second)) { return none }
-  if is_inside_field or not is_number(first) or not is_number(second) { return :text }
-  if allowed.allows(first, second) { none } else { :number }
+inline fn is_space_at(bytes: [u8], at: Size) -> Bool { bytes.get(at) == ' ' }
+
+inline fn compare_text(first: [u8], second: [u8]) -> Outcome {
+  if first == "\0" or second == "\0" { return :differ(:binary, first, second) }
+  if first != second and not (is_line_end(first) and is_line_end(second)) {
+    return :differ(:text, first, second)
+  }
+
+  if first.size == max_piece_bytes { return :agree(first.size, second.size, :long_piece) }
+  :agree(first.size, second.size, if first == "," { :comma } else { :other })
+}
+
+inline fn compare_numbers(allowed: Tolerance, first: [u8], second: [u8]) -> Outcome {
+  if not allowed.allows(first, second) { return :differ(:number, first, second) }
+  :agree(first.size, second.size, :number)
+}
+
+// At least one of the files is at a space. One that the other file lacks has to be beside a number.
+inline fn compare_spaces(previous: Previous, left: [u8], right: [u8]) -> Outcome {
+  (left_spaces, right_spaces) = (Int(is_space_at(left, 0)), Int(is_space_at(right, 0)))
+  if left_spaces == right_spaces {
+    return :agree(1, 1, if previous is :number { :number } else { :other })
+  }
+
+  // Only the last space of a run can see what comes next, so that one decides for them all.
+  padding = Outcome.agree(left_spaces, right_spaces, previous)
+  has_more = is_space_at(left, left_spaces) or is_space_at(right, right_spaces)
+  if previous is :number or has_more { return padding }
+  (first, second) = (next_piece(left[left_spaces..]), next_piece(right[right_spaces..]))
+  if is_number(first) or is_number(second) { return padding }
+
+  reason: Reason = if first == "\0" or second == "\0" { :binary } else { :text }
+  :differ(reason, next_piece(left), next_piece(right))
 }
 
 // Two numbers and the comma between them, which could also be one number with a decimal comma.
@@ -119,19 +146,23 @@ inline fn comma_number(bytes: [u8], size: Size) -> CommaNumber? {
 }
 
 // The wholes are quoted only if both pairs of parts pass.
-fn CommaNumber.mismatch(self, allowed: Tolerance, other: CommaNumber, line: Int) -> Mismatch? {
-  if @text == other.text { return none }
-  for (first, second) in [
-    (@text[..@comma], other.text[..other.comma]),
-    (@text[@comma + 1..], other.text[other.comma + 1..]),
-  ] {
-    if first != second and not allowed.allows(first, second) {
-      return Mismatch.of(line, :number, first, second)
+fn compare_comma_numbers(allowed: Tolerance, one: CommaNumber, other: CommaNumber) -> Outcome {
+  if one.text != other.text {
+    for (first, second) in [
+      (one.text[..one.comma], other.text[..other.comma]),
+      (one.text[one.comma + 1..], other.text[other.comma + 1..]),
+    ] {
+      if first != second and not allowed.allows(first, second) {
+        return :differ(:number, first, second)
+      }
+    }
+
+    if not allowed.allows(one.with_point(), other.with_point()) {
+      return :differ(:number, one.text, other.text)
     }
   }
 
-  if allowed.allows(@with_point(), other.with_point()) { return none }
-  Mismatch.of(line, :number, @text, other.text)
+  :agree(one.text.size, other.text.size, :number)
 }
 
 fn CommaNumber.with_point(self) -> List<u8> {

@@ -143,6 +143,11 @@ test "a space is quoted only if it's what differs" {
     == Mismatch { line: 1, reason: :text, original: "nan", reproduction: "10.000" }
 }
 
+test "a field that's too long for a number doesn't make the space before it padding" {
+  expect mismatch("x {"1".repeat(401)}", "x;", each(1, 401, 1_000))
+    == Mismatch { line: 1, reason: :text, original: " ", reproduction: ";" }
+}
+
 test "a comparison that runs out of time fails, and doesn't call the files close" {
   (left, right) = each(("1,", "1,"), (" ", ""))
   (original, reproduction) = (left.repeat(1_000) + "1", right.repeat(1_000) + "9")
