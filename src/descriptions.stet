@@ -1,6 +1,6 @@
 // What a client says of a table. It's kept as it was written, so that the report can repeat it.
 import json { Json }
-import ./tolerance { Declared, Tolerance }
+import ./tolerance { Declared, Nullable }
 
 pub data Description {
   separator: Separator? = none,
@@ -28,45 +28,36 @@ fn are_apart(key: KeyNames?, columns: Entries?) -> Bool {
 }
 
 // It's a list so that a description can be part of a Map's key.
-type Entries { all: List<(Text, Entry?)> }
+type Entries { all: List<(Text, WrittenRule?)> }
 
 pub Entries is StandIn {
-  fn stand_in(self) -> Map<Text, Entry?> { Map.of_pairs(@all) }
-  fn from_stand_in(take by_name: Map<Text, Entry?>) -> Entries? {
+  fn stand_in(self) -> Map<Text, WrittenRule?> { Map.of_pairs(@all) }
+  fn from_stand_in(take by_name: Map<Text, WrittenRule?>) -> Entries? {
     Entries { all: by_name.into_list() }
   }
 }
 
-type Entry = within(Allowance) | ignored(Ignore)
-Entry is Json { tag = :untagged }
+// How a column's cells are judged. With no rule, only the same text passes.
+pub type RuleWith<T> = within(T) | ignored(Ignore)
+pub RuleWith<T: Json> is Json { tag = :untagged }
+
+// A report gives both parts of the tolerance that was used, however it was written.
+pub type Rule = RuleWith<Declared>
+type WrittenRule = RuleWith<Nullable>
 
 pub type Ignore = ignore
-
-// A tolerance whose parts may be null, as those of a reported gap may.
-data Allowance { absolute: json.Number?? = none, relative: json.Number?? = none }
-  where Tolerance.of(or_zero(absolute).source, or_zero(relative).source) is not none,
-    "can't be negative, or have an exponent of over three digits"
-
-fn or_zero(part: json.Number??) -> json.Number {
-  if part is some(some(number)) { number } else { json.Number.from_int(0) }
-}
-
-// How a column's cells are judged. With no rule, only the same text passes.
-pub type Rule = within(Declared) | ignored(Ignore)
-pub Rule is Json { tag = :untagged }
 
 pub fn Description.separator_byte(self) -> u8 { (@separator else return ',')[0] }
 
 // Returns the rule of each column that has an entry.
 pub fn Description.rules(self) -> Map<Text, Rule?> {
   entries = @columns else return Map()
-  Map.of(entries.all, ((name, entry)) => (copy name, entry.map(it => it.rule())))
+  Map.of(entries.all, ((name, written)) => (copy name, written.map(filled_in)))
 }
 
-fn Entry.rule(self) -> Rule {
-  match self {
-    :within(it) =>
-      :within(Declared { absolute: or_zero(it.absolute), relative: or_zero(it.relative) })
+fn filled_in(written: WrittenRule) -> Rule {
+  match written {
+    :within(parts) => :within(parts.declared())
     :ignored(word) => :ignored(word)
   }
 }

@@ -204,6 +204,18 @@ test "a bad description is refused" {
   })
 }
 
+test "a bad tolerance is refused in the same words, whether it's a file's or a column's" {
+  with_server(() => {
+    runs = runs_writing(sign_up("ann"), p_values, grown_p_values)
+    words = "can't be negative, or have an exponent of over three digits"
+    for bad in [`{"absolute":-1}`, `{"relative":1e1000}`] {
+      expect runs.ask(tolerance: bad).text_at("message") == "tolerance: {words}"
+      expect runs.described("\{\"columns\":\{\"x\":{bad}\}\}").text_at("message")
+        == "tables.t.columns.x: {words}"
+    }
+  })
+}
+
 test "a repeated key doesn't hide an unknown column, but a ragged row does" {
   with_server(() => {
     ann = sign_up("ann")

@@ -106,15 +106,33 @@ pub fn Tolerance.of(absolute: Str, relative: Str) -> Tolerance? {
 
 const zero = json.Number.from_int(0)
 
-// A tolerance as a client writes it.
+// A tolerance as a client writes it. A message has to be a literal, so `Nullable` has this one too.
 pub data Declared { absolute: json.Number = zero, relative: json.Number = zero }
-  where Tolerance.of(absolute.source, relative.source) is not none,
+  where parse(absolute, relative) is not none,
     "can't be negative, or have an exponent of over three digits"
 
 pub Declared is Json
 
+// A column's tolerance, whose parts may be null as those of a reported gap may. It remembers which
+// were null or left out, since the report repeats a description as it was written.
+pub data Nullable { absolute: json.Number?? = none, relative: json.Number?? = none }
+  where parse(or_zero(absolute), or_zero(relative)) is not none,
+    "can't be negative, or have an exponent of over three digits"
+
+fn parse(absolute: json.Number, relative: json.Number) -> Tolerance? {
+  Tolerance.of(absolute.source, relative.source)
+}
+
+fn or_zero(part: json.Number??) -> json.Number {
+  if part is some(some(number)) { number } else { zero }
+}
+
+pub fn Nullable.declared(self) -> Declared {
+  Declared { absolute: or_zero(@absolute), relative: or_zero(@relative) }
+}
+
 pub fn Declared.parsed(self) -> Tolerance {
-  Tolerance.of(@absolute.source, @relative.source) else panic("the type's rule has tested it")
+  parse(@absolute, @relative) else panic("the type's rule has tested it")
 }
 
 // Whether |reproduction − original| ≤ absolute + relative × |original|. Both must have passed
