@@ -116,7 +116,7 @@ fn Tally.add_numbers(edit self, original: [u8], reproduction: [u8]) -> Bool {
   }
 
   allowed = @allowed else return false
-  allowed.quick_answer(difference) else allowed.allows(original, reproduction)
+  allowed.allows_measured(original, reproduction, difference)
 }
 
 pub fn Tally.check(self) -> ColumnCheck {

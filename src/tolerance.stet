@@ -137,14 +137,30 @@ pub fn Declared.parsed(self) -> Tolerance {
 
 // Whether |reproduction − original| ≤ absolute + relative × |original|. Both must have passed
 // `is_number`.
+//
+// There are three ways to decide. They never disagree, so their order is only for speed. The
+// estimate in floats comes first here, since it's quicker than working out the exact difference.
 pub fn Tolerance.allows(self, original: [u8], reproduction: [u8]) -> Bool {
   @estimate(rough(original), rough(reproduction))
     else @quick_answer(Difference.between(original, reproduction))
     else @allows_exactly(exact(original), exact(reproduction))
 }
 
+// Gives the same answer as `allows`. A table's cells already have their `difference`, for the
+// column's gap, and using that is quicker than parsing them again as floats.
+pub fn Tolerance.allows_measured(
+  self,
+  original: [u8],
+  reproduction: [u8],
+  difference: Difference?,
+) -> Bool {
+  @quick_answer(difference)
+    else @estimate(rough(original), rough(reproduction))
+    else @allows_exactly(exact(original), exact(reproduction))
+}
+
 // This is exact, and so settles numbers on the very edge. Returns none if they're too long for it.
-pub fn Tolerance.quick_answer(self, difference: Difference?) -> Bool? {
+fn Tolerance.quick_answer(self, difference: Difference?) -> Bool? {
   (try difference).is_within(try @short_absolute, try @short_relative)
 }
 

@@ -14,7 +14,11 @@ test "what counts as a number" {
 
 fn allowed(absolute: Str, relative: Str, original: Str, reproduction: Str) -> Bool? {
   if not is_number(original) or not is_number(reproduction) { return none }
-  Tolerance.of(absolute, relative)?.allows(original, reproduction)
+  tolerance = try Tolerance.of(absolute, relative)
+  answer = tolerance.allows(original, reproduction)
+  difference = Difference.between(original, reproduction)
+  expect tolerance.allows_measured(original, reproduction, difference) == answer
+  answer
 }
 
 test allowed {
