@@ -1,3 +1,4 @@
+import json
 import tasks
 import server/scenarios { anonymous }
 import ./clients { ask, record, sign_up, with_server }
