@@ -11,7 +11,7 @@ pub const max_report_bytes = 64 << 20
 
 pub type TooLarge = row | keyed_table | columns | report
 
-pub fn TooLarge.error(self) -> error.Error {
+pub fn TooLarge.refusal(self, file: Str) -> error.Error {
   reason: error.Sentence = match self {
     :row => "has a row of over {max_row_bytes >> 20} MiB"
     :keyed_table =>
@@ -20,5 +20,5 @@ pub fn TooLarge.error(self) -> error.Error {
     :report => "brings the report's table_checks to over {max_report_bytes >> 20} MiB"
   }
 
-  error.new(422, reason, code: "table_too_large")
+  error.with_field(error.new(422, reason, code: "table_too_large"), "tables.{file}")
 }

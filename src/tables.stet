@@ -1,4 +1,5 @@
 // Compares two files as tables, column by column.
+import error
 import json { Json }
 import ./columns { ColumnCheck, Place, Tally }
 import ./descriptions { Description, Rule }
@@ -29,6 +30,13 @@ pub data Problem { side: Side, line: Int, reason: Reason }
 
 // The description names a column that neither table has.
 pub data UnknownColumn { field: Text }
+
+pub fn UnknownColumn.refusal(self, file: Str) -> error.Error {
+  error.with_field(
+    error.bad_request("isn't a column of either table", code: "unknown_column"),
+    "tables.{file}.{@field}",
+  )
+}
 
 // What README.md says a close table's entry shows.
 pub spec fn TableCheck.shows_closeness(self) -> Bool {

@@ -1,4 +1,3 @@
-import error
 import tasks
 import ./samples { chunk_of }
 
