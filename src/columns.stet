@@ -4,7 +4,7 @@ import ./descriptions { Rule }
 import ./gaps { Gap, Gauge }
 import ./short_numbers { Difference }
 import ./sources { Side }
-import ./table_limits { TooLarge, max_report_bytes }
+import ./table_limits { ReportBytes }
 import ./table_text { Row }
 import ./tolerance { Tolerance, is_number }
 
@@ -74,8 +74,8 @@ pub fn Tally.new(positions: (Size, Size), rule: Rule?) -> Tally {
   Tally { positions, rule, allowed }
 }
 
-// Rows have to be added in the original's order. `quoted_bytes` counts the text of first failures.
-pub fn Tally.add(edit self, original: Row, reproduction: Row, edit quoted_bytes: Size) {
+// Rows have to be added in the original's order. `quoted` counts the text of first failures.
+pub fn Tally.add(edit self, original: Row, reproduction: Row, edit quoted: ReportBytes) {
   spec before = original.cell(old @positions.0)
   spec after = reproduction.cell(old @positions.1)
   claim if succeeds { @changed == old @changed + Int(before != after) }
@@ -98,8 +98,7 @@ pub fn Tally.add(edit self, original: Row, reproduction: Row, edit quoted_bytes:
   if @rule is some(:ignored(_)) { return }
   @failed += 1
   if @first_failure is none {
-    quoted_bytes += first.size + second.size
-    if quoted_bytes > max_report_bytes { fail TooLarge.report }
+    quoted.add(first.size + second.size)
     @first_failure = Failure {
       line: original.line,
       original: first.utf8_lossy(),

@@ -7,7 +7,7 @@ pub const max_keyed_bytes = 128 << 20
 
 // These two cover all of a report's tables together.
 pub const max_columns = 200_000
-pub const max_report_bytes = 64 << 20
+const max_report_bytes = 64 << 20
 
 pub type TooLarge = row | keyed_table | columns | report
 
@@ -21,4 +21,14 @@ pub fn TooLarge.refusal(self, file: Str) -> error.Error {
   }
 
   error.with_field(error.new(422, reason, code: "table_too_large"), "tables.{file}")
+}
+
+// A count of bytes that are bound for the report's `table_checks`.
+pub type ReportBytes { count: Size = 0 }
+
+pub fn ReportBytes.new() -> ReportBytes { ReportBytes {} }
+
+pub fn ReportBytes.add(edit self, size: Size) {
+  @count += size
+  if @count > max_report_bytes { fail TooLarge.report }
 }

@@ -4,7 +4,7 @@ import json { Json }
 import ./columns { ColumnCheck, Place, Tally }
 import ./descriptions { Description, Rule }
 import ./sources { Side, Source, take_turns }
-import ./table_limits { TooLarge, max_columns, max_keyed_bytes, max_keyed_rows, max_report_bytes }
+import ./table_limits { ReportBytes, TooLarge, max_columns, max_keyed_bytes, max_keyed_rows }
 import ./table_text { Packed, Reader, Reason, Row }
 import ./tolerance { Declared }
 
@@ -63,7 +63,7 @@ pub fn TableCheck.is_close(self) -> Bool {
 }
 
 // How much room a report's tables have taken.
-pub type Listed { columns: Size = 0, bytes: Size = 0 }
+pub type Listed { columns: Size = 0, bytes: ReportBytes = ReportBytes() }
 
 pub fn Listed.new() -> Listed { Listed {} }
 
@@ -72,8 +72,7 @@ pub fn Listed.add(edit self, checked: TableCheck) {
   @columns += checks.size
   if @columns > max_columns { fail TooLarge.columns }
   for name, column in checks {
-    @bytes += json.quote(name).size + json.encode(column).size
-    if @bytes > max_report_bytes { fail TooLarge.report }
+    @bytes.add(json.quote(name).size + json.encode(column).size)
     take_turns()
   }
 }
@@ -142,7 +141,10 @@ type Matching {
   tallies: Map<Text, Tally>,
   rows: Rows = Rows {},
   cells: Size = 0,
-  quoted_bytes: Size = 0,
+
+  // `Listed` counts only finished entries. By then the cells that one table's first failures quote
+  // could have filled the request's memory, so those are also held to the limit as they're found.
+  quoted: ReportBytes = ReportBytes(),
 }
 
 fn Matching.new(
@@ -230,7 +232,7 @@ fn Held.add(edit self, row: Row) {
 fn Matching.add_pair(edit self, original: Row, reproduction: Row) {
   @rows.paired += 1
   for _, edit tally in @tallies {
-    tally.add(original, reproduction, edit @quoted_bytes)
+    tally.add(original, reproduction, edit @quoted)
     @cells += 1
     if @cells % cells_per_turn == 0 { take_turns() }
   }
