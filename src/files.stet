@@ -3,6 +3,7 @@ import error
 import json { Json }
 import server/http { Request, Response, SignedIn }
 import server/rules
+import server/saved_state { Tx }
 import server/verbs { Verbs }
 import ./access
 import ./checking { Checker }
@@ -35,11 +36,60 @@ fn view(digest: Digest, stored: Upload) -> UploadView {
   UploadView { sha256: digest, size: stored.file.size, uploaded_at: stored.uploaded_at }
 }
 
+// Uploading the same bytes again answers 200 in place of 201, so a retry needs no idempotency key.
+fn upload(caller: SignedIn<Text>, edit out: http.Stream, request: Request) {
+  check_is_not_form(request)
+  outcome =
+    shelf.receive(() => out.next_chunk(request), (digest, file) => keep(caller, digest, file))
+  if outcome.replaced is some(file) { shelf.erase_if_loose(file.id) }
+  out.send(outcome.response)
+}
+
 data Outcome { response: Response, replaced: StoredFile? = none }
 
-// Uploading the same bytes again answers 200 in place of 201, so a retry needs no idempotency key.
-// The member may then discard their own copy, so ours is replaced unless it's been found sound.
-fn upload(caller: SignedIn<Text>, edit out: http.Stream, request: Request) {
+// Decides what becomes of a file that has just arrived. A member who's told that it's stored may
+// discard their own, so an earlier copy is replaced unless it's been found sound.
+fn keep(caller: SignedIn<Text>, digest: Digest, file: StoredFile) -> Outcome {
+  sound = sound_copy(caller.id, digest)
+  database.change(rules.caller(caller), (state, tx) => {
+    claim if succeeds and result.response.status == 201 {
+      check_quota(_, tx.user_id, file.size) returned _
+    }
+
+    earlier = state.uploads.get((digest, tx.user_id)) else {
+      stored = store(edit state, tx, digest, file)
+      return Outcome { response: http.json_of(201, view(digest, stored)) }
+    }
+
+    response = http.json_of(200, view(digest, earlier))
+    if earlier.file == sound { return Outcome { response } }
+    mend(edit state, tx, digest, earlier, file)
+    Outcome { response, replaced: earlier.file }
+  })
+}
+
+fn store(edit state: State, tx: Tx, digest: Digest, file: StoredFile) -> Upload {
+  check_quota(state, tx.user_id, file.size)
+  stored = Upload { file, uploaded_at: tx.now }
+  state.loose_files.remove(file.id)
+  state.uploads.insert((digest, tx.user_id), stored)
+  stored
+}
+
+// Moves an upload to the new file, and leaves its old one to be erased.
+fn mend(edit state: State, tx: Tx, digest: Digest, earlier: Upload, file: StoredFile) {
+  mended = Upload { ..earlier, file: StoredFile { ..earlier.file, id: file.id } }
+  state.loose_files.remove(file.id)
+  state.uploads.put((digest, tx.user_id), mended)
+  state.loose_files.insert(earlier.file.id, tx.now)
+}
+
+fn sound_copy(member: Str, digest: Digest) -> StoredFile? {
+  file = (try database.state().uploads.get((digest, member))).file
+  if checking.is_sound(file, digest) { file } else { none }
+}
+
+fn check_is_not_form(request: Request) {
   if is_form(request) {
     fail error.new(
       415,
@@ -47,38 +97,6 @@ fn upload(caller: SignedIn<Text>, edit out: http.Stream, request: Request) {
       code: "form_upload",
     )
   }
-
-  outcome = shelf.receive(
-    () => out.next_chunk(request),
-    (digest, file) => {
-      sound = sound_copy(caller.id, digest)
-      database.change(rules.caller(caller), (state, tx) => {
-        claim if succeeds and result.response.status == 201 {
-          check_quota(_, tx.user_id, file.size) returned _
-        }
-
-        if state.uploads.get((digest, tx.user_id)) is some(first) {
-          response = http.json_of(200, view(digest, first))
-          if first.file == sound { return Outcome { response } }
-
-          mended = Upload { ..first, file: StoredFile { ..first.file, id: file.id } }
-          state.loose_files.remove(file.id)
-          state.uploads.put((digest, tx.user_id), mended)
-          state.loose_files.insert(first.file.id, tx.now)
-          return Outcome { response, replaced: first.file }
-        }
-
-        check_quota(state, tx.user_id, file.size)
-        stored = Upload { file, uploaded_at: tx.now }
-        state.loose_files.remove(file.id)
-        state.uploads.insert((digest, tx.user_id), stored)
-        Outcome { response: http.json_of(201, view(digest, stored)) }
-      })
-    },
-  )
-
-  if outcome.replaced is some(file) { shelf.erase_if_loose(file.id) }
-  out.send(outcome.response)
 }
 
 // `request.media_type()` would refuse any upload whose header is repeated or isn't UTF-8.
@@ -92,11 +110,6 @@ fn is_form(request: Request) -> Bool {
 
 fn names_a_form(content_type: [u8]) -> Bool {
   content_type.cut(';').0.trim().equals_no_case_ascii("multipart/form-data")
-}
-
-fn sound_copy(member: Str, digest: Digest) -> StoredFile? {
-  file = (try database.state().uploads.get((digest, member))).file
-  if checking.is_sound(file, digest) { file } else { none }
 }
 
 fn check_quota(state: State, member: Str, size: Size) {
