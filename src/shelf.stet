@@ -25,9 +25,11 @@ fn find_folder() -> io.Stat {
   io.stat(folder_path()) else fail io.error(folder_path(), :missing)
 }
 
-// Makes the folder again if it's been lost. It makes nothing in place of a link's target or the
-// store's folder, since their disk may come back.
-fn restore_folder() -> io.Stat {
+fn is_dangling_link(path: Path) -> Bool { io.exists(path) and io.stat(path) is none }
+
+// Makes the folder if it's missing, at the first start or after it's been lost. It makes nothing in
+// place of a link's target or the store's folder, since their disk may come back.
+fn ensure_folder() -> io.Stat {
   path = folder_path()
   file_details.make_folder(path, 0o700, durable: false) catch io.Error { reason: :exists, .. } {}
 
@@ -38,8 +40,8 @@ fn restore_folder() -> io.Stat {
 
 // Erases what an earlier process left behind. Call it before any upload can begin.
 pub fn prepare() {
+  _ = ensure_folder()
   folder = folder_path()
-  io.make_folders(folder)
   if file_changes.remove_temps(folder) > 0 { io.sync(folder) }
   for id in database.state().loose_files.all().keys() { erase_if_loose(id) }
 }
@@ -60,7 +62,7 @@ pub fn receive<T: Owned>(
     any save(saved_id, _, _) returned saved { saved_id == file.id and saved == (digest, file.size) }
   }
 
-  folder = restore_folder() catch e { fail e.no_effect_error() }
+  folder = ensure_folder() catch e { fail e.no_effect_error() }
   id = database.change(rules.no_caller(), (state, tx) => {
     new_id = tx.new_id()
     state.loose_files.insert(new_id, tx.now)
@@ -116,7 +118,7 @@ pub fn erase_if_loose(id: Str) {
     io.remove(path_of(id))
 
     // Behind a link whose target is gone, the file only seemed to be missing.
-    if io.exists(folder_path()) { _ = find_folder() }
+    if is_dangling_link(folder_path()) { fail io.error(folder_path(), :missing) }
     database.change(rules.no_caller(), (state, tx) => {
       tx.allow_when_full()
       state.loose_files.remove(id)
