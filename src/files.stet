@@ -6,7 +6,7 @@ import server/rules
 import server/saved_state { Tx }
 import server/verbs { Verbs }
 import ./access
-import ./checking { Checker }
+import ./checking { Checker, Wanted }
 import ./digests { Digest }
 import ./paging { PageSize }
 import ./shelf
@@ -119,15 +119,15 @@ fn check_quota(state: State, member: Str, size: Size) {
   }
 }
 
-data Wanted is http.Query { from: Text = "", limit: PageSize = paging.usual_size }
+data UploadQuery is http.Query { from: Text = "", limit: PageSize = paging.usual_size }
 
 data UploadList { files: List<UploadView>, next: Text? }
 UploadList is Json { writes_null = true }
 
-fn list(caller: SignedIn<Text>, request: Request, wanted: Wanted) -> UploadList {
+fn list(caller: SignedIn<Text>, request: Request, query: UploadQuery) -> UploadList {
   database.read(request, state => {
     rows = state.uploads.all_with_key(it => it.uploader, caller.id)
-    page = rows.page(wanted.from, wanted.limit, ((digest, _), stored) => view(digest, stored))
+    page = rows.page(query.from, query.limit, ((digest, _), stored) => view(digest, stored))
     UploadList { files: page.items, next: page.next }
   })
 }
@@ -136,7 +136,7 @@ fn download(caller: SignedIn<Text>, edit out: http.Stream, request: Request, dig
   file =
     database.read(request, state => error.found(access.readable_file(state, caller.id, digest)))
   var checker = Checker(caller.id)
-  var reader = checker.open(checking.Wanted { digest, file })
+  var reader = checker.open(Wanted { digest, file })
 
   // This does the work of `send_file`, which would read the copy without checking it.
   version = http.Version { tag: digest, size: file.size }

@@ -63,23 +63,23 @@ spec fn StepReport.shows_sides(self, pair: Pair, run_ids: (Str, Str)) -> Bool {
   @suspect == (@verdict is not (:identical | :within_tolerance | :inherited | :absorbed))
     and match pair {
       :both(first, second) => @name == first.step.name
-        and is_side(@original, first, run_ids.0, @suspect)
-        and is_side(@reproduction, second, run_ids.1, @suspect)
+        and shows_step(@original, first, run_ids.0, @suspect)
+        and shows_step(@reproduction, second, run_ids.1, @suspect)
       :missing(only) => @name == only.step.name
-        and is_side(@original, only, run_ids.0, @suspect)
+        and shows_step(@original, only, run_ids.0, @suspect)
         and @reproduction is none
       :added(only) => @name == only.step.name
         and @original is none
-        and is_side(@reproduction, only, run_ids.1, @suspect)
+        and shows_step(@reproduction, only, run_ids.1, @suspect)
     }
 }
 
-spec fn is_side(shown: Side?, placed: Placed, run_id: Str, is_suspect: Bool) -> Bool {
-  side = shown else return false
-  side.name == placed.step.name
-    and side.position == placed.position
-    and (side.kit is not none) == is_suspect
-    and if side.kit is some(kit) {
+spec fn shows_step(shown: StepInRun?, placed: Placed, run_id: Str, is_suspect: Bool) -> Bool {
+  step = shown else return false
+  step.name == placed.step.name
+    and step.position == placed.position
+    and (step.kit is not none) == is_suspect
+    and if step.kit is some(kit) {
       kit.files == placed.step.inputs and kit.url == "/runs/{run_id}/steps/{placed.position}/kit"
     }
 }

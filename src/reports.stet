@@ -33,12 +33,12 @@ pub data StepReport {
   settings: List<SettingChange>,
   inputs: List<FileChange>,
   outputs: List<FileChange>,
-  original: Side?,
-  reproduction: Side?,
+  original: StepInRun?,
+  reproduction: StepInRun?,
 }
 
-// Only a suspect step is offered with a kit.
-pub data Side { name: Text, position: Int, kit: Offer? }
+// A step's name and place in one of the runs. Only a suspect step is offered with a kit.
+pub data StepInRun { name: Text, position: Int, kit: Offer? }
 
 // `ignored` is never false, since the JSON of any other setting has to leave it out.
 pub data SettingChange { name: Text, original: RawJson?, reproduction: RawJson?, ignored: Bool? }
@@ -191,14 +191,14 @@ fn step_report(
     settings: setting_changes(first.settings, second.settings, ignored),
     inputs: file_changes(first.inputs, second.inputs, close),
     outputs: file_changes(first.outputs, second.outputs, close),
-    original: original.map(placed => side(run_ids.0, placed, finding.verdict)),
-    reproduction: reproduction.map(placed => side(run_ids.1, placed, finding.verdict)),
+    original: original.map(placed => step_in_run(run_ids.0, placed, finding.verdict)),
+    reproduction: reproduction.map(placed => step_in_run(run_ids.1, placed, finding.verdict)),
   }
 }
 
-fn side(run_id: Str, placed: Placed, verdict: Verdict) -> Side {
+fn step_in_run(run_id: Str, placed: Placed, verdict: Verdict) -> StepInRun {
   kit = if verdict.is_suspect { kits.offer(run_id, placed.position, placed.step) } else { none }
-  Side { name: placed.step.name, position: placed.position, kit }
+  StepInRun { name: placed.step.name, position: placed.position, kit }
 }
 
 fn setting_changes(

@@ -161,26 +161,26 @@ fn summary(id: Str, run: Run) -> RunSummary {
   }
 }
 
-data Wanted {
+data RunQuery {
   file: Digest? = none,
   mine: Bool = false,
   from: Text = "",
   limit: PageSize = paging.usual_size,
 }
 
-Wanted is http.Query { null_is_none = false }
+RunQuery is http.Query { null_is_none = false }
 
 data RunList { runs: List<RunSummary>, next: Text? }
 RunList is Json { writes_null = true }
 
-fn list(caller: SignedIn<Text>, request: Request, wanted: Wanted) -> RunList {
+fn list(caller: SignedIn<Text>, request: Request, query: RunQuery) -> RunList {
   database.read(request, state => {
-    (from, limit) = (wanted.from, wanted.limit)
-    page = if wanted.file is some(digest) {
+    (from, limit) = (query.from, query.limit)
+    page = if query.file is some(digest) {
       state.runs.all_with_key(it => it.file, digest).page(from, limit, (id, run) => {
-        if wanted.mine and run.author != caller.id { none } else { summary(id, run) }
+        if query.mine and run.author != caller.id { none } else { summary(id, run) }
       })
-    } else if wanted.mine {
+    } else if query.mine {
       state.runs
         .all_with_key(it => it.author, caller.id)
         .page(from, limit, (id, run) => summary(id, run))
