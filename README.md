@@ -1,19 +1,23 @@
 # Where Two Experiments Diverged
 
-An HTTP store for research files and the runs that made them. Upload files, record each step's
-inputs, settings and outputs, and ask where a reproduction departs from the original. The report
-names the earliest steps at fault, follows their differences downstream, and offers the files that
-repeat each suspect step.
+You reran an experiment and got different numbers. This HTTP service finds the step where that began.
+
+The author and the reproducer each upload their files and record a *run*, which lists every step's
+inputs, settings and outputs. The service compares the two runs, names the earliest steps at fault,
+and follows their differences downstream. It tells a step that was given something else from one that
+behaved differently on the same inputs. For each suspect step it offers a *kit*, which is an archive
+of the step's record and just the files needed to repeat it.
 
 ## Running it
+Build the server and start it:
+
     stet build
     tmp/main
 
 It listens on 127.0.0.1:8080 and keeps its data in data/. Set HOST, PORT or DATA to change those.
-The contents of uploads are in data/files, outside the store, so follow the steps for
-[backing up](#backing-up).
 Runs are kept in memory. Give the server at least 2 GiB, which it needs to compare the largest runs,
-and to delete them once that memory is full.
+and to delete them once that memory is full. To copy its data safely, follow the steps for
+[backing up](#backing-up).
 
 **It's meant for a trusted network,** because anyone who can reach it may join. A member can read
 every run and its files. Quotas are for each member and nothing limits their sum, so a few accounts
@@ -21,11 +25,13 @@ can fill the disk or the memory (about 750 MB each) and stop everyone's uploads,
 delete what they stored.
 
 ## An example
+With a new server running, paste this into another shell. It needs curl and Python. It joins as a
+member, records two runs that sort some data and fit a model, and compares them.
 ```sh
 api=http://127.0.0.1:8080
 field() { python3 -c "import json, sys; print(json.load(sys.stdin)['$1'])"; }
 token=$(curl -s $api/join --json '{"name": "ann", "password": "a long password"}' | field token)
-call() { path=$1; shift; curl -s -H "Authorization: Bearer $token" "$api$path" "$@"; }
+call() { route=$1; shift; curl -s -H "Authorization: Bearer $token" "$api$route" "$@"; }
 upload() { printf "$1" | call /files --data-binary @- | field sha256; }
 
 # Records a run of two steps, given the contents of its raw data and of its model.
@@ -44,97 +50,43 @@ call /compare --json '{"original": "'$original'", "reproduction": "'$rerun'",
   "tolerance": {"absolute": 0.01}}' | python3 -m json.tool
 call /runs/$original/steps/1/kit | tar -t
 ```
-The report says that `sort` had `changed_inputs`, which made no difference to the results, and that
-`fit` is `unrepeatable`. The kit for `fit` holds step.json and inputs/tidy.csv.
+This is the part of the report that matters:
+```json
+{
+  "outcome": "diverged",
+  "earliest": ["sort", "fit"],
+  "results": {"model.txt": "different"},
+  "steps": [
+    {"name": "sort", "verdict": "changed_inputs", "reaches_results": false},
+    {"name": "fit", "verdict": "unrepeatable", "reaches_results": true}
+  ],
+  "numeric_checks": {
+    "model.txt": {"first_mismatch": {"line": 1, "original": "0.50", "reproduction": "0.57"}}
+  }
+}
+```
+`sort` was given its raw data in another order, but wrote the same file, so that made no difference to
+the results. `fit` had the same input and seed in both runs, and yet its slope moved by more than the
+tolerance, so that's the step to look into. The last command lists the kit for `fit`:
+```text
+step.json
+inputs/tidy.csv
+```
 
-## Routes
-All but `/join`, `/login` and `/healthz` need `Authorization: Bearer TOKEN`.
-
-| Route | What it does |
-|-|-|
-| `POST /join`, `/login`, `/logout` | The first two take `name` and `password`, and give a `token` |
-| `POST /files` | Stores the body, and gives its `sha256`. Send the file itself, as `curl --data-binary @FILE` does. A `multipart/form-data` form, as from `curl -F`, gets 415 `form_upload` |
-| `GET /files` | Lists your uploads |
-| `GET /files/:sha256` | Downloads a file of yours, or of any run |
-| `DELETE /files/:sha256` | Deletes your upload, or gives 409 while any run refers to it |
-| `POST /runs` | Records a run, and so **publishes it and its files to every member** |
-| `GET /runs` | Lists runs. `?mine=true` and `?file=SHA256` narrow the list |
-| `GET /runs/:id`, `DELETE /runs/:id` | Shows a run, or deletes one of yours |
-| `GET /runs/:id/lineage?name=FILE` | Gives the steps and supplied files that made a file |
-| `GET /runs/:id/steps/:position/kit` | Downloads a tar of one step's record and inputs. Positions start at 0 |
-| `POST /compare` | Compares two runs, and saves nothing |
-
-A list takes `limit`, and `from` with the previous page's `next`.
-
+## Recording a run
+Upload each file, and then name it in the run by the `sha256` that you were given.
 List a run's steps in the order that they ran, each with its own name. Files link the steps by name,
 so in one run a name has one content and at most one writer. Record a step's code and environment
 among its inputs or settings, since the service knows only what's recorded.
 
-## Damaged files
-A stored copy is damaged if it's lost or doesn't match its digest. A download, a kit or a comparison
-checks the whole of each file that it reads, even for a range, so a large one takes a while to begin.
-If a run refers to the file, any member's sound copy will do, and otherwise only your own. Failing
-that, the answer is 409 `damaged_file`, with the digest as `field`, and the log names the copy.
-
-To mend your copy, upload the same bytes again. That answers 200, keeps `uploaded_at`, and works
-even if a run refers to the file or your quota is full.
-
-If the folder data/files is lost, the next upload makes it again, with no restart. But if it's a link
-whose target is gone, uploads get 500 and the link is left alone, until the target is back. The
-server won't start meanwhile. To keep the files on another disk, make data/files a link to a folder
-there, and name that folder in MORE_DATA.
-
-## Backing up
-**A plain copy of a running server may lack files,** and yet start without complaint, since it gets
-the store and the files at different moments. So stop the server, wait until it has exited, and only
-then copy the whole folder. With `pid` set to the server's process id:
-```sh
-kill "$pid" &&
-  while kill -0 "$pid" 2>/dev/null; do sleep 1; done &&
-  (umask 077 && tar -chf backup.new -C "${DATA:-data}" . && sync backup.new && mv backup.new backup.tar)
-```
-Then start the server again. If a service manager runs it, stop and start it through that, and run
-just the last line in between. Requests get about 8 s to finish, so a long upload may have to be sent
-again. `-h` copies the files even if data/files is a link, and an earlier backup.tar is replaced only
-if `tar` succeeds. Keep it on another machine, and keep it private, since it has the members'
-accounts and unpublished uploads.
-
-To restore it, unpack it into a new folder, and never over other data:
-```sh
-mkdir -m 700 restored && tar -xf backup.tar -C restored
-```
-Then start the server with `DATA=restored tmp/main`. It has every run and upload that was there when
-the server stopped.
-
 ## Comparing
-Steps are paired by name, or failing that by the names of their outputs. Files are compared exactly
-unless you declare a tolerance, or describe them as [tables](#comparing-tables). `tolerance` covers
-every file that a step wrote, and `file_tolerances` overrides it by name, as in
-`{"raw.csv": {"relative": 1e-9}, "ids.txt": null}`, where null means exact. Two text files are
-`close` if only their numbers differ, each by at most `absolute + relative × |original|`.
-`numeric_checks` gives the first mismatch in those that aren't, and quotes numbers as they were
-written.
+A comparison pairs the steps of the `original` run with those of the `reproduction` by name, or
+failing that by the names of their outputs. Files have to match exactly, unless you declare a
+[tolerance](#tolerances) or describe them as [tables](#comparing-tables). Files that differ only in
+ways that those allow are called *close*.
 
-Under a tolerance these don't count either, though files that differ in them are never `identical`:
-- Spaces just before or just after a number, however many. They still end a field. Other spaces,
-  and all tabs, count.
-- CR LF in place of LF. A lone CR counts, and so does a missing last line ending.
-- A UTF-8 byte order mark at the very start of a file.
-- `D` or `d` in place of an exponent's `e`, if a sign follows it, as in `1.0D+00`.
-
-**Decimal commas.** The text can't settle whether `0,5` is one number or two, so it has to pass both
-ways. A comma always separates, and the numbers on its two sides are compared. Then take the stretch
-of text around it, between separators other than the comma, which are whitespace and
-`;:=()[]{}<>|%"'`. If in both files that has just one comma, with a digit on each side, and would be
-a number with a point in its place, those two numbers have to be within the tolerance too. Where only
-this fails, the mismatch quotes both stretches whole, as for `0,005` against `0,5`. The limits are:
-- Numbers that are close as decimals may fail as parts, as `0,5` does against `0,50`, and `0,999`
-  against `1,000`.
-- Two whole numbers may fail as a decimal. The row `1,999` isn't within 1% of `1,1000`, since 1.999
-  is far from 1.1000. Describe such a file as a table, where a comma is never a decimal point.
-- Any other stretch is compared only by its parts: one with another comma, even at its end, with a
-  point or other text, or of over 400 bytes. So `1,05,7` is close to `1,5,7`, `1.000,05` to
-  `1.000,5`, and `$0,05` to `$0,5`.
+Each step gets one of these verdicts. A *suspect* brings in a difference of its own, where other steps
+at most pass one on.
 
 | Verdict | Meaning | Suspect |
 |-|-|-|
@@ -147,12 +99,32 @@ this fails, the mismatch quotes both stretches whole, as for `0,005` against `0,
 | `inherited` | It read a difference from upstream, and its outputs differ | |
 | `absorbed` | It read a difference from upstream, but its outputs match or are close | |
 
-Each step lists the `settings`, `inputs` and `outputs` that aren't identical. It `passes_to` the steps
-that read such an output, and `reaches_results` says whether that path leads to results that differ.
-A suspect has a `kit` for each run. `earliest` names the suspects that no earlier suspect's
-difference reaches. `results` covers the files that either run writes and never reads.
-`outcome` is `identical` if every step is, `within_tolerance` if every step is that or `identical`,
-and otherwise `diverged`, even if the results match.
+The rest of the report says where the differences begin, and where they go:
+- `outcome` is `identical` if every step is, and `within_tolerance` if every step is that or
+  `identical`. Otherwise it's `diverged`, even if the results match.
+- `earliest` names the suspects that no earlier suspect's difference reaches. Start with those.
+- `results` says how each final file compares, which is one that either run writes and never reads.
+- Each of the `steps` lists the `settings`, `inputs` and `outputs` that aren't identical. `passes_to`
+  names the steps that read such an output, and `reaches_results` says whether that path leads to
+  results that differ. A suspect has a `kit` for each run that it's in.
+
+## Tolerances
+Two text files are close if only their numbers differ, each by at most
+`absolute + relative × |original|`. The request's `tolerance` covers every file that a step wrote.
+`file_tolerances` sets one for any file by name, and overrides the general one, as in
+`{"raw.csv": {"relative": 1e-9}, "ids.txt": null}`, where null means exact.
+
+The report's `numeric_checks` repeats the tolerance beside each text file that it was used on. If the
+file isn't close, it also gives the first mismatch, and quotes numbers as they were written.
+
+Under a tolerance these don't count either, though files that differ in them are never `identical`:
+- Spaces just before or just after a number, however many. They still end a field. Other spaces,
+  and all tabs, count.
+- CR LF in place of LF. A lone CR counts, and so does a missing last line ending.
+- A UTF-8 byte order mark at the very start of a file.
+- `D` or `d` in place of an exponent's `e`, if a sign follows it, as in `1.0D+00`.
+
+Numbers such as `0,5` have [a rule of their own](#decimal-commas).
 
 ## Ignoring settings
 `ignore_settings` lists settings that shouldn't count against a step, such as where it ran.
@@ -190,7 +162,8 @@ padded or not. That's its entry in `columns`, or else the file's. With null or n
 same text passes. An ignored column never fails, and one file may lack it. The files are `close` if
 all rows and all other columns pair, and no cell fails.
 
-Such a file has an entry in `table_checks`, and none in `numeric_checks`:
+A table that was read has an entry in `table_checks`, and none in `numeric_checks`. No other file has
+an entry there, so without `tables` it's empty. In an entry:
 - `table` repeats its description.
 - `rows` counts `paired`, `only_in_original` and `only_in_reproduction`, and gives the `side` and
   `line` of any `first_unpaired`, preferring the original's. A row's line is where it begins.
@@ -222,6 +195,78 @@ A bad description gets 400. The code is `unknown_file` for a file that neither r
 A GiB of ordinary numbers takes about 20 s. With a key the rows are held in memory, which takes
 about 230 MB for a million rows in 100 MB, and up to 900 MB at the limit. If several such comparisons
 fill the server's memory, some get 503 or 507, and can be asked for again.
+
+## Decimal commas
+Outside tables, the text can't settle whether `0,5` is one number or two, so it has to pass both
+ways. A comma always separates, and the numbers on its two sides are compared. Then take the stretch
+of text around it, between separators other than the comma, which are whitespace and
+`;:=()[]{}<>|%"'`. If in both files that has just one comma, with a digit on each side, and would be
+a number with a point in its place, those two numbers have to be within the tolerance too. Where only
+this fails, the mismatch quotes both stretches whole, as for `0,005` against `0,5`. The limits are:
+- Numbers that are close as decimals may fail as parts, as `0,5` does against `0,50`, and `0,999`
+  against `1,000`.
+- Two whole numbers may fail as a decimal. The row `1,999` isn't within 1% of `1,1000`, since 1.999
+  is far from 1.1000. Describe such a file as a table, where a comma is never a decimal point.
+- Any other stretch is compared only by its parts: one with another comma, even at its end, with a
+  point or other text, or of over 400 bytes. So `1,05,7` is close to `1,5,7`, `1.000,05` to
+  `1.000,5`, and `$0,05` to `$0,5`.
+
+## Routes
+All but `/join`, `/login` and `/healthz` need `Authorization: Bearer TOKEN`.
+
+| Route | What it does |
+|-|-|
+| `POST /join`, `/login`, `/logout` | The first two take `name` and `password`, and give a `token` |
+| `POST /files` | Stores the body, and gives its `sha256`. Send the file itself, as `curl --data-binary @FILE` does. A `multipart/form-data` form, as from `curl -F`, gets 415 `form_upload` |
+| `GET /files` | Lists your uploads |
+| `GET /files/:sha256` | Downloads a file of yours, or of any run |
+| `DELETE /files/:sha256` | Deletes your upload, or gives 409 while any run refers to it |
+| `POST /runs` | Records a run, and so **publishes it and its files to every member** |
+| `GET /runs` | Lists runs. `?mine=true` and `?file=SHA256` narrow the list |
+| `GET /runs/:id`, `DELETE /runs/:id` | Shows a run, or deletes one of yours |
+| `GET /runs/:id/lineage?name=FILE` | Gives the steps and supplied files that made a file |
+| `GET /runs/:id/steps/:position/kit` | Downloads a tar of one step's record and inputs. Positions start at 0 |
+| `POST /compare` | Compares two runs, and saves nothing |
+
+A list gives 50 entries at a time, or any `limit` from 1 to 200. To get the following page, pass the
+reply's `next` as `from`.
+
+## Damaged files
+A stored copy is damaged if it's lost or doesn't match its digest. A download, a kit or a comparison
+checks the whole of each file that it reads, even for a range, so a large one takes a while to begin.
+If a run refers to the file, any member's sound copy will do, and otherwise only your own. Failing
+that, the answer is 409 `damaged_file`, with the digest as `field`, and the log names the copy.
+
+To mend your copy, upload the same bytes again. That answers 200, keeps `uploaded_at`, and works
+even if a run refers to the file or your quota is full.
+
+If the folder data/files is lost, the next upload makes it again, with no restart. But if it's a link
+whose target is gone, uploads get 500 and the link is left alone, until the target is back. The
+server won't start meanwhile. To keep the files on another disk, make data/files a link to a folder
+there, and name that folder in MORE_DATA.
+
+## Backing up
+The contents of uploads are in data/files, outside the store that lists them. **A plain copy of a
+running server may lack files,** and yet start without complaint, since it gets the two at different
+moments. So stop the server, wait until it has exited, and only then copy the whole folder. With `pid`
+set to the server's process id:
+```sh
+kill "$pid" &&
+  while kill -0 "$pid" 2>/dev/null; do sleep 1; done &&
+  (umask 077 && tar -chf backup.new -C "${DATA:-data}" . && sync backup.new && mv backup.new backup.tar)
+```
+Then start the server again. If a service manager runs it, stop and start it through that, and run
+just the last line in between. Requests get about 8 s to finish, so a long upload may have to be sent
+again. `-h` copies the files even if data/files is a link, and an earlier backup.tar is replaced only
+if `tar` succeeds. Keep it on another machine, and keep it private, since it has the members'
+accounts and unpublished uploads.
+
+To restore it, unpack it into a new folder, and never over other data:
+```sh
+mkdir -m 700 restored && tar -xf backup.tar -C restored
+```
+Then start the server with `DATA=restored tmp/main`. It has every run and upload that was there when
+the server stopped.
 
 ## What's proved, and what's tested
 The rules are numbered as in NOTES.md. Most are proved in part, and these limits apply to them all:
@@ -266,5 +311,6 @@ and through the server. Close files, lineage and several members' requests at on
 their own, as do tables (test/table_model.py), and the tolerance arithmetic is tested against exact
 fractions. The scripts in test/ run the largest files, tables, runs and reports through the built
 program, delete from a full store, damage a file during its download, time numbers on the edge of a
-tolerance, and run this page's commands to back up a busy server and restore it. slow/full_quota.py,
+tolerance, and run this page's example and its commands to back up a busy server and restore it.
+slow/full_quota.py,
 which is run by hand, mends a file with the quota full and downloads a kit of 20 GiB.

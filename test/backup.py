@@ -4,8 +4,6 @@ import hashlib
 import http.client
 import itertools
 import os
-import pathlib
-import re
 import shutil
 import subprocess
 import tempfile
@@ -13,10 +11,9 @@ import threading
 import time
 from concurrent.futures import ThreadPoolExecutor
 
-from harness import Member, Server
+from harness import Member, Server, readme_blocks
 
-README = (pathlib.Path(__file__).parent.parent / "README.md").read_text()
-BACK_UP, RESTORE = re.findall(r"```sh\n(.*?)```", README.split("## Backing up\n")[1].split("\n## ")[0], re.S)
+BACK_UP, RESTORE = readme_blocks("Backing up")
 
 
 def record_a_run(member, kept):

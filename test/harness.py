@@ -1,6 +1,8 @@
 """Starts the built program in the current folder, and calls it. The scripts here share this."""
 import json
 import os
+import pathlib
+import re
 import subprocess
 import urllib.error
 import urllib.request
@@ -67,3 +69,10 @@ def read_json(response, statuses):
     reply = response.read()
     assert response.status in statuses, (response.url, response.status, reply[:300])
     return json.loads(reply) if reply else None
+
+
+def readme_blocks(heading):
+    """Returns the fenced blocks in one section of README.md."""
+    readme = (pathlib.Path(__file__).parent.parent / "README.md").read_text(encoding="utf-8")
+    section = readme.split(f"## {heading}\n")[1].split("\n## ")[0]
+    return re.findall(r"```\w+\n(.*?)```", section, re.S)
