@@ -269,42 +269,87 @@ Then start the server with `DATA=restored tmp/main`. It has every run and upload
 the server stopped.
 
 ## What's proved, and what's tested
-The rules are numbered as in NOTES.md. Most are proved in part, and these limits apply to them all:
-- The proofs trust the store's library, and assume that files with the same SHA-256 are the same.
+The compiler checks a proof for every possible input, where a test tries only some. In short, it's
+proved that a report gives each step the right verdict and lists every difference, once it's known
+which files are close. **Whether two files are close is only tested,** apart from the pieces under
+rules 5 to 7 below. It's also proved that no route deletes a file that a run refers to.
+
+These limits apply to all of the proofs:
+- They trust the store's library, and assume that files with the same SHA-256 are the same.
 - They say what's true of an answer. That a valid request gets one, and in good time, is only tested.
-- **Whether two files are close is only tested,** apart from the pieces under rules 4 and 10. The
-  proofs about a report start from the two runs, the answer for each file and the settings to
-  ignore. Handing those over, and writing the report as JSON, are only tested too.
-- That callers are who they say, that strangers are turned away, and that the data survives crashes
-  and simultaneous requests are only tested.
+- Those about a report start from the two runs, the answer for each file and the settings to ignore.
+  Passing those to the report, and writing it as JSON, are only tested.
+- It's only tested that callers are who they say, that strangers are turned away, and that the data
+  survives crashes and simultaneous requests.
 
-| Rule | Proved | Only tested |
-|-|-|-|
-| 1. A step is unrepeatable only if just its outputs differ | Each verdict is given exactly when the table of verdicts and the rules for ignoring settings say. An unrepeatable step lists no changed input or setting, and lists an output that isn't close | |
-| 2. Every difference is reported | Every step of both runs is in the report, with exactly the settings, inputs and outputs that differ. `results`, `passes_to` and `outcome` are as described under [Comparing](#comparing). Runs are `identical` only if each step has an exact match in the other | `reaches_results`, and that nothing is listed twice |
-| 3. A run's files are kept | No route removes an upload while a run refers to it, or records a run whose file hasn't been uploaded. The server erases a stored file only after checking that it's marked for erasing | That check itself, saving a file's bytes, and erasing them promptly. That a file in use is never marked is checked at run time |
-| 4. Text files are close only within their tolerance | The files chosen for comparing are just those that differ and have a tolerance or a description. Each is chosen with its own, and gets the answer that was found for it. The exact arithmetic on two numbers is right, both the quick kind and the kind for long numbers | Reading the files, finding and parsing their numbers, passing over padding and the like, and the quicker estimate in floats that decides most pairs |
-| 5. The earliest steps are named, and suspects get kits | A step is offered a kit from each of its runs exactly when it's a suspect. The offer names that step and just its inputs | Which steps are `earliest`, that they account for every departure, and what's in the archive |
-| 6. Nobody alters a run, or deletes what isn't theirs | No route edits a run, or deletes another member's run or upload | |
-| 7. An upload is private until a run refers to it | No route lets someone else publish it in a run. The lookup behind downloads, kits and comparisons finds a file exactly if it's yours or a run refers to it. The checks on deleting a file and recording a run refuse a private file just as they do one that nobody has | That each route uses that lookup and those checks for its caller, and that no other reply, such as a list, reveals the upload |
-| 8. Nobody is given damaged bytes | Only which copies may stand in for a damaged one: all of them if a run refers to the file, and otherwise just your own | Trying each of those. Its bytes are checked at run time |
-| 9. Mending only puts back the right bytes | No route changes an upload's recorded size or time, or drops its old copy without marking that for erasing. A new copy is offered to the store with the digest and size that were worked out as it arrived | Working those out, storing the copy under them, and replacing a copy just when it isn't sound |
-| 10. Tables are close only if every row pairs and every cell passes | Closeness follows from the table's entry in the report: no unpaired row, and no unpaired or failed column that isn't ignored. When two cells are compared and differ, they're counted, and fail unless they're ignored or are numbers with a tolerance. The quick arithmetic on two numbers is exact whenever it answers. Close tables are still listed, by rule 2 | Reading the tables, pairing rows and columns, giving each column its rule, and parsing numbers. That every pair of cells is compared, that numbers outside their tolerance fail, and that the entry shows the counts that were made |
-| 11. A reported gap works as a tolerance | Only that rounding a difference to three digits never makes it smaller | Working out the differences, keeping the largest, rounding no further than needed, and spelling it as a tolerance |
-| 12. Only described files are read as tables | Only a described file is chosen to be read as a table, and `table_checks` lists just the checks of tables | That it's then read in the way that was chosen |
-| 13. A setting that you didn't name always counts | A step is a suspect if a setting differs that isn't ignored. Just the settings that you named are chosen to be ignored, and only they are marked `ignored`. The check for unknown names passes exactly when some step has each | That a comparison makes that check, and how it refuses a bad list |
-| 14. Ignoring settings changes nothing that's stored | | That stored runs and kits keep all of their settings. The compiler checks that a comparison saves nothing |
-| 15. Numbers with decimal commas are close only within their tolerance | Only the arithmetic, as under rule 4 | Finding them, and comparing them both ways |
-| 16. An upload can be downloaded, or leaves nothing | Only what's under rule 9 | All the rest, including forms, crashes, and a folder that's lost before or during an upload |
+The rules are numbered as in NOTES.md, and most are proved in part.
 
-It's also proved that steps are paired as described under Comparing. And a run that passes its
-checks has the steps that were sent, with one content and at most one writer for each file's name.
-That only such a run is saved is only tested, as are lineage and the quotas.
+1. **A step is unrepeatable only if just its outputs differ.** It's proved that steps are paired as
+   described under [Comparing](#comparing), and that each verdict is given exactly when the table of
+   verdicts and the rules for ignoring settings say. It's also proved that an unrepeatable step lists
+   no changed input or setting, and lists an output that isn't close.
+2. **Every difference is reported.** It's proved that every step of both runs is in the report, with
+   exactly the settings, inputs and outputs that differ, even if they're close. It's proved that
+   `results`, `passes_to` and `outcome` are as described under Comparing, and that runs are
+   `identical` only if each step has an exact match in the other. It's only tested that
+   `reaches_results` is right, and that nothing is listed twice.
+3. **The earliest steps are named, and suspects get kits.** It's proved that a step is offered a kit
+   from each of its runs exactly when it's a suspect, and that the offer names that step and just its
+   inputs. It's only tested that the right steps are `earliest`, that they account for every
+   departure, and that a kit's archive holds the right files.
+4. **A setting that you didn't name always counts.** It's proved that a step is a suspect if a
+   setting differs that isn't ignored. It's proved that just the settings that you named are chosen
+   to be ignored, that only they are marked `ignored`, and that the check for unknown names passes
+   exactly when some step has each. It's only tested that a comparison makes that check, that it
+   refuses a bad list as described, and that stored runs and kits keep their ignored settings.
+5. **Text files are close only within their tolerance.** It's proved that the files chosen for
+   comparing are just those that differ and have a tolerance or a description. It's proved that each
+   is chosen with its own, and gets the answer that was found for it. The exact arithmetic on two
+   numbers is proved too, both the quick kind and the kind for long numbers. But most pairs are
+   decided by an estimate in floats, which is only tested. So is the code that reads the files, finds
+   and parses their numbers, passes over padding and the like, and compares decimal commas both ways.
+6. **Tables are close only if every row pairs and every cell passes.** It's proved that only a
+   described file is chosen to be read as a table, and that `table_checks` lists just the checks of
+   tables. It's proved that a table is close exactly when its entry there shows no unpaired row, and
+   no unpaired or failed column that isn't ignored. It's proved that two cells which are compared and
+   differ are counted, and that they fail unless they're ignored or are numbers with a tolerance. The
+   quick arithmetic on two numbers is proved exact whenever it answers. The code that reads a file in
+   the way that was chosen, pairs its rows and columns, gives each column its rule and parses numbers
+   is only tested. It's also only tested that every pair of cells is compared, that numbers outside
+   their tolerance fail, and that the entry shows the counts that were made.
+7. **A reported gap works as a tolerance.** All that's proved is that rounding a difference to three
+   digits never makes it smaller. It's only tested that the differences are right, that the largest
+   is kept, that it's rounded no further than needed, and that it's spelled as a valid tolerance.
+8. **A run's files are kept.** It's proved that no route removes an upload while a run refers to it,
+   or records a run whose file hasn't been uploaded. It's also proved that the server erases a stored
+   file only after checking that it's marked for erasing. That check itself is only tested, as is the
+   code that saves a file's bytes and erases them promptly. At run time, the store refuses any change
+   that would mark an upload's current copy for erasing.
+9. **Nobody alters a run, or deletes what isn't theirs.** It's proved that no route edits a run, or
+   deletes another member's run or upload.
+10. **An upload is private until a run refers to it.** It's proved that no route lets someone else
+    publish it in a run. It's proved that the lookup behind downloads, kits and comparisons finds a
+    file exactly if it's yours or a run refers to it. It's also proved that the checks on deleting a
+    file and recording a run refuse a private file just as they do one that nobody has. It's only
+    tested that each route uses that lookup and those checks for its caller, and that no other reply,
+    such as a list, reveals the upload.
+11. **Nobody is given damaged bytes.** All that's proved is which copies may stand in for a damaged
+    one: all of them if a run refers to the file, and otherwise just your own. It's only tested that
+    each of those copies is then tried. At run time, a file is checked against its digest before it's
+    used, and each block again as it's read, by a 64-bit checksum from that first reading. The limits
+    in package.stet keep a route from reading a file in any other way.
+12. **An upload can be downloaded or leaves nothing, and mending only puts back the right bytes.**
+    It's proved that no route changes an upload's recorded size or time, or drops its old copy
+    without marking that for erasing. It's also proved that a new copy is offered to the store with
+    the digest and size that were worked out as it arrived. It's only tested that the digest and size
+    are right, that the copy is stored under them, and that a copy is replaced just when it isn't
+    sound. The rest of the rule is only tested too, including what happens to a form, in a crash, and
+    when the folder is lost before or during an upload.
 
-**Checked at run time.** The store refuses any change that would mark an upload's current copy for
-erasing, or do what the table says no route does. A file is checked against its digest before it's
-used, and each block again as it's read, by a 64-bit checksum from that first reading. The limits in
-package.stet keep a route from reading a file in any other way.
+It's also proved that a run which passes its checks has the steps that were sent, with one content
+and at most one writer for each file's name. That only such a run is saved is only tested, as are
+lineage and the quotas. The compiler checks that a comparison saves nothing. Wherever this list says
+that no route does something, the store also refuses such a change at run time.
 
 Reports are tested against a slow model that calls none of the code (src/model.tests), both directly
 and through the server. Close files, lineage and several members' requests at once have models of
