@@ -29,8 +29,11 @@ None.
 
 ## Other rules
 ### Members and requests
-- An account can't be deleted or renamed.
+- An account can't be deleted or renamed, and its password can't be changed.
+- A member's 21st session ends an earlier one.
 - A member may have 32 requests open. A comparison may take 30 minutes, and an upload two hours.
+- A comparison's request takes at most 1 MiB, so a very wide table's gaps can't all be declared at
+  once.
 
 ### Uploads
 - A file takes at most 1 GiB, and a member's uploads 20 GiB or 100,000 files.
@@ -41,10 +44,12 @@ None.
 - An upload fails if data/files is removed or moved while it's arriving, or if the whole data folder
   is gone.
 - A deleted file is erased from the disk at once, or at the next start if that fails or its disk is
-  away. A download or a comparison that has already opened it still finishes.
+  away. A download or a comparison that has already opened it still finishes. But a kit breaks off
+  if its run and files are deleted while it's arriving.
 - A download's ETag is the file's digest.
 
 ### Damage
+- A run can be recorded on a copy that's already damaged. Nothing shows that until the file is read.
 - An upload mends only its sender's copy.
 - If the only sound copy is damaged after a download or a kit has begun to arrive, the reply breaks
   off before the first wrong byte.
@@ -82,6 +87,7 @@ None.
 - In text, a tolerance covers every number. So ids 100001 and 100002 are close under a relative 1e-4,
   and version 3.10 is close to 3.1. A comma never groups thousands, so `1,000` and `2,000` are close
   under an absolute 1.
+- In aligned text, a number can move to a blank column unnoticed, since the spaces are padding.
 - `first_mismatch` is the earliest in the file, even if that pair fails only as decimal commas. Where
   one file has a number and the other has text, it quotes those two, and not the spaces before them.
   It quotes a CR LF whole.
@@ -91,6 +97,7 @@ None.
   comment has a CR, an LF or a zero byte. A field of it that's null counts as left out.
 - A lone CR is text, and so is a quote inside a cell that doesn't start with one. A line of spaces is
   a row. Inside quotes, CR LF isn't the same as LF.
+- In a table of one column, an empty line is skipped and isn't a missing value. Write that as `""`.
 - A cell is a number only if all of it is one, apart from spaces at its ends. `first_failure` quotes
   the whole cell with those spaces. Names and keys are never trimmed.
 - Names and cells are compared as bytes. The report shows U+FFFD for what isn't UTF-8, and numbers a
