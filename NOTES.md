@@ -23,9 +23,10 @@ None.
 9. Nobody can alter a recorded run, or delete someone else's run or upload.
 10. Nobody else can read my upload until a run refers to it, and no answer reveals it.
 11. Nobody is given a file, a kit or a report that was made from bytes other than those uploaded.
-12. An upload that succeeds can be downloaded byte for byte, and a refused one leaves nothing behind.
-    One that mends a copy only ever puts back the bytes that the digest names. A crash during it
-    leaves the copy as it was, or mended, and nothing stray on the disk after the next start.
+12. An upload that succeeds can be downloaded byte for byte, and a refused one leaves nothing
+    behind. One that mends a copy only ever puts back the bytes that the digest names. A crash
+    during it leaves the copy as it was, or mended, and nothing stray on the disk after the next
+    start.
 
 ## Other rules
 ### Members and requests
@@ -38,8 +39,8 @@ None.
 ### Uploads
 - A file takes at most 1 GiB, and a member's uploads 20 GiB or 100,000 files.
 - Uploading the same bytes again gives 200, and keeps the first copy unless it's damaged or can't be
-  read. Each member who uploads them has their own copy, and none of those can be deleted while a run
-  refers to that content.
+  read. Each member who uploads them has their own copy, and none of those can be deleted while a
+  run refers to that content.
 - An upload with several Content-Type lines is a form if any of them says so.
 - An upload fails if data/files is removed or moved while it's arriving, or if the whole data folder
   is gone.
@@ -81,22 +82,22 @@ None.
 - The general tolerance covers a file that a step wrote in either run, even if the other run was
   supplied with it.
 - A tolerance for a file that neither run has is refused, since it's probably a typo.
-- In text, a number is a whole field between separators, with at most 400 bytes and three digits of
-  exponent. `nan` and `inf` are text, so they have to match exactly, and the spaces beside them
-  count. A file with a zero byte is never close.
-- In text, a tolerance covers every number. So ids 100001 and 100002 are close under a relative 1e-4,
-  and version 3.10 is close to 3.1. A comma never groups thousands, so `1,000` and `2,000` are close
-  under an absolute 1.
+- In text, a number is a whole field between whitespace or any of `,;:=()[]{}<>|%"'`, with at most
+  400 bytes and three digits of exponent. `nan` and `inf` are text, so they have to match exactly,
+  and the spaces beside them count. A file with a zero byte is never close.
+- In text, a tolerance covers every number. So ids 100001 and 100002 are close under a relative
+  1e-4, and version 3.10 is close to 3.1. A comma never groups thousands, so `1,000` and `2,000` are
+  close under an absolute 1.
 - In aligned text, a number can move to a blank column unnoticed, since the spaces are padding.
-- `first_mismatch` is the earliest in the file, even if that pair fails only as decimal commas. Where
-  one file has a number and the other has text, it quotes those two, and not the spaces before them.
-  It quotes a CR LF whole.
+- `first_mismatch` is the earliest in the file, even if that pair fails only as decimal commas.
+  Where one file has a number and the other has text, it quotes those two, and not the spaces before
+  them. It quotes a CR LF whole.
 
 ### Tables
 - A description is refused if it's null, if its key is empty or names a column twice, or if its
   comment has a CR, an LF or a zero byte. A field of it that's null counts as left out.
-- A lone CR is text, and so is a quote inside a cell that doesn't start with one. A line of spaces is
-  a row. Inside quotes, CR LF isn't the same as LF.
+- A lone CR is text, and so is a quote inside a cell that doesn't start with one. A line of spaces
+  is a row. Inside quotes, CR LF isn't the same as LF.
 - In a table of one column, an empty line is skipped and isn't a missing value. Write that as `""`.
 - A cell is a number only if all of it is one, apart from spaces at its ends. `first_failure` quotes
   the whole cell with those spaces. Names and keys are never trimmed.
